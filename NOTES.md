@@ -1,0 +1,18 @@
+# Notes
+
+## Open questions
+- **Which file format?** SPEC.md names none. The editor reads and writes SubRip (.srt) in UTF-8.
+- **How fast is too fast, and how short is a short line?** Over 17 characters a second, and up to 42
+  characters, which are common limits for English subtitles. Both are options.
+- **Should formatting be understood?** SPEC.md mentions none, so a tag such as `<i>` is ordinary
+  text. It's kept, it counts as characters, and a split can separate it from its closing tag.
+
+## Rules that must always hold
+1. Two captions are never on the screen at once, whatever I edit.
+2. A split keeps the caption's start and end, and gives each part time in proportion to its text.
+3. Borrowing time never moves a caption that I've locked.
+4. Borrowing time for one caption never makes another harder to read.
+5. Splitting, joining and breaking lines never lose, add or reorder my words, and no caption has
+   more than two lines.
+6. What I save is what I get back, to the millisecond, and a save that fails doesn't damage the file.
+7. After a save, every caption that's still too fast is listed, and no other is called too fast.
