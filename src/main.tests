@@ -1,0 +1,61 @@
+// These tests run the real main on a simulated machine with a terminal.
+import extra/tui
+import server/scenarios { HostProcess, becomes_true, run_command, start_command }
+
+const talk = """
+  1
+  00:00:01,000 --> 00:00:03,000
+  Good morning, everyone.
+
+  2
+  00:00:03,000 --> 00:00:04,000
+  Today we look at the tides.
+
+  """
+
+fn with_talk(scene: fn()) {
+  scenarios.run(main, autostart: false, files: [("talk.srt", talk)], scene)
+}
+
+fn screen(program: HostProcess) -> Text {
+  var pane = tui.Pane.new(80, 24, 0)
+  _ = pane.push(program.terminal_output().bytes)
+  pane.frame(0).text()
+}
+
+// Types the keys, and waits for the screen to show the text.
+fn press(program: HostProcess, keys: Str, expected: Str) {
+  program.type_text(keys)
+  expect becomes_true(1s, () => screen(program).contains(expected))
+}
+
+fn open(arguments: Str) -> HostProcess {
+  program = start_command(arguments, has_terminal: true)
+  press(program, "", "Good morning")
+  program
+}
+
+test "it shows the captions until Ctrl-Q" with scenarios {
+  with_talk(() => {
+    program = open("talk.srt")
+    expect screen(program).contains("Today we look at the tides.")
+    program.type_text("\x11")
+    expect program.wait_for_exit(1s) == 0
+  })
+}
+
+// Expects the program to stop at once, with this exit code and a message that has this text.
+fn expect_refusal(arguments: Str, exit_code: Int, message: Str) {
+  outcome = run_command(arguments)
+  expect outcome.exit_code == exit_code and outcome.stderr.contains(message)
+}
+
+test "it says why it can't start" with scenarios {
+  with_talk(() => {
+    scenarios.write_file("list.txt", "\nmilk\n")
+    expect_refusal("list.txt", 1, "line 2: expected times")
+    expect_refusal("missing.srt", 1, "no such file")
+    expect_refusal("talk.srt", 1, "can't use the terminal")
+    expect_refusal("", 2, "FILE")
+  })
+}

@@ -1,0 +1,50 @@
+// The SubRip (.srt) format.
+import ./timecode { Time }
+
+// A caption as a file gives it. It may be blank, take no time or overlap others.
+pub data Cue { start: Time, end: Time, text: Text } where start <= end
+
+pub table Problem | message: LogLine {
+  expected_times  | "expected times, as in 00:01:02,500 --> 00:01:04,000"
+  ends_too_early  | "the caption ends before it starts"
+}
+
+pub data Malformed { line_number: Int, problem: Problem }
+
+// Reads the cues in the order of the file. Their numbers are ignored, and may be missing, as may
+// the blank lines between them.
+pub fn parse(text: Str) -> List<Cue> {
+  lines = text.lines()
+  var cues = List<Cue>()
+  for at, line in lines {
+    if line.is_blank() or is_cue_number(lines, at) { continue }
+
+    // Damaged times mustn't pass for text, or their caption would vanish into the one before it.
+    if cues.is_empty() or looks_like_times(line) or (at > 0 and is_cue_number(lines, at - 1)) {
+      cues.push(parse_times(line) catch problem { fail Malformed { line_number: at + 1, problem } })
+    } else {
+      edit cue = cues[cues.size - 1]
+      cue.text.add(if cue.text.is_empty() { "{line}" } else { "\n{line}" })
+    }
+  }
+
+  cues
+}
+
+// A line of digits can also be what a caption says, so this goes by the lines around it.
+fn is_cue_number(lines: [Str], at: Size) -> Bool {
+  next = lines.get(at + 1) else return false
+  if lines[at].trim().parse_digits(10) is none or next.is_blank() { return false }
+  at == 0 or lines[at - 1].is_blank() or looks_like_times(next)
+}
+
+fn looks_like_times(line: Str) -> Bool { line.contains("-->") and line.count(":") >= 2 }
+
+// Anything after the second time, such as a position on the screen, is dropped.
+fn parse_times(line: Str) -> Cue {
+  (before, some(after)) = line.cut_text("-->") else fail Problem.expected_times
+  start = timecode.parse(before.trim()) else fail Problem.expected_times
+  end = timecode.parse(after.trim().cut(' ').0) else fail Problem.expected_times
+  if end < start { fail Problem.ends_too_early }
+  Cue { start, end, text: "" }
+}
