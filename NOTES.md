@@ -16,3 +16,9 @@
    more than two lines.
 6. What I save is what I get back, to the millisecond, and a save that fails doesn't damage the file.
 7. After a save, every caption that's still too fast is listed, and no other is called too fast.
+
+## Other rules
+- A file with damaged times, or a caption that ends before it starts, is refused with its line number.
+  The latest time is 99:59:59,999.
+- Opening a file sorts its captions, drops blank ones, joins those that start together, ends each no
+  later than the next starts, and gives a millisecond to one that has none. The status line says so.

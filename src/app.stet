@@ -1,4 +1,4 @@
 // The state of the interface.
-import ./srt { Cue }
+import ./track { Track }
 
-pub data App { cues: List<Cue>, selected: Size = 0 }
+pub data App { track: Track, selected: Size = 0, notice: Text = "" }

@@ -7,6 +7,7 @@ import screen_io { ScreenIo }
 import terminal
 import extra/term_ui as ui
 import ./app { App }
+import ./repair
 import ./srt
 import ./view
 
@@ -38,7 +39,8 @@ fn main() -> u8 {
     return io.report(1, "captions: line {e.line_number}: {e.problem.message}")
   }
 
-  var app = App { cues }
+  (track, repairs) = repair.to_track(cues)
+  var app = App { track, notice: repairs.summary() }
   ending = run_on_screen(edit app) catch e {
     return io.report(1, "captions: can't use the terminal: {e}")
   }

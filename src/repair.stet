@@ -1,0 +1,46 @@
+// Turns the cues of a rough file into a track.
+import ./caption { Caption }
+import ./srt { Cue }
+import ./timecode { Time, last_time }
+import ./track { Track }
+import ./wording { Wording }
+
+// How many cues had to be changed, so that the user can be told.
+pub data Repairs { blank: Size = 0, retimed: Size = 0 }
+
+// Drops the blank cues, sorts the rest, joins those that start together, and ends each no later
+// than the next one starts. One that takes no time gets a millisecond, and so shows as too fast.
+pub fn to_track(cues: [Cue]) -> (Track, Repairs) {
+  spoken = cues.filter(cue => not cue.text.is_blank()).sorted_by(cue => start_of(cue))
+  var repaired = Track.new(), repairs = Repairs { blank: cues.size - spoken.size }
+  groups = spoken.chunks_by(cue => start_of(cue)).list()
+  for at, group in groups {
+    start = start_of(group[0])
+    next_start = if groups.get(at + 1) is some(next) { start_of(next[0]) } else { last_time }
+    var end = start + 1
+    for cue in group { end = max(end, min(cue.end, next_start)) }
+
+    text = group.map(cue => cue.text).join(" ")
+    repaired.append(Caption { start, end, wording: Wording.of(text) else panic("it isn't blank") })
+    is_unchanged = group is [only] and only.start == start and only.end == end
+    if not is_unchanged { repairs.retimed += group.size }
+  }
+
+  (repaired, repairs)
+}
+
+// A caption needs a millisecond, so it can't start at the very last one.
+fn start_of(cue: Cue) -> Time { min(cue.start, last_time - 1) }
+
+// Returns "" if nothing was repaired.
+pub fn Repairs.summary(self) -> Text {
+  var done = List<Text>()
+  if @retimed > 0 {
+    done.push("retimed {captions(@retimed)} that overlapped or took no time")
+  }
+
+  if @blank > 0 { done.push("dropped {captions(@blank)} with no text") }
+  if done.is_empty() { "" } else { "On opening: {done.join(", ")}." }
+}
+
+fn captions(count: Size) -> Text { count.with_noun("caption", "captions") }

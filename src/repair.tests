@@ -1,0 +1,45 @@
+import ./helpers { Row, rows_of }
+
+fn repaired(rows: [Row]) -> (List<Row>, Repairs) {
+  (result, repairs) = to_track(rows.map(((start, end, text)) => Cue { start, end, text }))
+  (rows_of(result), repairs)
+}
+
+test "captions that are apart or only touch are left alone" {
+  rows: List<Row> = [(0, 10, "a"), (10, 20, "b"), (25, 30, "c")]
+  expect repaired(rows) == (rows, Repairs {})
+  expect Repairs {}.summary() == ""
+}
+
+test "captions are sorted, and an overlap shortens the earlier one" {
+  (rows, repairs) = repaired([(20, 30, "b"), (0, 25, "a"), (5, 8, " ")])
+  expect rows == [(0, 20, "a"), (20, 30, "b")]
+  expect repairs.summary()
+    == "On opening: retimed 1 caption that overlapped or took no time, dropped 1 caption with no text."
+}
+
+test "captions that start together are joined, in the file's order" {
+  (rows, repairs) = repaired([(5, 30, "b"), (5, 10, "a")])
+  expect rows == [(5, 30, "b a")] and repairs.retimed == 2
+}
+
+test "a caption that takes no time gets a millisecond" {
+  (rows, _) = repaired([(5, 5, "a"), (last_time, last_time, "b")])
+  expect rows == [(5, 6, "a"), (last_time - 1, last_time, "b")]
+}
+
+test "no word is lost, however the cues are timed" (times: List<(u8, u8)>, offset: Time) {
+  var cues = List<Cue>()
+  for at, (from, length) in times {
+    start = min(offset + Int(from % 8), last_time)
+    cues.push(Cue { start, end: min(start + Int(length % 8), last_time), text: "w{at}" })
+  }
+
+  said = rows_of(to_track(cues).0).map(row => row.2).join(" ")
+  expect said.words().map(word => "{word}").sorted() == cues.map(cue => cue.text).sorted()
+}
+
+test "any text is kept or counted as blank" (text: Text) {
+  (rows, repairs) = repaired([(0, 1, text)])
+  expect rows.size + repairs.blank == 1
+}
