@@ -22,3 +22,5 @@
   The latest time is 99:59:59,999.
 - Opening a file sorts its captions, drops blank ones, joins those that start together, ends each no
   later than the next starts, and gives a millisecond to one that has none. The status line says so.
+- A line break prefers the end of a sentence, then other punctuation, then a place before an English
+  conjunction, weighed against even lines. The file's own breaks aren't kept. A word is never cut.

@@ -7,14 +7,19 @@ import screen_io { ScreenIo }
 import terminal
 import extra/term_ui as ui
 import ./app { App }
+import ./breaks { Width }
+import ./limits { Limits }
 import ./repair
 import ./srt
 import ./view
 
 // Edits the captions in FILE, which is a SubRip (.srt) file.
-data Options { file: cli.File }
+data Options {
+  file: cli.File,
+  width: Width = Limits {}.width,  // the most characters on a line
+}
 
-Options is cli.Cli { file as "FILE" }
+Options is cli.Cli { file as "FILE", width as "-w --width" }
 
 // How long the program has to finish after a signal such as SIGTERM.
 const time_to_stop = 5s
@@ -40,7 +45,7 @@ fn main() -> u8 {
   }
 
   (track, repairs) = repair.to_track(cues)
-  var app = App { track, notice: repairs.summary() }
+  var app = App { track, limits: Limits { width: options.width }, notice: repairs.summary() }
   ending = run_on_screen(edit app) catch e {
     return io.report(1, "captions: can't use the terminal: {e}")
   }

@@ -1,0 +1,78 @@
+// Chooses where a caption's text is broken. It's only ever broken at a space.
+import unicode
+import ./wording { Wording }
+
+// The most characters that a line should have.
+pub type Width = Int where it >= 1
+
+// How bad it is to break between two words. A cost is in characters: a break that costs 8 more is
+// taken only if it makes the two lines more even by over 8 characters.
+table Seam           | cost: Int {
+  after_sentence     | 0
+  after_clause       | 8
+  before_conjunction | 22
+  plain              | 32
+  inside_phrase      | 50
+}
+
+const conjunctions: List<Text> = [
+  "and", "because", "but", "if", "or", "so", "that", "when", "where", "which", "while", "who",
+]
+
+// These words belong with the one that follows them.
+const leading_words: List<Text> = [
+  "-", "a", "an", "and", "at", "by", "dr.", "e.g.", "for", "from", "i.e.", "in", "mr.", "mrs.",
+  "ms.", "of", "on", "or", "prof.", "the", "to", "with",
+]
+
+fn seam_between(word: Str, next: Str) -> Seam {
+  if leading_words.has(word.lower_ascii()) { return :inside_phrase }
+  if next is "—" | "–" | "--" | "?" | "!" | ":" | ";" { return :inside_phrase }
+
+  (unquoted, _) = unicode.split_suffix_where(word, c => c is '"' | '\'' | '”' | '’' | '»')
+  match unquoted.char_list().last() else ' ' {
+    '.' | '?' | '!' | '…' | '。' | '？' | '！' => :after_sentence
+    ',' | ';' | ':' | ')' | ']' | '—' | '–' | '，' | '、' => :after_clause
+    _ if word == "--" => :after_clause
+    _ if conjunctions.has(next.lower_ascii()) => :before_conjunction
+    else => :plain
+  }
+}
+
+// A text's words. `offsets[i]` is how many characters come before word i, with one more entry as if
+// another word followed the last.
+type Words { items: List<Str>, offsets: List<Int> }
+
+fn Words.new(text: Str) -> Words {
+  items = text.split(' ').list()
+  var offsets: List<Int> = [0]
+  for at, word in items { offsets.push(offsets[at] + unicode.grapheme_count(word) + 1) }
+  Words { items, offsets }
+}
+
+fn Words.length(self, from: Size, to: Size) -> Int { @offsets[to] - @offsets[from] - 1 }
+
+fn Words.text(self, from: Size, to: Size) -> Text { @items[from..to].join(" ") }
+
+fn Words.cost_before(self, at: Size) -> Int { seam_between(@items[at - 1], @items[at]).cost }
+
+// Returns the text as one line if that fits, and otherwise as two. If no break makes both fit, it
+// takes the one that sticks out least.
+pub fn lines(said: Wording, width: Width) -> List<Text> {
+  claim 1 <= result.size <= 2
+
+  if said.length <= width { return [said.text] }
+  words = Words(said.text)
+  count = words.items.size
+  best = List.filled_by(count - 1, before => before + 1).min_by(at => {
+    (top, bottom) = (words.length(0, at), words.length(at, count))
+    overflow = max(top - width, 0) + max(bottom - width, 0)
+    (overflow, words.cost_before(at) + (top - bottom).abs())
+  }) else return [said.text]
+
+  [words.text(0, best), words.text(best, count)]
+}
+
+pub fn fits(said: Wording, width: Width) -> Bool {
+  said.length <= width or lines(said, width).all(line => unicode.grapheme_count(line) <= width)
+}

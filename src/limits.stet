@@ -1,0 +1,4 @@
+// What counts as readable.
+import ./breaks { Width }
+
+pub data Limits { width: Width = 42 }
