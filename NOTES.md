@@ -24,3 +24,5 @@
   later than the next starts, and gives a millisecond to one that has none. The status line says so.
 - A line break prefers the end of a sentence, then other punctuation, then a place before an English
   conjunction, weighed against even lines. The file's own breaks aren't kept. A word is never cut.
+- Reading speed counts the characters that a person sees, with spaces, and the line break as one
+  space. Exactly the limit isn't too fast. The speed on the screen is rounded up to a tenth.

@@ -8,9 +8,13 @@ pub type Row = (Int, Int, Text)
 
 pub fn words(text: Str) -> Wording { Wording.of(text) else panic("the text is blank") }
 
+pub fn caption_of(start: Int, end: Int, text: Str) -> Caption {
+  Caption { start, end, wording: words(text) }
+}
+
 pub fn track_of(rows: [Row]) -> Track {
   var built = Track.new()
-  for (start, end, text) in rows { built.append(Caption { start, end, wording: words(text) }) }
+  for (start, end, text) in rows { built.append(caption_of(start, end, text)) }
   built
 }
 

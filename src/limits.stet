@@ -1,4 +1,5 @@
 // What counts as readable.
 import ./breaks { Width }
+import ./caption { Speed }
 
-pub data Limits { width: Width = 42 }
+pub data Limits { speed: Speed = 17, width: Width = 42 }

@@ -8,6 +8,7 @@ import terminal
 import extra/term_ui as ui
 import ./app { App }
 import ./breaks { Width }
+import ./caption { Speed }
 import ./limits { Limits }
 import ./repair
 import ./srt
@@ -16,10 +17,11 @@ import ./view
 // Edits the captions in FILE, which is a SubRip (.srt) file.
 data Options {
   file: cli.File,
+  speed: Speed = Limits {}.speed,  // the most characters to read in a second
   width: Width = Limits {}.width,  // the most characters on a line
 }
 
-Options is cli.Cli { file as "FILE", width as "-w --width" }
+Options is cli.Cli { file as "FILE", speed as "-s --speed", width as "-w --width" }
 
 // How long the program has to finish after a signal such as SIGTERM.
 const time_to_stop = 5s
@@ -27,9 +29,11 @@ const time_to_stop = 5s
 // Takes over the terminal, runs the view until it ends, and then puts the terminal back.
 fn run_on_screen(edit app: App) -> ui.Ending {
   (ending, received) = terminal.full_screen(time_to_stop, screen => with ScreenIo = screen.io() {
-    ui.run(edit app, (edit draft, edit provider) => with ui.View = edit provider {
-      view.show(edit draft)
-    })
+    ui.run(
+      edit app,
+      ui.Options { uses_mouse: false },
+      (edit draft, edit provider) => with ui.View = edit provider { view.show(edit draft) },
+    )
   })
 
   // If a signal stopped the program, it exits by that signal once main has returned.
@@ -45,7 +49,14 @@ fn main() -> u8 {
   }
 
   (track, repairs) = repair.to_track(cues)
-  var app = App { track, limits: Limits { width: options.width }, notice: repairs.summary() }
+  if track.size() == 0 { return io.report(1, "captions: the file has no captions") }
+
+  var app = App {
+    track,
+    limits: Limits { speed: options.speed, width: options.width },
+    notice: repairs.summary(),
+  }
+
   ending = run_on_screen(edit app) catch e {
     return io.report(1, "captions: can't use the terminal: {e}")
   }

@@ -44,6 +44,14 @@ test "it shows the captions until Ctrl-Q" with scenarios {
   })
 }
 
+test "the limits are options" with scenarios {
+  with_talk(() => {
+    expect screen(open("talk.srt")).contains("1 too fast")
+    shown = screen(open("talk.srt --speed 27 --width 16"))
+    expect shown.contains("none too fast") and not shown.contains("Today we look at the tides.")
+  })
+}
+
 // Expects the program to stop at once, with this exit code and a message that has this text.
 fn expect_refusal(arguments: Str, exit_code: Int, message: Str) {
   outcome = run_command(arguments)
@@ -54,6 +62,9 @@ test "it says why it can't start" with scenarios {
   with_talk(() => {
     scenarios.write_file("list.txt", "\nmilk\n")
     expect_refusal("list.txt", 1, "line 2: expected times")
+    scenarios.write_file("empty.srt", "")
+    expect_refusal("empty.srt", 1, "no captions")
+    expect_refusal("talk.srt --speed 0", 2, "--speed")
     expect_refusal("missing.srt", 1, "no such file")
     expect_refusal("talk.srt", 1, "can't use the terminal")
     expect_refusal("", 2, "FILE")

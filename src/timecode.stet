@@ -7,10 +7,13 @@ pub type Time = Int where 0 <= it <= last_time
 
 // Writes a time as 01:02:03,456.
 pub fn format(time: Time) -> Text {
-  seconds = time / 1000
-  clock = [seconds / 3600, seconds / 60 % 60, seconds % 60].map(part => part.zero_pad(2)).join(":")
+  whole = time / 1000
+  clock = [whole / 3600, whole / 60 % 60, whole % 60].map(part => part.zero_pad(2)).join(":")
   "{clock},{(time % 1000).zero_pad(3)}"
 }
+
+// Writes a length of time as 1.250 s.
+pub fn in_seconds(length: Time) -> Text { "{length / 1000}.{(length % 1000).zero_pad(3)} s" }
 
 // Reads what `format` writes. Rough files often have a point for the comma, or one digit of hours.
 pub fn parse(text: Str) -> Time? {
@@ -28,6 +31,7 @@ fn field(digits: Str, largest: Int) -> Int? {
 }
 
 expect format(3_723_456) == "01:02:03,456"
+expect in_seconds(1050) == "1.050 s"
 expect parse("1:02:03.456") == 3_723_456
 expect parse("99:59:59,999") == last_time
 

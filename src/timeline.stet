@@ -1,0 +1,78 @@
+// Draws the captions around the current one, with the silences between them.
+import extra/tui { Frame, Style }
+import ./breaks
+import ./limits { Limits }
+import ./timecode
+import ./track { Track }
+
+const time_column = 8
+const speed_column = 21
+const text_column = 37
+
+const muted = Style { dim: true }
+const alarm = Style { color: :red, bold: true }
+
+// Keeps the current caption near the middle, so that both of its neighbors can be seen.
+pub fn draw(edit frame: Frame, shown: Track, limits: Limits, current: Size) {
+  var at = current, rows_above = 0
+  while at > 0 and rows_above + height(shown, at - 1) < frame.rows / 2 {
+    at -= 1
+    rows_above += height(shown, at)
+  }
+
+  var row = 0
+  while at < shown.size() and row < frame.rows {
+    draw_caption(edit frame, row, shown, at, limits, at == current)
+    if has_silence_row(shown, at) {
+      silence = "{timecode.in_seconds(shown.silence_after(at))} of silence"
+      frame.put(time_column + 3, row + 2, silence, muted)
+    }
+
+    row += height(shown, at)
+    at += 1
+  }
+}
+
+fn has_silence_row(shown: Track, at: Size) -> Bool {
+  at + 1 < shown.size() and shown.silence_after(at) > 0
+}
+
+fn height(shown: Track, at: Size) -> Int {
+  if has_silence_row(shown, at) { 3 } else { 2 }
+}
+
+// Warnings are words as well as colors, for a terminal that has none.
+fn draw_caption(
+  edit frame: Frame,
+  row: Int,
+  shown: Track,
+  at: Size,
+  limits: Limits,
+  is_current: Bool,
+) {
+  caption = shown.captions[at]
+  style = if is_current { Style { color: :cyan, bold: true } } else { Style {} }
+  if is_current {
+    for down in 0..2 { frame.put(0, row + down, "▌", style) }
+  }
+
+  frame.put(1, row, "{at + 1}".pad_start(6), style)
+  frame.put(time_column, row, timecode.format(caption.start), style)
+  frame.put(time_column, row + 1, timecode.format(caption.end), muted)
+
+  speed = caption.speed_text()
+  speed_cell = if speed.size > 5 { " 999+" } else { speed.pad_start(5) }
+  if caption.is_too_fast(limits.speed) {
+    frame.put(speed_column, row, "{speed_cell} too fast", alarm)
+  } else {
+    frame.put(speed_column, row, "{speed_cell} cps", Style { color: :green })
+  }
+
+  if not breaks.fits(caption.wording, limits.width) {
+    frame.put(speed_column + 6, row + 1, "too wide", alarm)
+  }
+
+  for down, line in breaks.lines(caption.wording, limits.width) {
+    frame.put(text_column, row + down, line, style)
+  }
+}

@@ -1,0 +1,36 @@
+// A Session runs the view with no terminal.
+import ./helpers { track_of }
+import ./limits { Limits }
+
+fn lecture() -> App {
+  App {
+    track: track_of([
+      (1000, 3000, "Good morning, everyone."),
+      (3500, 4500, "Today we look at the tides, and at why there are two."),
+      (4500, 9000, "Antidisestablishmentarianistically-speaking-of-course"),
+    ]),
+    limits: Limits {},
+  }
+}
+
+// Returns the text on the screen after these keys are typed.
+fn screen_after(edit app: App, keys: Str) -> Text {
+  var session = ui.Session.new((80, 24))
+  session.send_keys(keys)
+  session.render((edit provider) => with ui.View = edit provider { show(edit app) }).text()
+}
+
+test "the screen shows times, lines, speeds and silences" {
+  var app = lecture()
+  lines = screen_after(edit app, "\x1b[B").lines().map(line => "{line.trim_end()}")
+  expect lines[0].ends_with("3 captions, 1 too fast (over 17 cps)")
+  expect lines[1..8].join("\n") == """
+          1 00:00:01,000  11.5 cps       Good morning, everyone.
+            00:00:03,000
+               0.500 s of silence
+    ▌     2 00:00:03,500  53.0 too fast  Today we look at the tides,
+    ▌       00:00:04,500                 and at why there are two.
+          3 00:00:04,500  11.8 cps       Antidisestablishmentarianistically-speaking
+            00:00:09,000       too wide
+    """
+}
