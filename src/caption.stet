@@ -31,3 +31,44 @@ pub fn Caption.speed_text(self) -> Text {
   tenths = (@wording.length * 10_000).ceil_div(@duration())
   "{tenths / 10}.{tenths % 10}"
 }
+
+// Whether a caption's time is within a millisecond of its text's share, when `total` characters
+// share `duration`.
+pub spec fn has_fair_share(part: Caption, duration: Int, total: Int) -> Bool {
+  -total < (part.end - part.start) * total - duration * part.wording.length < total
+}
+
+// Returns a caption for each part, sharing this one's time in proportion to their lengths. Returns
+// none if a part's share would be less than a millisecond.
+pub fn Caption.divide(self, parts: [Wording]) -> List<Caption>? {
+  require parts.size >= 1
+  spec all_text = parts.sum(part => part.length)
+  claim (result is none) == parts.any(part => @duration() * part.length < all_text)
+  claim if result is some(pieces) {
+    pieces.size == parts.size
+      and pieces[0].start == @start
+      and pieces[pieces.size - 1].end == @end
+      and (every at in 1..pieces.size { pieces[at].start == pieces[at - 1].end })
+      and every at in 0..pieces.size {
+        pieces[at].wording == parts[at] and has_fair_share(pieces[at], @duration(), all_text)
+      }
+  }
+
+  total = parts.sum(part => part.length)
+  duration = Int(@duration())
+  if parts.any(part => duration * part.length < total) { return none }
+
+  // Each boundary is worked out from the start, so that rounding doesn't add up.
+  var pieces = List<Caption>(), said = 0, start = @start
+  for at, part in parts {
+    invariant said == parts[..at].sum(each => each.length)
+    invariant start == @start + duration * said / total
+
+    said += part.length
+    end = @start + duration * said / total
+    pieces.push(Caption { ..self, start, end, wording: part })
+    start = end
+  }
+
+  pieces
+}

@@ -1,6 +1,7 @@
 // All the captions of a recording. Every change to them goes through this module.
-import ./caption { Caption, Speed }
+import ./caption { Caption, Speed, has_fair_share }
 import ./timecode { Time, last_time }
+import ./wording { Wording }
 
 // The captions are Frozen so that copies of a track share them.
 pub type Track { pub readonly captions: List<Frozen<Caption>> = [] }
@@ -38,4 +39,37 @@ pub fn Track.too_fast(self, limit: Speed) -> List<Size> {
   }
 
   found
+}
+
+// Replaces the captions in from..to by one for each part, which share the time that those spanned.
+// This is how captions are reworded, split and joined. Returns false, and changes nothing, if a
+// part's share would be less than a millisecond.
+pub fn Track.rewrite(edit self, from: Size, to: Size, parts: [Wording]) -> Bool {
+  require from < to <= @captions.size and parts.size >= 1
+  spec start = (old @captions)[from].start
+  spec end = (old @captions)[to - 1].end
+  spec all_text = parts.sum(part => part.length)
+  claim result == parts.all(part => (end - start) * part.length >= all_text)
+  claim if not result { @captions == old @captions }
+  claim if result {
+    @captions.size == (old @captions).size - (to - from) + parts.size
+      and @captions[..from] == (old @captions)[..from]
+      and @captions[from + parts.size..] == (old @captions)[to..]
+  }
+
+  claim if result {
+    @captions[from].start == start and @captions[from + parts.size - 1].end == end
+  }
+
+  claim if result {
+    every at in 0..parts.size {
+      @captions[from + at].wording == parts[at]
+        and has_fair_share(@captions[from + at], end - start, all_text)
+    }
+  }
+
+  whole = Caption { ..@captions[from].value, end: @captions[to - 1].end }
+  pieces = whole.divide(parts) else return false
+  @captions.replace_range(from, to, pieces.map(piece => Frozen.of(piece)))
+  true
 }
