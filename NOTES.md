@@ -26,3 +26,5 @@
   conjunction, weighed against even lines. The file's own breaks aren't kept. A word is never cut.
 - Reading speed counts the characters that a person sees, with spaces, and the line break as one
   space. Exactly the limit isn't too fast. The speed on the screen is rounded up to a tenth.
+- A text that needs more than two lines is split near punctuation, on opening too. If a part would get
+  less than a millisecond, it stays whole, on two lines that are marked too wide.

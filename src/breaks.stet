@@ -76,3 +76,48 @@ pub fn lines(said: Wording, width: Width) -> List<Text> {
 pub fn fits(said: Wording, width: Width) -> Bool {
   said.length <= width or lines(said, width).all(line => unicode.grapheme_count(line) <= width)
 }
+
+// For each word, the word after the fullest line that starts with it. A word that's too wide gets a
+// line to itself. There's one more entry, for the end of the text.
+fn Words.line_ends(self, width: Width) -> List<Size> {
+  count = @items.size
+  var ends = List<Size>(), end = 0
+  for from in 0..count {
+    end = max(end, from + 1)
+    while end < count and @length(from, end + 1) <= width { end += 1 }
+    ends.push(end)
+  }
+
+  ends + [count]
+}
+
+// Returns the text in parts that each fit on two lines, apart from any word that's too wide. A text
+// that fits is one part.
+pub fn parts(said: Wording, width: Width) -> List<Wording> {
+  if fits(said, width) { return [said] }
+  words = Words(said.text)
+  count = words.items.size
+  line_ends = words.line_ends(width)
+  if line_ends[line_ends[0]] == count { return [said] }
+
+  // For the words from i on, `costs[i]` is the least cost, and `cuts[i]` is where the first part
+  // then ends. Squaring the spare room favors few parts, of about the same length.
+  var costs = List.filled(count + 1, 0), cuts = List.filled(count + 1, count)
+  for from in reverse 0..count {
+    costs[from] = Int.max_value()
+    for to in from + 1..=line_ends[line_ends[from]] {
+      spare = max(2 * width - words.length(from, to), 0)
+      seam = if to < count { 2 * words.cost_before(to) } else { 0 }
+      cost = spare * spare / width + seam + costs[to]
+      if cost < costs[from] { (costs[from], cuts[from]) = (cost, to) }
+    }
+  }
+
+  var found = List<Wording>(), start = 0
+  while start < count {
+    found.push(Wording.of(words.text(start, cuts[start])) else panic("a part has a word"))
+    start = cuts[start]
+  }
+
+  found
+}

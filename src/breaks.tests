@@ -72,3 +72,48 @@ test "the lines have every word, and fit whenever some break would" (
   expect chosen.all(line => line.char_count() <= width) == can_fit(text, width)
   expect fits(words(text), width) == can_fit(text, width)
 }
+
+fn split(text: Str, width: Width = 42) -> List<Text> {
+  parts(words(text), width).map(part => part.text)
+}
+
+test "a long text is split at the end of a sentence" {
+  first = "The moon pulls on the water."
+  second = "It pulls on the rock too, but the rock moves a great deal less."
+  expect split("{first} {second}") == [first, second]
+}
+
+test "a word or two isn't left in a caption alone" {
+  expect split(
+    "Yes. The moon pulls on all the water there is, and it pulls on all the rock there is too"
+  )
+    == [
+      "Yes. The moon pulls on all the water there is,",
+      "and it pulls on all the rock there is too",
+    ]
+}
+
+test "a word that's too wide gets a line to itself" {
+  expect split("on electromagnetism", 10) == ["on electromagnetism"]
+  expect split("First, electromagnetism again", 10) == ["First,", "electromagnetism again"]
+}
+
+test "the parts have every word, and each fits and wouldn't be split again" (
+  first: u8,
+  rest: List<u8>,
+  width: SmallWidth,
+) {
+  text = sentence(first, rest)
+  found = split(text, width)
+  expect found.join(" ") == text
+  if can_fit(text, width) { expect found == [text] }
+  for part in found {
+    expect split(part, width) == [part]
+    for line in lines(words(part), width) { expect line.char_count() <= width or not line.has(' ') }
+  }
+}
+
+test "any text keeps its words" (text: Text, width: SmallWidth) {
+  said = Wording.of(text) else return
+  expect parts(said, width).flat_map(part => lines(part, width)).join(" ") == said.text
+}

@@ -48,7 +48,7 @@ fn main() -> u8 {
     return io.report(1, "captions: line {e.line_number}: {e.problem.message}")
   }
 
-  (track, repairs) = repair.to_track(cues)
+  (track, repairs) = repair.to_track(cues, options.width)
   if track.size() == 0 { return io.report(1, "captions: the file has no captions") }
 
   var app = App {

@@ -1,4 +1,5 @@
 // Turns the cues of a rough file into a track.
+import ./breaks { Width }
 import ./caption { Caption }
 import ./srt { Cue }
 import ./timecode { Time, last_time }
@@ -6,11 +7,12 @@ import ./track { Track }
 import ./wording { Wording }
 
 // How many cues had to be changed, so that the user can be told.
-pub data Repairs { blank: Size = 0, retimed: Size = 0 }
+pub data Repairs { blank: Size = 0, retimed: Size = 0, split: Size = 0 }
 
 // Drops the blank cues, sorts the rest, joins those that start together, and ends each no later
 // than the next one starts. One that takes no time gets a millisecond, and so shows as too fast.
-pub fn to_track(cues: [Cue]) -> (Track, Repairs) {
+// One that needs more than two lines is split.
+pub fn to_track(cues: [Cue], width: Width) -> (Track, Repairs) {
   spoken = cues.filter(cue => not cue.text.is_blank()).sorted_by(cue => start_of(cue))
   var repaired = Track.new(), repairs = Repairs { blank: cues.size - spoken.size }
   groups = spoken.chunks_by(cue => start_of(cue)).list()
@@ -21,7 +23,11 @@ pub fn to_track(cues: [Cue]) -> (Track, Repairs) {
     for cue in group { end = max(end, min(cue.end, next_start)) }
 
     text = group.map(cue => cue.text).join(" ")
-    repaired.append(Caption { start, end, wording: Wording.of(text) else panic("it isn't blank") })
+    whole = Caption { start, end, wording: Wording.of(text) else panic("it isn't blank") }
+    pieces = whole.divide(breaks.parts(whole.wording, width)) else [whole]
+    for piece in pieces { repaired.append(piece) }
+
+    if pieces.size > 1 { repairs.split += 1 }
     is_unchanged = group is [only] and only.start == start and only.end == end
     if not is_unchanged { repairs.retimed += group.size }
   }
@@ -35,12 +41,8 @@ fn start_of(cue: Cue) -> Time { min(cue.start, last_time - 1) }
 // Returns "" if nothing was repaired.
 pub fn Repairs.summary(self) -> Text {
   var done = List<Text>()
-  if @retimed > 0 {
-    done.push("retimed {captions(@retimed)} that overlapped or took no time")
-  }
-
-  if @blank > 0 { done.push("dropped {captions(@blank)} with no text") }
+  if @retimed > 0 { done.push("retimed {@retimed} (overlapping or instant)") }
+  if @split > 0 { done.push("split {@split} (too long)") }
+  if @blank > 0 { done.push("dropped {@blank} (blank)") }
   if done.is_empty() { "" } else { "On opening: {done.join(", ")}." }
 }
-
-fn captions(count: Size) -> Text { count.with_noun("caption", "captions") }

@@ -1,7 +1,7 @@
 import ./helpers { Row, rows_of }
 
 fn repaired(rows: [Row]) -> (List<Row>, Repairs) {
-  (result, repairs) = to_track(rows.map(((start, end, text)) => Cue { start, end, text }))
+  (result, repairs) = to_track(rows.map(((start, end, text)) => Cue { start, end, text }), 42)
   (rows_of(result), repairs)
 }
 
@@ -14,8 +14,7 @@ test "captions that are apart or only touch are left alone" {
 test "captions are sorted, and an overlap shortens the earlier one" {
   (rows, repairs) = repaired([(20, 30, "b"), (0, 25, "a"), (5, 8, " ")])
   expect rows == [(0, 20, "a"), (20, 30, "b")]
-  expect repairs.summary()
-    == "On opening: retimed 1 caption that overlapped or took no time, dropped 1 caption with no text."
+  expect repairs.summary() == "On opening: retimed 1 (overlapping or instant), dropped 1 (blank)."
 }
 
 test "captions that start together are joined, in the file's order" {
@@ -28,6 +27,14 @@ test "a caption that takes no time gets a millisecond" {
   expect rows == [(5, 6, "a"), (last_time - 1, last_time, "b")]
 }
 
+test "a caption that needs more than two lines is split, if it has the time" {
+  first = "The moon pulls on the water all day long."
+  second = "It pulls on the rock too, but that moves much less than it."
+  (rows, repairs) = repaired([(0, 1000, "{first}\n{second}"), (1000, 1001, "{first} {second}")])
+  expect rows == [(0, 410, first), (410, 1000, second), (1000, 1001, "{first} {second}")]
+  expect repairs == Repairs { split: 1 }
+}
+
 test "no word is lost, however the cues are timed" (times: List<(u8, u8)>, offset: Time) {
   var cues = List<Cue>()
   for at, (from, length) in times {
@@ -35,7 +42,7 @@ test "no word is lost, however the cues are timed" (times: List<(u8, u8)>, offse
     cues.push(Cue { start, end: min(start + Int(length % 8), last_time), text: "w{at}" })
   }
 
-  said = rows_of(to_track(cues).0).map(row => row.2).join(" ")
+  said = rows_of(to_track(cues, 10).0).map(row => row.2).join(" ")
   expect said.words().map(word => "{word}").sorted() == cues.map(cue => cue.text).sorted()
 }
 
