@@ -28,3 +28,4 @@
   space. Exactly the limit isn't too fast. The speed on the screen is rounded up to a tenth.
 - A text that needs more than two lines is split near punctuation, on opening too. If a part would get
   less than a millisecond, it stays whole, on two lines that are marked too wide.
+- Erasing all of a caption's text removes it and leaves silence. The only caption keeps its text.

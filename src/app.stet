@@ -1,5 +1,5 @@
 // The state of the interface.
-import ./limits { Limits }
-import ./track { Track }
+import ./editor { Editor }
 
-pub data App { track: Track, limits: Limits, selected: Size = 0, notice: Text = "" }
+// `notice` is shown until the next key.
+pub data App { editor: Editor, notice: Text = "" }

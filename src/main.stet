@@ -9,6 +9,7 @@ import extra/term_ui as ui
 import ./app { App }
 import ./breaks { Width }
 import ./caption { Speed }
+import ./editor { Editor }
 import ./limits { Limits }
 import ./repair
 import ./srt
@@ -51,11 +52,8 @@ fn main() -> u8 {
   (track, repairs) = repair.to_track(cues, options.width)
   if track.size() == 0 { return io.report(1, "captions: the file has no captions") }
 
-  var app = App {
-    track,
-    limits: Limits { speed: options.speed, width: options.width },
-    notice: repairs.summary(),
-  }
+  limits = Limits { speed: options.speed, width: options.width }
+  var app = App { editor: Editor(track, limits), notice: repairs.summary() }
 
   ending = run_on_screen(edit app) catch e {
     return io.report(1, "captions: can't use the terminal: {e}")

@@ -1,7 +1,7 @@
 // Draws the captions around the current one, with the silences between them.
 import extra/tui { Frame, Style }
 import ./breaks
-import ./limits { Limits }
+import ./editor { Editor }
 import ./timecode
 import ./track { Track }
 
@@ -13,8 +13,9 @@ const muted = Style { dim: true }
 const alarm = Style { color: :red, bold: true }
 
 // Keeps the current caption near the middle, so that both of its neighbors can be seen.
-pub fn draw(edit frame: Frame, shown: Track, limits: Limits, current: Size) {
-  var at = current, rows_above = 0
+pub fn draw(edit frame: Frame, editor: Editor) {
+  shown = editor.track.value
+  var at = editor.place().at, rows_above = 0
   while at > 0 and rows_above + height(shown, at - 1) < frame.rows / 2 {
     at -= 1
     rows_above += height(shown, at)
@@ -22,7 +23,7 @@ pub fn draw(edit frame: Frame, shown: Track, limits: Limits, current: Size) {
 
   var row = 0
   while at < shown.size() and row < frame.rows {
-    draw_caption(edit frame, row, shown, at, limits, at == current)
+    draw_caption(edit frame, row, editor, at)
     if has_silence_row(shown, at) {
       silence = "{timecode.in_seconds(shown.silence_after(at))} of silence"
       frame.put(time_column + 3, row + 2, silence, muted)
@@ -42,17 +43,13 @@ fn height(shown: Track, at: Size) -> Int {
 }
 
 // Warnings are words as well as colors, for a terminal that has none.
-fn draw_caption(
-  edit frame: Frame,
-  row: Int,
-  shown: Track,
-  at: Size,
-  limits: Limits,
-  is_current: Bool,
-) {
-  caption = shown.captions[at]
-  style = if is_current { Style { color: :cyan, bold: true } } else { Style {} }
-  if is_current {
+fn draw_caption(edit frame: Frame, row: Int, editor: Editor, at: Size) {
+  caption = editor.track.captions[at]
+  limits = editor.limits
+  (from, to) = editor.passage_range()
+  var style = Style {}
+  if from <= at < to {
+    style = Style { color: :cyan, bold: editor.current() == at }
     for down in 0..2 { frame.put(0, row + down, "▌", style) }
   }
 

@@ -73,3 +73,11 @@ pub fn Track.rewrite(edit self, from: Size, to: Size, parts: [Wording]) -> Bool 
   @captions.replace_range(from, to, pieces.map(piece => Frozen.of(piece)))
   true
 }
+
+// Removes the captions in from..to, whose time becomes silence.
+pub fn Track.remove(edit self, from: Size, to: Size) {
+  require from <= to <= @captions.size
+  claim @captions == (old @captions)[..from] + (old @captions)[to..]
+
+  @captions.remove_range(from, to)
+}

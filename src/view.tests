@@ -3,14 +3,12 @@ import ./helpers { track_of }
 import ./limits { Limits }
 
 fn lecture() -> App {
-  App {
-    track: track_of([
-      (1000, 3000, "Good morning, everyone."),
-      (3500, 4500, "Today we look at the tides, and at why there are two."),
-      (4500, 9000, "Antidisestablishmentarianistically-speaking-of-course"),
-    ]),
-    limits: Limits {},
-  }
+  opened = track_of([
+    (1000, 3000, "Good morning, everyone."),
+    (3500, 4500, "Today we look at the tides, and at why there are two."),
+    (4500, 9000, "Antidisestablishmentarianistically-speaking-of-course"),
+  ])
+  App { editor: Editor(opened, Limits {}) }
 }
 
 // Returns the text on the screen after these keys are typed.
@@ -33,4 +31,17 @@ test "the screen shows times, lines, speeds and silences" {
           3 00:00:04,500  11.8 cps       Antidisestablishmentarianistically-speaking
             00:00:09,000       too wide
     """
+}
+
+test "the speed and the split follow each key" {
+  var app = lecture()
+  expect screen_after(edit app, " It is good to see you.").contains("23.0 too fast")
+  shown = screen_after(edit app, " Please find a seat, and put your phones away.")
+  expect shown.contains("Captions 1 to 2, split to fit") and shown.contains("4 captions")
+}
+
+test "Tab goes to the caption that's too fast" {
+  var app = lecture()
+  expect screen_after(edit app, "\t").contains("Caption 2")
+  expect screen_after(edit app, "\x15Tides.\t").contains("No caption is too fast.")
 }

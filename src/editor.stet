@@ -1,0 +1,154 @@
+// Editing a track as flowing text.
+//
+// The text that's being typed is a *passage*, which stands in for a caption of the track as it was
+// when the cursor arrived. Each key rewrites that track afresh. So a passage splits as it grows and
+// joins up again as it shrinks, and rounding never adds up.
+import extra/tui
+import ./breaks
+import ./limits { Limits }
+import ./track { Track }
+import ./wording { Wording }
+
+// Where the cursor is: a caption's position, and a number of bytes into its text.
+pub data Place { at: Size, offset: Size }
+
+// An offset that's at the end of any text.
+pub const text_end = Size.largest()
+
+// `input` replaces the captions in from..to of `original`, and has become `parts`.
+type Passage {
+  original: Frozen<Track>,
+  from: Size,
+  to: Size,
+  input: tui.Editor,
+  parts: List<Wording>,
+}
+
+fn Passage.new(take original: Frozen<Track>, place: Place) -> Passage {
+  said = original.captions[place.at].wording
+  var input = tui.Editor.with_text(said.text, [])
+  input.set_cursor(min(place.offset, said.text.size))
+  Passage { parts: [said], original, from: place.at, to: place.at + 1, input }
+}
+
+// `track` includes whatever has been typed, and is never empty. It's Frozen because the whole state
+// is copied for each key.
+pub type Editor { pub readonly track: Frozen<Track>, pub readonly limits: Limits, passage: Passage }
+
+pub fn Editor.new(take opened: Track, limits: Limits) -> Editor {
+  require opened.size() > 0
+
+  shared = Frozen.of(opened)
+  Editor { track: shared, limits, passage: Passage(shared, Place { at: 0, offset: text_end }) }
+}
+
+pub fn Editor.input(self) -> read tui.Editor { @passage.input }
+
+// The positions of the captions that the passage has become. There are none if it's blank.
+pub fn Editor.passage_range(self) -> (Size, Size) {
+  (@passage.from, @passage.from + @passage.parts.size)
+}
+
+// If the passage is blank, this is the start of the nearest caption.
+pub fn Editor.place(self) -> Place {
+  before = @passage.input.before_cursor
+  var offset = 0
+  if Wording.of(before) is some(said) {
+    offset = said.text.size + if before.ends_with(" ") { 1 } else { 0 }
+  }
+
+  for index, part in @passage.parts {
+    if offset <= part.text.size or index == @passage.parts.size - 1 {
+      return Place { at: @passage.from + index, offset: min(offset, part.text.size) }
+    }
+
+    offset -= part.text.size + 1
+  }
+
+  Place { at: min(@passage.from, @track.size() - 1), offset: 0 }
+}
+
+// The caption that has the cursor, or none if its text has been erased.
+pub fn Editor.current(self) -> Size? {
+  if @passage.parts.is_empty() { none } else { @place().at }
+}
+
+pub fn Editor.go_to(edit self, place: Place) { @passage = Passage(@track, place) }
+
+// Moves to the end of a later or an earlier caption, and stops at the last or the first.
+pub fn Editor.move_by(edit self, captions: Int) {
+  // An erased caption's position already belongs to the next one.
+  here = @current() else (if captions > 0 { @passage.from - 1 } else { @passage.from })
+  @go_to(Place { at: (here + captions).clamp(0, @track.size() - 1), offset: text_end })
+}
+
+// Moves to the next caption that's too fast, going round at the end. Returns false if there's none.
+pub fn Editor.go_to_too_fast(edit self) -> Bool {
+  found = @track.too_fast(@limits.speed)
+  later = if @current() is some(here) { here + 1 } else { @passage.from }
+  at = found.first_where(each => each >= later) else found.first() else return false
+  @go_to(Place { at, offset: text_end })
+  true
+}
+
+// Moves the cursor back by a character, from one caption into another if need be.
+pub fn Editor.move_left(edit self) {
+  if @passage.input.before_cursor.is_empty() and @passage.from > 0 { return @move_by(-1) }
+  @enter(:key(:left, :plain))
+}
+
+pub fn Editor.move_right(edit self) {
+  (_, next) = @passage_range()
+  if @passage.input.after_cursor.is_empty() and next < @track.size() {
+    return @go_to(Place { at: next, offset: 0 })
+  }
+
+  @enter(:key(:right, :plain))
+}
+
+// Applies a letter, a paste or one of a text field's usual keys to the passage.
+pub fn Editor.enter(edit self, event: tui.Event) {
+  before = @passage.input.text()
+  _ = match event {
+    // The editor chooses the line breaks, so none can be typed.
+    :key(:char('j'), :ctrl) | :key(:enter, _) => false
+    :paste(text) => @passage.input.handle_event(:paste(on_one_line(text)))
+    else => @passage.input.handle_event(event)
+  }
+
+  if @passage.input.text() != before { @reflow() }
+}
+
+fn on_one_line(text: Str) -> Text {
+  text.replace("\r\n", " ").replace("\r", " ").replace("\n", " ").replace("\t", " ")
+}
+
+// Brings the track up to date with the passage.
+fn Editor.reflow(edit self) {
+  var changed = copy @passage.original.value
+  (from, to) = (@passage.from, @passage.to)
+  if Wording.of(@passage.input.text()) is some(said) {
+    @passage.parts = rewrite_to_fit(edit changed, from, to, said, @limits.width)
+  } else {
+    @passage.parts = []
+
+    // With no caption left, there would be nowhere to type.
+    if to - from < changed.size() { changed.remove(from, to) }
+  }
+
+  @track = Frozen.of(changed)
+}
+
+// Returns the parts that the text became. It stays whole if there's too little time to share.
+fn rewrite_to_fit(
+  edit changed: Track,
+  from: Size,
+  to: Size,
+  said: Wording,
+  width: breaks.Width,
+) -> List<Wording> {
+  parts = breaks.parts(said, width)
+  if changed.rewrite(from, to, parts) { return parts }
+  if not changed.rewrite(from, to, [said]) { panic("a single part gets all of the time") }
+  [said]
+}
