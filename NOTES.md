@@ -29,3 +29,5 @@
 - A text that needs more than two lines is split near punctuation, on opening too. If a part would get
   less than a millisecond, it stays whole, on two lines that are marked too wide.
 - Erasing all of a caption's text removes it and leaves silence. The only caption keeps its text.
+- A split's shares leave out the space that it replaces. A join takes in any silence between the two
+  captions, and if the text then needs more than two lines, it's split afresh.

@@ -1,8 +1,8 @@
 // Editing a track as flowing text.
 //
-// The text that's being typed is a *passage*, which stands in for a caption of the track as it was
-// when the cursor arrived. Each key rewrites that track afresh. So a passage splits as it grows and
-// joins up again as it shrinks, and rounding never adds up.
+// The text that's being typed is a *passage*, which stands in for one or two captions of the track
+// as it was when the cursor arrived. Each key rewrites that track afresh. So a passage splits as it
+// grows and joins up again as it shrinks, and rounding never adds up.
 import extra/tui
 import ./breaks
 import ./limits { Limits }
@@ -14,6 +14,12 @@ pub data Place { at: Size, offset: Size }
 
 // An offset that's at the end of any text.
 pub const text_end = Size.largest()
+
+// Why a command did nothing.
+pub table Refusal  | message: Str {
+  nothing_to_split | "To split a caption, put the cursor between two of its words."
+  no_time_to_split | "This caption has too little time to share."
+}
 
 // `input` replaces the captions in from..to of `original`, and has become `parts`.
 type Passage {
@@ -104,6 +110,46 @@ pub fn Editor.move_right(edit self) {
   }
 
   @enter(:key(:right, :plain))
+}
+
+// Deletes the character before the cursor, or at the start of a caption joins it to the one before.
+pub fn Editor.delete_left(edit self) {
+  if not @passage.input.before_cursor.is_empty() { return @enter(:key(:backspace, :plain)) }
+  if @passage.parts.is_empty() { return @move_left() }
+  if @passage.from > 0 { @join(@passage.from - 1) }
+}
+
+// Deletes the character after the cursor, or at the end of a caption joins the next one to it.
+pub fn Editor.delete_right(edit self) {
+  if not @passage.input.after_cursor.is_empty() { return @enter(:key(:delete, :plain)) }
+  if @passage.parts.is_empty() { return @move_right() }
+  (_, next) = @passage_range()
+  if next < @track.size() { @join(next - 1) }
+}
+
+// Makes a passage of the caption at `first` and the one after it, with the cursor where they meet.
+fn Editor.join(edit self, first: Size) {
+  @go_to(Place { at: first, offset: text_end })
+  @passage.to += 1
+  before = @track.captions[first].wording.text
+  @passage.input = tui.Editor.with_text("{before} {@track.captions[first + 1].wording.text}", [])
+  @passage.input.set_cursor(before.size + 1)
+  @reflow()
+}
+
+// Starts a new caption at the cursor.
+pub fn Editor.split(edit self) {
+  before = Wording.of(@passage.input.before_cursor) else fail Refusal.nothing_to_split
+  after = Wording.of(@passage.input.after_cursor) else fail Refusal.nothing_to_split
+  first_parts = breaks.parts(before, @limits.width)
+  (from, to) = @passage_range()
+  var changed = copy @track.value
+  if not changed.rewrite(from, to, first_parts + breaks.parts(after, @limits.width)) {
+    fail Refusal.no_time_to_split
+  }
+
+  @track = Frozen.of(changed)
+  @go_to(Place { at: from + first_parts.size, offset: 0 })
 }
 
 // Applies a letter, a paste or one of a text field's usual keys to the passage.

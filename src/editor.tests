@@ -77,3 +77,63 @@ test "the search for a fast caption goes round" {
   var calm = editor_of([three[0]])
   expect not calm.go_to_too_fast()
 }
+
+test "a split shares the time at the cursor, and keeps the outer start and end" {
+  var editor = editor_of(three)
+  editor.go_to(Place { at: 1, offset: each(5, 6) })
+  editor.split()
+  expect editor.rows() == [three[0], (1500, 2000, "Three"), (2000, 2500, "four."), three[2]]
+  expect editor.place() == Place { at: 2, offset: 0 }
+}
+
+test "a split at the cursor overrides the one that the editor chose" {
+  var editor = editor_of([three[0]])
+  editor.type_text(" And on we go again")
+  for _ in 0..11 { editor.move_left() }
+  editor.split()
+  expect editor.rows() == [(0, 576, "One two. And on"), (576, 1000, "we go again")]
+}
+
+test "a split needs words and time on both sides" {
+  var editor = editor_of([(0, 1, "One two.")])
+  editor.go_to(Place { at: 0, offset: each(0, text_end) })
+  expect editor.split() fails :nothing_to_split
+  editor.go_to(Place { at: 0, offset: 3 })
+  expect editor.split() fails :no_time_to_split
+  expect editor.rows() == [(0, 1, "One two.")]
+}
+
+test "deleting across the end of a caption joins it to its neighbor" {
+  var editor = editor_of(three)
+  if each(true, false) {
+    editor.delete_right()
+  } else {
+    editor.move_right()
+    editor.delete_left()
+  }
+
+  expect editor.rows() == [(0, 2500, "One two. Three four."), three[2]]
+  expect editor.input().after_cursor == "Three four."
+}
+
+test "a join that's too long is split again, at a better place" {
+  var editor = editor_of([(0, 1000, "One two three. Go"), (1000, 2000, "on we go again")])
+  editor.delete_right()
+  expect editor.rows() == [(0, 903, "One two three."), (903, 2000, "Go on we go again")]
+}
+
+test "there's nothing to join before the first caption or after the last" {
+  var editor = editor_of([three[0]])
+  editor.delete_right()
+  editor.go_to(Place { at: 0, offset: 0 })
+  editor.delete_left()
+  expect editor.rows() == [three[0]]
+}
+
+test "deleting past an erased caption doesn't stretch its neighbor" {
+  var editor = editor_of(three)
+  editor.move_by(1)
+  editor.erase()
+  if each(true, false) { editor.delete_left() } else { editor.delete_right() }
+  expect editor.rows() == [three[0], three[2]] and editor.current() is not none
+}

@@ -7,11 +7,19 @@ const captions_per_page = 10
 
 // Returns false for a key that's left to the terminal library.
 pub fn handle(edit app: App, event: tui.Event) -> Bool {
+  if event is :key(:char('c'), :ctrl) { return false }
   app.notice.clear()
+  run_command(edit app, event) catch refusal { app.notice = refusal.message }
+  true
+}
+
+fn run_command(edit app: App, event: tui.Event) {
   edit editor = app.editor
   match event {
-    :key(:char('c'), :ctrl) => return false
     :key(:char('q'), :ctrl) => ui.quit()
+    :key(:enter, :plain) => editor.split()
+    :key(:backspace, :plain) | :key(:char('h'), :ctrl) => editor.delete_left()
+    :key(:delete, :plain) => editor.delete_right()
     :key(:left, :plain) => editor.move_left()
     :key(:right, :plain) => editor.move_right()
     :key(:up, _) | :key(:char('p'), :ctrl) => editor.move_by(-1)
@@ -23,6 +31,4 @@ pub fn handle(edit app: App, event: tui.Event) -> Bool {
     :key(:tab, :plain) => if not editor.go_to_too_fast() { app.notice = "No caption is too fast." }
     else => editor.enter(event)
   }
-
-  true
 }

@@ -9,7 +9,12 @@ import ./timeline
 const input_rows = 2
 
 const key_hints: List<List<(Text, Text)>> = [
-  [("↑↓", "move"), ("Tab", "next too fast")],
+  [
+    ("↑↓", "move"),
+    ("Tab", "next too fast"),
+    ("Enter", "split"),
+    ("Backspace/Del", "at an end: join"),
+  ],
   [("^Q", "quit")],
 ]
 

@@ -45,3 +45,11 @@ test "Tab goes to the caption that's too fast" {
   expect screen_after(edit app, "\t").contains("Caption 2")
   expect screen_after(edit app, "\x15Tides.\t").contains("No caption is too fast.")
 }
+
+test "Enter splits, Backspace joins, and a refusal is explained" {
+  var app = lecture()
+  expect screen_after(edit app, "\r").contains("put the cursor between")
+  expect screen_after(edit app, "\x1bb\r").contains("4 captions")
+  expect screen_after(edit app, "\x7f").contains("Good morning, everyone.")
+  expect app.editor.track == lecture().editor.track
+}
