@@ -31,3 +31,4 @@
 - Erasing all of a caption's text removes it and leaves silence. The only caption keeps its text.
 - A split's shares leave out the space that it replaces. A join takes in any silence between the two
   captions, and if the text then needs more than two lines, it's split afresh.
+- All the typing in one visit to a caption is one step to undo.

@@ -19,19 +19,18 @@ pub const text_end = Size.largest()
 pub table Refusal  | message: Str {
   nothing_to_split | "To split a caption, put the cursor between two of its words."
   no_time_to_split | "This caption has too little time to share."
+  nothing_to_undo  | "There's nothing to undo."
+  nothing_to_redo  | "There's nothing to redo."
 }
+
+type Version { track: Frozen<Track>, place: Place }
 
 // `input` replaces the captions in from..to of `original`, and has become `parts`.
-type Passage {
-  original: Frozen<Track>,
-  from: Size,
-  to: Size,
-  input: tui.Editor,
-  parts: List<Wording>,
-}
+type Passage { original: Version, from: Size, to: Size, input: tui.Editor, parts: List<Wording> }
 
-fn Passage.new(take original: Frozen<Track>, place: Place) -> Passage {
-  said = original.captions[place.at].wording
+fn Passage.new(take original: Version) -> Passage {
+  place = original.place
+  said = original.track.captions[place.at].wording
   var input = tui.Editor.with_text(said.text, [])
   input.set_cursor(min(place.offset, said.text.size))
   Passage { parts: [said], original, from: place.at, to: place.at + 1, input }
@@ -39,13 +38,19 @@ fn Passage.new(take original: Frozen<Track>, place: Place) -> Passage {
 
 // `track` includes whatever has been typed, and is never empty. It's Frozen because the whole state
 // is copied for each key.
-pub type Editor { pub readonly track: Frozen<Track>, pub readonly limits: Limits, passage: Passage }
+pub type Editor {
+  pub readonly track: Frozen<Track>,
+  pub readonly limits: Limits,
+  passage: Passage,
+  past: List<Version> = [],
+  undone: List<Version> = [],
+}
 
 pub fn Editor.new(take opened: Track, limits: Limits) -> Editor {
   require opened.size() > 0
 
-  shared = Frozen.of(opened)
-  Editor { track: shared, limits, passage: Passage(shared, Place { at: 0, offset: text_end }) }
+  first = Version { track: Frozen.of(opened), place: Place { at: 0, offset: text_end } }
+  Editor { track: first.track, limits, passage: Passage(first) }
 }
 
 pub fn Editor.input(self) -> read tui.Editor { @passage.input }
@@ -79,7 +84,42 @@ pub fn Editor.current(self) -> Size? {
   if @passage.parts.is_empty() { none } else { @place().at }
 }
 
-pub fn Editor.go_to(edit self, place: Place) { @passage = Passage(@track, place) }
+// Ends the passage, whose changes become one step to undo, and begins another.
+pub fn Editor.go_to(edit self, place: Place) {
+  if @track != @passage.original.track { @remember(@passage.original) }
+  @restore(Version { track: @track, place })
+}
+
+fn Editor.remember(edit self, take version: Version) {
+  @past.push(version)
+  @undone.clear()
+}
+
+fn Editor.restore(edit self, take version: Version) {
+  @track = version.track
+  @passage = Passage(version)
+}
+
+// Takes the result of a command as a step of its own to undo.
+fn Editor.commit(edit self, take changed: Track, place: Place) {
+  @go_to(@place())
+  @remember(@passage.original)
+  @restore(Version { track: Frozen.of(changed), place })
+}
+
+pub fn Editor.undo(edit self) {
+  @go_to(@place())
+  version = @past.pop() else fail Refusal.nothing_to_undo
+  @undone.push(@passage.original)
+  @restore(version)
+}
+
+pub fn Editor.redo(edit self) {
+  @go_to(@place())
+  version = @undone.pop() else fail Refusal.nothing_to_redo
+  @past.push(@passage.original)
+  @restore(version)
+}
 
 // Moves to the end of a later or an earlier caption, and stops at the last or the first.
 pub fn Editor.move_by(edit self, captions: Int) {
@@ -148,8 +188,7 @@ pub fn Editor.split(edit self) {
     fail Refusal.no_time_to_split
   }
 
-  @track = Frozen.of(changed)
-  @go_to(Place { at: from + first_parts.size, offset: 0 })
+  @commit(changed, Place { at: from + first_parts.size, offset: 0 })
 }
 
 // Applies a letter, a paste or one of a text field's usual keys to the passage.
@@ -171,7 +210,7 @@ fn on_one_line(text: Str) -> Text {
 
 // Brings the track up to date with the passage.
 fn Editor.reflow(edit self) {
-  var changed = copy @passage.original.value
+  var changed = copy @passage.original.track.value
   (from, to) = (@passage.from, @passage.to)
   if Wording.of(@passage.input.text()) is some(said) {
     @passage.parts = rewrite_to_fit(edit changed, from, to, said, @limits.width)

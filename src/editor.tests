@@ -137,3 +137,45 @@ test "deleting past an erased caption doesn't stretch its neighbor" {
   if each(true, false) { editor.delete_left() } else { editor.delete_right() }
   expect editor.rows() == [three[0], three[2]] and editor.current() is not none
 }
+
+test "typing, a split and a join are each a step to undo and redo" {
+  var editor = editor_of(three), steps: List<List<Row>> = [three]
+  editor.type_text(" Go")
+  steps.push(editor.rows())
+  for _ in 0..2 { editor.move_left() }
+  editor.split()
+  steps.push(editor.rows())
+  editor.move_by(1)
+  editor.delete_right()
+  steps.push(editor.rows())
+
+  for at in reverse 0..3 {
+    editor.undo()
+    expect editor.rows() == steps[at]
+  }
+
+  expect editor.undo() fails :nothing_to_undo
+  for at in 1..=3 {
+    editor.redo()
+    expect editor.rows() == steps[at]
+  }
+
+  expect editor.redo() fails :nothing_to_redo
+}
+
+test "undo brings back an erased caption, and goes to it" {
+  var editor = editor_of(three)
+  editor.erase()
+  editor.move_by(2)
+  editor.undo()
+  expect editor.rows() == three and editor.current() == 0
+}
+
+test "typing after an undo leaves nothing to redo" {
+  var editor = editor_of(three)
+  editor.type_text("!")
+  editor.undo()
+  editor.type_text("?")
+  expect editor.redo() fails :nothing_to_redo
+  expect editor.rows()[0].2 == "One two.?"
+}

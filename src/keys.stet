@@ -17,6 +17,8 @@ fn run_command(edit app: App, event: tui.Event) {
   edit editor = app.editor
   match event {
     :key(:char('q'), :ctrl) => ui.quit()
+    :key(:char('z') | :char('_'), :ctrl) => editor.undo()
+    :key(:char('y'), :ctrl) => editor.redo()
     :key(:enter, :plain) => editor.split()
     :key(:backspace, :plain) | :key(:char('h'), :ctrl) => editor.delete_left()
     :key(:delete, :plain) => editor.delete_right()

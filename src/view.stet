@@ -15,7 +15,7 @@ const key_hints: List<List<(Text, Text)>> = [
     ("Enter", "split"),
     ("Backspace/Del", "at an end: join"),
   ],
-  [("^Q", "quit")],
+  [("^Z", "undo"), ("^Y", "redo"), ("^Q", "quit")],
 ]
 
 // This runs again after every key, so change the state only inside a handler.

@@ -53,3 +53,9 @@ test "Enter splits, Backspace joins, and a refusal is explained" {
   expect screen_after(edit app, "\x7f").contains("Good morning, everyone.")
   expect app.editor.track == lecture().editor.track
 }
+
+test "Ctrl-Z undoes, and Ctrl-Y redoes" {
+  var app = lecture()
+  expect not screen_after(edit app, " Hi.\x1a").contains("Hi.")
+  expect screen_after(edit app, "\x19").contains("everyone. Hi.")
+}
