@@ -32,3 +32,6 @@
 - A split's shares leave out the space that it replaces. A join takes in any silence between the two
   captions, and if the text then needs more than two lines, it's split afresh.
 - All the typing in one visit to a caption is one step to undo.
+- A save replaces the file, numbered from 1, with LF line endings, no byte-order mark and no screen
+  positions. It asks first if something else has changed the file. In a line of text that could be
+  taken for times, `-->` is saved as `→`.

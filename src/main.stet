@@ -9,10 +9,7 @@ import extra/term_ui as ui
 import ./app { App }
 import ./breaks { Width }
 import ./caption { Speed }
-import ./editor { Editor }
 import ./limits { Limits }
-import ./repair
-import ./srt
 import ./view
 
 // Edits the captions in FILE, which is a SubRip (.srt) file.
@@ -44,17 +41,8 @@ fn run_on_screen(edit app: App) -> ui.Ending {
 
 fn main() -> u8 {
   options = cli.read<Options>("captions") catch e { return cli.report(e) }
-  text = io.read_text(options.file.path()) catch e { return io.report(1, "captions: {e}") }
-  cues = srt.parse(text) catch e {
-    return io.report(1, "captions: line {e.line_number}: {e.problem.message}")
-  }
-
-  (track, repairs) = repair.to_track(cues, options.width)
-  if track.size() == 0 { return io.report(1, "captions: the file has no captions") }
-
   limits = Limits { speed: options.speed, width: options.width }
-  var app = App { editor: Editor(track, limits), notice: repairs.summary() }
-
+  var app = App.open(options.file.path(), limits) catch e { return io.report(1, "captions: {e}") }
   ending = run_on_screen(edit app) catch e {
     return io.report(1, "captions: can't use the terminal: {e}")
   }

@@ -44,6 +44,53 @@ test "it shows the captions until Ctrl-Q" with scenarios {
   })
 }
 
+test "Ctrl-S saves" with scenarios {
+  with_talk(() => {
+    program = open("talk.srt")
+    press(program, " Hi.", "unsaved")
+    press(program, "\x13", "Saved")
+    expect not screen(program).contains("unsaved")
+    expect scenarios.read_file("talk.srt") == talk.replace("everyone.", "everyone. Hi.") + "\n"
+  })
+}
+
+test "quitting asks about unsaved changes, and letters don't answer" with scenarios {
+  with_talk(() => {
+    program = open("talk.srt")
+    press(program, " Hi.{each("\x11", "\x03")}", "Save your changes?")
+    program.type_text("dsyn\r")
+    expect program.wait_for_exit(1s) is none
+
+    saves = each(true, false)
+    program.type_text(if saves { "\x13" } else { "\x04" })
+    expect program.wait_for_exit(1s) == 0
+    expect scenarios.read_file("talk.srt")?.contains("Hi.") == saves
+  })
+}
+
+test "a save that fails says so, and doesn't quit" with scenarios {
+  with_talk(() => {
+    program = open("talk.srt")
+    scenarios.main_host().edit_disk((edit disk) => disk.free_bytes = 0)
+    press(program, " Hi.\x11\x13", "Not saved")
+    expect program.wait_for_exit(1s) is none and scenarios.read_file("talk.srt") == talk
+  })
+}
+
+test "of two editors that save at once, one has to ask before it overwrites" with scenarios {
+  with_talk(() => {
+    programs = [open("talk.srt"), open("talk.srt")]
+    for at, program in programs { program.type_text(" Editor {at}.\x13") }
+    expect becomes_true(5s, () => programs.any(each => screen(each).contains("has changed")))
+    late = if screen(programs[0]).contains("has changed") { 0 } else { 1 }
+    press(programs[1 - late], "", "Saved")
+    expect scenarios.read_file("talk.srt")?.contains("Editor {1 - late}.") == true
+
+    press(programs[late], "\x0f", "Saved")
+    expect scenarios.read_file("talk.srt")?.contains("Editor {late}.") == true
+  })
+}
+
 test "the limits are options" with scenarios {
   with_talk(() => {
     expect screen(open("talk.srt")).contains("1 too fast")

@@ -48,3 +48,20 @@ fn parse_times(line: Str) -> Cue {
   if end < start { fail Problem.ends_too_early }
   Cue { start, end, text: "" }
 }
+
+// Numbers the cues from 1. No line of their text may be blank.
+pub fn format(cues: [Cue]) -> Text {
+  var text = ""
+  for at, cue in cues {
+    text.add("{at + 1}\n{timecode.format(cue.start)} --> {timecode.format(cue.end)}\n")
+
+    // The format has no escapes, and a line that looks like times would start a new cue.
+    for line in cue.text.split('\n') {
+      text.add(if looks_like_times(line) { "{line.replace("-->", "→")}\n" } else { "{line}\n" })
+    }
+
+    text.add("\n")
+  }
+
+  text
+}

@@ -2,6 +2,7 @@
 import extra/term_ui as ui
 import extra/tui { Frame, Style }
 import ./app { App }
+import ./dialogs
 import ./editor { Editor }
 import ./keys
 import ./timeline
@@ -15,21 +16,31 @@ const key_hints: List<List<(Text, Text)>> = [
     ("Enter", "split"),
     ("Backspace/Del", "at an end: join"),
   ],
-  [("^Z", "undo"), ("^Y", "redo"), ("^Q", "quit")],
+  [("^Z", "undo"), ("^Y", "redo"), ("^S", "save"), ("^Q", "quit")],
 ]
 
 // This runs again after every key, so change the state only inside a handler.
 pub fn show(edit app: App) {
-  ui.intercept_keys(event => keys.handle(edit app, event))
+  if app.dialog is none {
+    ui.intercept_keys(event => {
+      keys.handle(edit app, event)
+      true
+    })
+  }
 
-  title_bar(app.editor)
+  title_bar(app)
   ui.canvas((edit frame) => timeline.draw(edit frame, app.editor))
   ui.panel(passage_title(app.editor), padding: (1, 0), () => {
-    ui.canvas(height: :fixed(input_rows), (edit frame) => draw_input(edit frame, app.editor))
+    ui.canvas(height: :fixed(input_rows), (edit frame) => {
+      draw_input(edit frame, app.editor, has_cursor: app.dialog is none)
+    })
   })
 
-  ui.label(" {app.notice}", style: Style { color: :yellow })
+  ui.row(padding: (1, 0), () => ui.text(app.notice, style: Style { color: :yellow }, width: :fill))
   for hints in key_hints { hint_line(hints) }
+
+  dialogs.show(edit app)
+  if app.has_quit { ui.quit() }
 }
 
 fn passage_title(editor: Editor) -> Text {
@@ -41,10 +52,10 @@ fn passage_title(editor: Editor) -> Text {
   }
 }
 
-fn draw_input(edit frame: Frame, editor: Editor) {
+fn draw_input(edit frame: Frame, editor: Editor, has_cursor: Bool) {
   (rows, cursor) = editor.input().visible_rows(frame.columns, frame.rows)
   for row, runs in rows { frame.put_row(0, row, runs) }
-  frame.cursor = cursor
+  if has_cursor { frame.cursor = cursor }
 }
 
 fn hint_line(hints: [(Text, Text)]) {
@@ -57,13 +68,15 @@ fn hint_line(hints: [(Text, Text)]) {
   ui.styled_text(runs, wraps: false)
 }
 
-fn title_bar(editor: Editor) {
-  too_fast = editor.track.too_fast(editor.limits.speed).size
-  total = editor.track.size().with_noun("caption", "captions")
+fn title_bar(app: App) {
+  speed = app.editor.limits.speed
+  too_fast = app.editor.track.too_fast(speed).size
+  total = app.editor.track.size().with_noun("caption", "captions")
   count = if too_fast == 0 { "none" } else { "{too_fast}" }
-  ui.label(
-    "{total}, {count} too fast (over {editor.limits.speed} cps) ",
-    style: Style { reverse: true },
-    align: :right,
-  )
+  state = if app.has_unsaved_changes() { "unsaved · " } else { "" }
+  style = Style { reverse: true }
+  ui.row(gap: 1, padding: (1, 0), style: style, () => {
+    ui.label(app.file.name(), style: style, width: :fill)
+    ui.label("{state}{total}, {count} too fast (over {speed} cps)", style: style)
+  })
 }

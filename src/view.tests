@@ -1,14 +1,22 @@
 // A Session runs the view with no terminal.
-import ./helpers { track_of }
+import system { FakeDisk }
 import ./limits { Limits }
 
+with Fs, Disk, FileInfo, FileControl = FakeDisk.new()
+
 fn lecture() -> App {
-  opened = track_of([
-    (1000, 3000, "Good morning, everyone."),
-    (3500, 4500, "Today we look at the tides, and at why there are two."),
-    (4500, 9000, "Antidisestablishmentarianistically-speaking-of-course"),
-  ])
-  App { editor: Editor(opened, Limits {}) }
+  Fs.write_file(
+    "tides.srt",
+    """
+      00:00:01,000 --> 00:00:03,000
+      Good morning, everyone.
+      00:00:03,500 --> 00:00:04,500
+      Today we look at the tides, and at why there are two.
+      00:00:04,500 --> 00:00:09,000
+      Antidisestablishmentarianistically-speaking-of-course
+      """,
+  )
+  App.open("tides.srt", Limits {})
 }
 
 // Returns the text on the screen after these keys are typed.
