@@ -1,10 +1,11 @@
 // The state of the interface, and the commands that concern the whole file.
 import ./editor { Editor }
 import ./limits { Limits }
+import ./report
 import ./storage { CaptionFile }
 import ./track { Track }
 
-pub type Dialog = confirm_quit | confirm_overwrite(then_quits: Bool)
+pub type Dialog = confirm_quit | confirm_overwrite(then_quits: Bool) | too_fast(selected: Size)
 
 pub data App {
   editor: Editor,
@@ -14,6 +15,7 @@ pub data App {
   // This is shown until the next key.
   notice: Text,
   dialog: Dialog? = none,
+  has_saved: Bool = false,
   has_quit: Bool = false,
 }
 
@@ -38,6 +40,18 @@ pub fn App.save(edit self, then_quits: Bool = false, overwrites: Bool = false) {
   }
 
   @saved = @editor.track
-  @notice = "Saved."
+  @has_saved = true
   @has_quit = then_quits
+  @list_too_fast()
+  @notice = "Saved. {@notice}"
+}
+
+pub fn App.list_too_fast(edit self) {
+  limit = @editor.limits.speed
+  if @editor.track.too_fast(limit).is_empty() {
+    @notice = report.heading(0, limit)
+  } else {
+    @notice.clear()
+    @dialog = :too_fast(0)
+  }
 }

@@ -2,12 +2,15 @@
 // may still be typing when a box opens.
 import extra/term_ui as ui
 import ./app { App }
+import ./editor { Place, text_end }
+import ./report
 
 pub fn show(edit app: App) {
   dialog = app.dialog else return
   match dialog {
     :confirm_quit => confirm_quit(edit app)
     :confirm_overwrite(then_quits) => confirm_overwrite(edit app, then_quits)
+    :too_fast(selected) => too_fast(edit app, selected)
   }
 }
 
@@ -28,6 +31,28 @@ fn confirm_overwrite(edit app: App, then_quits: Bool) {
     }
 
     if ui.is_pressed(:escape, help: "go back") { app.dialog = none }
+    ui.key_help()
+  })
+}
+
+fn too_fast(edit app: App, selected: Size) {
+  listed = app.editor.track
+  limit = app.editor.limits.speed
+  found = listed.too_fast(limit)
+  ui.dialog("too fast", report.heading(found.size, limit), width: :percent(95), gap: 1, () => {
+    chosen = ui.list("captions", found.size, selected, height: :at_most(10), row => {
+      ui.label(report.entry(listed, found[row]))
+    })
+
+    app.dialog = :too_fast(chosen)
+
+    if ui.is_pressed(:enter, help: "go to the caption") {
+      app.editor.go_to(Place { at: found[chosen], offset: text_end })
+      app.dialog = none
+    }
+
+    if ui.is_pressed(:escape, help: "close") { app.dialog = none }
+    if ui.is_pressed(:char('q'), mods: :ctrl, help: "quit") { app.ask_to_quit() }
     ui.key_help()
   })
 }

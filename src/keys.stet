@@ -13,6 +13,7 @@ fn run_command(edit app: App, event: tui.Event) {
   match event {
     :key(:char('q') | :char('c'), :ctrl) => app.ask_to_quit()
     :key(:char('s'), :ctrl) => app.save()
+    :key(:char('r'), :ctrl) => app.list_too_fast()
     :key(:char('z') | :char('_'), :ctrl) => app.editor.undo()
     :key(:char('y'), :ctrl) => app.editor.redo()
     :key(:enter, :plain) => app.editor.split()

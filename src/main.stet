@@ -10,6 +10,7 @@ import ./app { App }
 import ./breaks { Width }
 import ./caption { Speed }
 import ./limits { Limits }
+import ./report
 import ./view
 
 // Edits the captions in FILE, which is a SubRip (.srt) file.
@@ -45,6 +46,11 @@ fn main() -> u8 {
   var app = App.open(options.file.path(), limits) catch e { return io.report(1, "captions: {e}") }
   ending = run_on_screen(edit app) catch e {
     return io.report(1, "captions: can't use the terminal: {e}")
+  }
+
+  // This stays in the terminal after the screen has gone.
+  if app.has_saved {
+    for line in report.lines(app.saved, limits.speed) { Console.print(line) }
   }
 
   match ending {

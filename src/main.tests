@@ -44,13 +44,20 @@ test "it shows the captions until Ctrl-Q" with scenarios {
   })
 }
 
-test "Ctrl-S saves" with scenarios {
+test "Ctrl-S saves, and lists what's still too fast" with scenarios {
   with_talk(() => {
     program = open("talk.srt")
     press(program, " Hi.", "unsaved")
     press(program, "\x13", "Saved")
     expect not screen(program).contains("unsaved")
     expect scenarios.read_file("talk.srt") == talk.replace("everyone.", "everyone. Hi.") + "\n"
+
+    entry = "2  00:00:03,000  27.0 cps  Today we look at the tides."
+    expect screen(program).contains(entry)
+    program.type_text("\x11")
+    expect program.wait_for_exit(1s) == 0
+    expect screen(program).contains("1 caption is still too fast")
+      and screen(program).contains(entry)
   })
 }
 

@@ -16,7 +16,7 @@ const key_hints: List<List<(Text, Text)>> = [
     ("Enter", "split"),
     ("Backspace/Del", "at an end: join"),
   ],
-  [("^Z", "undo"), ("^Y", "redo"), ("^S", "save"), ("^Q", "quit")],
+  [("^Z", "undo"), ("^Y", "redo"), ("^R", "list"), ("^S", "save"), ("^Q", "quit")],
 ]
 
 // This runs again after every key, so change the state only inside a handler.

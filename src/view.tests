@@ -67,3 +67,15 @@ test "Ctrl-Z undoes, and Ctrl-Y redoes" {
   expect not screen_after(edit app, " Hi.\x1a").contains("Hi.")
   expect screen_after(edit app, "\x19").contains("everyone. Hi.")
 }
+
+test "Ctrl-R lists the captions that are too fast, and Enter goes to one" {
+  var app = lecture()
+  expect screen_after(edit app, " It is good to see you.\x12").contains("2 captions are still")
+  expect screen_after(edit app, "\x1b[B\r").contains("Caption 2") and app.dialog is none
+}
+
+test "a save with nothing too fast just says so" {
+  var app = lecture()
+  expect screen_after(edit app, "\t\x15Tides.\x13").contains("Saved. No caption is too fast")
+  expect app.dialog is none
+}

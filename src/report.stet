@@ -1,0 +1,23 @@
+// The list of captions that are still too fast.
+import printf
+import ./caption { Speed }
+import ./timecode
+import ./track { Track }
+
+pub fn heading(count: Size, limit: Speed) -> Text {
+  if count == 0 { return "No caption is too fast (over {limit} cps)." }
+  "{count.with_noun("caption is", "captions are")} still too fast (over {limit} cps):"
+}
+
+// The text came from someone else's file, so it mustn't be able to control the terminal.
+pub fn entry(listed: Track, at: Size) -> Text {
+  shown = listed.captions[at]
+  number = "{at + 1}".pad_start(5)
+  text = printf.replace_control_chars(shown.wording.text)
+  "{number}  {timecode.format(shown.start)} {shown.speed_text().pad_start(5)} cps  {text}"
+}
+
+pub fn lines(listed: Track, limit: Speed) -> List<Text> {
+  found = listed.too_fast(limit)
+  [heading(found.size, limit)] + found.map(at => entry(listed, at))
+}
