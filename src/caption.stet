@@ -6,7 +6,8 @@ import ./wording { Wording }
 pub type Speed = Int where it >= 1
 
 // It's shown from `start` until just before `end`, so the next one may start at `end`.
-pub data Caption { start: Time, end: Time, wording: Wording } where start < end
+pub data Caption { start: Time, end: Time, wording: Wording, is_locked: Bool = false }
+  where start < end
 
 pub fn Caption.duration(self) -> Time { @end - @start }
 
@@ -50,7 +51,9 @@ pub fn Caption.divide(self, parts: [Wording]) -> List<Caption>? {
       and pieces[pieces.size - 1].end == @end
       and (every at in 1..pieces.size { pieces[at].start == pieces[at - 1].end })
       and every at in 0..pieces.size {
-        pieces[at].wording == parts[at] and has_fair_share(pieces[at], @duration(), all_text)
+        pieces[at].wording == parts[at]
+          and pieces[at].is_locked == @is_locked
+          and has_fair_share(pieces[at], @duration(), all_text)
       }
   }
 

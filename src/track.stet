@@ -20,6 +20,12 @@ pub fn Track.append(edit self, take added: Caption) {
   @captions.push(Frozen.of(added))
 }
 
+pub fn Track.silence_before(self, at: Size) -> Time {
+  require at < @captions.size
+
+  @captions[at].start - if at > 0 { @captions[at - 1].end } else { 0 }
+}
+
 // The silence after the last caption lasts as long as a file can say, since nothing tells us where
 // the recording ends.
 pub fn Track.silence_after(self, at: Size) -> Time {
@@ -64,6 +70,7 @@ pub fn Track.rewrite(edit self, from: Size, to: Size, parts: [Wording]) -> Bool 
   claim if result {
     every at in 0..parts.size {
       @captions[from + at].wording == parts[at]
+        and @captions[from + at].is_locked == (old @captions)[from].is_locked
         and has_fair_share(@captions[from + at], end - start, all_text)
     }
   }
@@ -80,4 +87,84 @@ pub fn Track.remove(edit self, from: Size, to: Size) {
   claim @captions == (old @captions)[..from] + (old @captions)[to..]
 
   @captions.remove_range(from, to)
+}
+
+pub fn Track.set_locked(edit self, at: Size, is_locked: Bool) {
+  require at < @captions.size
+
+  @captions[at] = Frozen.of(Caption { ..@captions[at].value, is_locked })
+}
+
+// The milliseconds that a caption can gain at its start and at its end. If `moves_neighbors` is
+// set, the caption on that side slides by as much, into the silence beyond it.
+pub data Loan { before: Time, after: Time, moves_neighbors: Bool }
+
+// Returns the time that `borrow` would take, or none if it would do nothing.
+//
+// Moving a neighbor takes it away from its speech. So that's a separate offer, which is only made
+// once the caption's own silences are used up. Time after comes first, since a caption that lingers
+// is less distracting than one that comes early.
+pub fn Track.offer(self, at: Size, limit: Speed) -> Loan? {
+  require at < @captions.size
+
+  if @captions[at].is_locked { return none }
+  var room_before = @silence_before(at), room_after = @silence_after(at)
+  moves_neighbors = room_before == 0 and room_after == 0
+  if moves_neighbors {
+    if at > 0 and not @captions[at - 1].is_locked { room_before = @silence_before(at - 1) }
+    if at + 1 < @captions.size and not @captions[at + 1].is_locked {
+      room_after = @silence_after(at + 1)
+    }
+  }
+
+  needed = @captions[at].shortfall(limit)
+  after = min(needed, room_after)
+  before = min(needed - after, room_before)
+  if before + after == 0 { none } else { Loan { before, after, moves_neighbors } }
+}
+
+// Lengthens a caption that's too fast, as `offer` says.
+pub fn Track.borrow(edit self, at: Size, limit: Speed) {
+  require at < @captions.size
+  spec was = old @captions
+  claim @captions.size == was.size
+
+  // A locked caption never moves, and nor does any but this one and its two neighbors.
+  claim every other in 0..was.size {
+    if was[other].is_locked or other < at - 1 or other > at + 1 { @captions[other] == was[other] }
+  }
+
+  // No caption loses time, words or its lock, so none gets harder to read.
+  claim every other in 0..was.size {
+    @captions[other].wording == was[other].wording
+      and @captions[other].is_locked == was[other].is_locked
+      and (other == at or @captions[other].duration() == was[other].duration())
+  }
+
+  claim @captions[at].start <= was[at].start and was[at].end <= @captions[at].end
+
+  // It takes no more than it needs.
+  claim @captions[at].duration() <= was[at].duration() + was[at].shortfall(limit)
+
+  // If it has any silence beside it, it leaves its neighbors alone, and takes enough or all there
+  // is.
+  claim if not was[at].is_locked and old @silence_before(at) + old @silence_after(at) > 0 {
+    (every other in 0..was.size { other == at or @captions[other] == was[other] })
+      and (not @captions[at].is_too_fast(limit) or @silence_before(at) + @silence_after(at) == 0)
+  }
+
+  loan = @offer(at, limit) else return
+  if loan.moves_neighbors and loan.before > 0 {
+    @captions[at - 1] = moved(@captions[at - 1], -loan.before, -loan.before)
+  }
+
+  if loan.moves_neighbors and loan.after > 0 {
+    @captions[at + 1] = moved(@captions[at + 1], loan.after, loan.after)
+  }
+
+  @captions[at] = moved(@captions[at], -loan.before, loan.after)
+}
+
+fn moved(was: Caption, start_by: Int, end_by: Int) -> Frozen<Caption> {
+  Frozen.of(Caption { ..was, start: was.start + start_by, end: was.end + end_by })
 }
