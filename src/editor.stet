@@ -16,11 +16,14 @@ pub data Place { at: Size, offset: Size }
 pub const text_end = Size.largest()
 
 // Why a command did nothing.
-pub table Refusal  | message: Str {
-  nothing_to_split | "To split a caption, put the cursor between two of its words."
-  no_time_to_split | "This caption has too little time to share."
-  nothing_to_undo  | "There's nothing to undo."
-  nothing_to_redo  | "There's nothing to redo."
+pub table Refusal   | message: Str {
+  nothing_to_split  | "To split a caption, put the cursor between two of its words."
+  no_time_to_split  | "This caption has too little time to share."
+  no_caption        | "This caption has no text."
+  locked_join       | "A locked caption can't be joined, since that would change its times."
+  nothing_to_borrow | "There's no time to borrow here."
+  nothing_to_undo   | "There's nothing to undo."
+  nothing_to_redo   | "There's nothing to redo."
 }
 
 type Version { track: Frozen<Track>, place: Place }
@@ -169,6 +172,10 @@ pub fn Editor.delete_right(edit self) {
 
 // Makes a passage of the caption at `first` and the one after it, with the cursor where they meet.
 fn Editor.join(edit self, first: Size) {
+  if @track.captions[first].is_locked or @track.captions[first + 1].is_locked {
+    fail Refusal.locked_join
+  }
+
   @go_to(Place { at: first, offset: text_end })
   @passage.to += 1
   before = @track.captions[first].wording.text
@@ -189,6 +196,25 @@ pub fn Editor.split(edit self) {
   }
 
   @commit(changed, Place { at: from + first_parts.size, offset: 0 })
+}
+
+pub fn Editor.toggle_lock(edit self) {
+  at = @current() else fail Refusal.no_caption
+  var changed = copy @track.value
+  changed.set_locked(at, not changed.captions[at].is_locked)
+  @commit(changed, @place())
+}
+
+// Accepts the current caption's offer.
+pub fn Editor.borrow(edit self) {
+  at = @current() else fail Refusal.no_caption
+  if @track.offer(at, @limits.speed) is none { fail Refusal.nothing_to_borrow }
+  var changed = copy @track.value
+  changed.borrow(at, @limits.speed)
+
+  // A caption that was too brief to split may now have the time.
+  _ = rewrite_to_fit(edit changed, at, at + 1, @track.captions[at].wording, @limits.width)
+  @commit(changed, @place())
 }
 
 // Applies a letter, a paste or one of a text field's usual keys to the passage.

@@ -179,3 +179,22 @@ test "typing after an undo leaves nothing to redo" {
   expect editor.redo() fails :nothing_to_redo
   expect editor.rows()[0].2 == "One two.?"
 }
+
+test "a locked caption can be reworded and split, but not joined" {
+  var editor = editor_of(three)
+  editor.move_by(1)
+  editor.toggle_lock()
+  expect editor.delete_right() fails :locked_join
+  editor.type_text(" And on we go again")
+  expect editor.track.captions.map(each => each.is_locked) == [false, true, true, false]
+  editor.move_by(-9)
+  expect editor.delete_right() fails :locked_join
+}
+
+test "a caption that was too brief to split is split once it has borrowed" {
+  var editor = editor_of([(0, 1, "One two. And on we go again")])
+  editor.borrow()
+  expect editor.rows().map(row => row.2) == ["One two.", "And on we go again"]
+  editor.undo()
+  expect editor.rows() == [(0, 1, "One two. And on we go again")]
+}

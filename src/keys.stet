@@ -16,6 +16,8 @@ fn run_command(edit app: App, event: tui.Event) {
     :key(:char('r'), :ctrl) => app.list_too_fast()
     :key(:char('z') | :char('_'), :ctrl) => app.editor.undo()
     :key(:char('y'), :ctrl) => app.editor.redo()
+    :key(:char('t'), :ctrl) => app.editor.borrow()
+    :key(:char('l'), :ctrl) => app.editor.toggle_lock()
     :key(:enter, :plain) => app.editor.split()
     :key(:backspace, :plain) | :key(:char('h'), :ctrl) => app.editor.delete_left()
     :key(:delete, :plain) => app.editor.delete_right()

@@ -65,8 +65,12 @@ fn draw_caption(edit frame: Frame, row: Int, editor: Editor, at: Size) {
     frame.put(speed_column, row, "{speed_cell} cps", Style { color: :green })
   }
 
+  if caption.is_locked {
+    frame.put(speed_column, row + 1, "locked", Style { color: :yellow })
+  }
+
   if not breaks.fits(caption.wording, limits.width) {
-    frame.put(speed_column + 6, row + 1, "too wide", alarm)
+    frame.put(speed_column + 7, row + 1, "too wide", alarm)
   }
 
   for down, line in breaks.lines(caption.wording, limits.width) {

@@ -2,6 +2,7 @@
 import extra/term_ui as ui
 import extra/tui { Frame, Style }
 import ./app { App }
+import ./advice
 import ./dialogs
 import ./editor { Editor }
 import ./keys
@@ -16,7 +17,15 @@ const key_hints: List<List<(Text, Text)>> = [
     ("Enter", "split"),
     ("Backspace/Del", "at an end: join"),
   ],
-  [("^Z", "undo"), ("^Y", "redo"), ("^R", "list"), ("^S", "save"), ("^Q", "quit")],
+  [
+    ("^T", "borrow time"),
+    ("^L", "lock"),
+    ("^Z", "undo"),
+    ("^Y", "redo"),
+    ("^R", "list"),
+    ("^S", "save"),
+    ("^Q", "quit"),
+  ],
 ]
 
 // This runs again after every key, so change the state only inside a handler.
@@ -34,6 +43,8 @@ pub fn show(edit app: App) {
     ui.canvas(height: :fixed(input_rows), (edit frame) => {
       draw_input(edit frame, app.editor, has_cursor: app.dialog is none)
     })
+
+    ui.text(advice.about(app.editor), style: Style { color: :cyan })
   })
 
   ui.row(padding: (1, 0), () => ui.text(app.notice, style: Style { color: :yellow }, width: :fill))

@@ -37,7 +37,7 @@ test "the screen shows times, lines, speeds and silences" {
     ▌     2 00:00:03,500  53.0 too fast  Today we look at the tides,
     ▌       00:00:04,500                 and at why there are two.
           3 00:00:04,500  11.8 cps       Antidisestablishmentarianistically-speaking
-            00:00:09,000       too wide
+            00:00:09,000        too wide
     """
 }
 
@@ -78,4 +78,23 @@ test "a save with nothing too fast just says so" {
   var app = lecture()
   expect screen_after(edit app, "\t\x15Tides.\x13").contains("Saved. No caption is too fast")
   expect app.dialog is none
+}
+
+test "each offer says what it will do, and Ctrl-T does that" {
+  var app = lecture()
+  expect screen_after(edit app, "").contains("23 characters in 2.000 s: 11.5 cps.")
+  expect screen_after(edit app, "\t").contains("^T borrows silence, 0.500 s before: 35.4 cps.")
+  expect screen_after(edit app, "\x14").contains("^T moves #3 later by 1.618 s: 17.0 cps.")
+  shown = screen_after(edit app, "\x14")
+  expect shown.contains("none too fast") and shown.contains("3 00:00:06,118")
+  expect screen_after(edit app, "\x14").contains("There's no time to borrow here.")
+}
+
+test "Ctrl-L locks a caption, and the offer changes" {
+  var app = lecture()
+  shown = screen_after(edit app, "\t\x14\x1b[B\x0c\t")
+  expect shown.contains("00:00:09,000 locked too wide")
+  expect shown.contains("^T moves #1 earlier by 1.000 s: 21.2 cps.")
+  expect screen_after(edit app, "\x14").contains("no time to borrow. Cut 11 characters.")
+  expect screen_after(edit app, "\x0c").contains("Too fast, and locked.")
 }
