@@ -40,3 +40,5 @@
   The last caption can always borrow after itself, since the recording's length isn't known.
 - A locked caption can't borrow, be slid or be joined. It can be reworded, erased or split, and its
   parts are then locked.
+- Locks are saved as times in FILE.locks, and lock every caption that's shown during them. A save that
+  fails partway may leave extra locks, but loses none. If that file is damaged, FILE is refused.

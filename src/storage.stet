@@ -2,6 +2,7 @@
 import file_changes { Snapshot }
 import io
 import ./breaks { Width }
+import ./locks
 import ./repair { Repairs }
 import ./srt { Cue }
 import ./track { Track }
@@ -12,10 +13,12 @@ pub Unreadable is Shown {
   fn text(self) -> LogLine { @message }
 }
 
-// `contents` is what the file held when it was last read or saved.
-pub type CaptionFile { path: Path, contents: Frozen<Snapshot> }
+// The snapshots are what the file and its locks held when they were last read or saved.
+pub type CaptionFile { path: Path, contents: Frozen<Snapshot>, locks: Frozen<Snapshot> }
 
 pub fn CaptionFile.name(self) -> Text { "{@path.display()}" }
+
+fn locks_path(path: Path) -> Path { "{path}.locks" }
 
 pub fn open(path: Path, width: Width) -> (CaptionFile, Track, Repairs) {
   text = io.read_text(path) catch e { fail Unreadable { message: "{e}" } }
@@ -23,21 +26,54 @@ pub fn open(path: Path, width: Width) -> (CaptionFile, Track, Repairs) {
     fail Unreadable { message: "line {e.line_number}: {e.problem.message}" }
   }
 
-  (opened, repairs) = repair.to_track(cues, width)
-  if opened.size() == 0 { fail Unreadable { message: "the file has no captions" } }
-  (
-    CaptionFile { path, contents: Frozen.of(Snapshot { bytes: text.into_bytes() }) },
-    opened,
-    repairs,
-  )
+  (repaired, repairs) = repair.to_track(cues, width)
+  if repaired.size() == 0 { fail Unreadable { message: "the file has no captions" } }
+
+  var opened = repaired
+  saved_locks = read_locks(path, edit opened)
+  contents = Frozen.of(Snapshot { bytes: text.into_bytes() })
+  (CaptionFile { path, contents, locks: Frozen.of(saved_locks) }, opened, repairs)
+}
+
+fn read_locks(path: Path, edit opened: Track) -> Snapshot {
+  found = file_changes.snapshot(locks_path(path)) catch e { fail Unreadable { message: "{e}" } }
+  if found.bytes is some(bytes) {
+    locks.apply(edit opened, bytes.utf8_lossy()) catch e {
+      fail Unreadable { message: "line {e.line_number} of the .locks file: {e.problem.message}" }
+    }
+  }
+
+  found
 }
 
 // Fails with `changed` if something else has written to the file, unless `overwrites` is set.
 pub fn CaptionFile.save(edit self, saved: Track, width: Width, overwrites: Bool) {
+  if overwrites {
+    @contents = Frozen.of(file_changes.snapshot(@path))
+    @locks = Frozen.of(file_changes.snapshot(locks_path(@path)))
+  }
+
+  // The old locks and the new are both kept while the captions are replaced. So wherever this
+  // stops, the captions on the disk have their locks.
+  new_locks = locks.format(saved)
+  @save_locks(concat([new_locks, @locks.bytes else []]))
+
   bytes = to_srt(saved, width).into_bytes()
-  if overwrites { @contents = Frozen.of(file_changes.snapshot(@path)) }
   @contents.replace_if_unchanged(@path, bytes)
   @contents = Frozen.of(Snapshot { bytes })
+
+  @save_locks(new_locks.into_bytes())
+}
+
+// There's only a file of locks while there are some.
+fn CaptionFile.save_locks(edit self, take bytes: List<u8>) {
+  if not bytes.is_empty() {
+    @locks.replace_if_unchanged(locks_path(@path), bytes)
+    @locks = Frozen.of(Snapshot { bytes })
+  } else if @locks.bytes is not none {
+    @locks.remove_if_unchanged(locks_path(@path))
+    @locks = Frozen.of(Snapshot { bytes: none })
+  }
 }
 
 fn to_srt(saved: Track, width: Width) -> Text {

@@ -1,3 +1,4 @@
+import sim
 import system { FakeDisk }
 import ./helpers { Row, rows_of, track_of }
 
@@ -42,4 +43,58 @@ test "text that looks like times doesn't become a caption" {
   var file = opened_file(42)
   file.save(track_of([(0, 9, "00:00:05,000 --> 00:00:06,000")]), 42, false)
   expect rows_of(open("a.srt", 42).1) == [(0, 9, "00:00:05,000 → 00:00:06,000")]
+}
+
+fn locked(shown: Track) -> List<Bool> { shown.captions.map(each => each.is_locked) }
+
+fn locked_at(at: Size, rows: [Row]) -> Track {
+  var built = track_of(rows)
+  built.set_locked(at, true)
+  built
+}
+
+const touching: List<Row> = [(0, 100, "a"), (100, 200, "b c d"), (200, 300, "e")]
+
+test "locks are saved, and their file goes when the last one does" {
+  var file = opened_file(42)
+  file.save(locked_at(1, touching), 42, false)
+  expect Fs.files["a.srt.locks"] == "00:00:00,100 --> 00:00:00,200\n"
+  expect locked(open("a.srt", 42).1) == [false, true, false]
+  expect locked(open("a.srt", 1).1) == [false, true, true, false]
+
+  file.save(track_of(touching), 42, false)
+  expect not Fs.files.has("a.srt.locks")
+}
+
+test "locks that can't be read aren't ignored" {
+  _ = opened_file(42)
+  Fs.write_file("a.srt.locks", "nonsense")
+  expect open("a.srt", 42) fails Unreadable { .. }
+}
+
+test "one editor doesn't replace another's locks without asking" {
+  var first = opened_file(42)
+  first.save(track_of(touching), 42, false)
+  var second = open("a.srt", 42).0
+  first.save(locked_at(0, touching), 42, false)
+  expect second.save(locked_at(2, touching), 42, false) fails io.Error { reason: :changed, .. }
+  second.save(locked_at(2, touching), 42, true)
+  expect locked(open("a.srt", 42).1) == [false, false, true]
+}
+
+test "whatever fails in a save, the file is the old one or the new one, with its locks" {
+  later: List<Row> = [(1000, 1100, "f"), (1100, 1200, "g")]
+  var first = opened_file(42)
+  first.save(locked_at(1, touching), 42, false)
+
+  is_saved = simulate(() => sim.with_crashes(() => {
+    var file = open("a.srt", 42).0 catch _ { return false }
+    file.save(locked_at(0, later), 42, false) catch _ { return false }
+    true
+  }))
+
+  Disk.restart(Sim.below(9))
+
+  reopened = open("a.srt", 42).1
+  expect reopened == locked_at(0, later) or (not is_saved and reopened == locked_at(1, touching))
 }
