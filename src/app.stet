@@ -22,7 +22,12 @@ pub data App {
 pub fn App.open(path: Path, limits: Limits) -> App {
   (file, opened, repairs) = storage.open(path, limits.width)
   editor = Editor(opened, limits)
-  App { saved: editor.track, editor, file, notice: repairs.summary() }
+  var notice = repairs.summary()
+  if file.rescued_name() is some(name) {
+    notice = "Earlier work wasn't saved, and is in {name}. {notice}"
+  }
+
+  App { saved: editor.track, editor, file, notice }
 }
 
 pub fn App.has_unsaved_changes(self) -> Bool { @editor.track != @saved }

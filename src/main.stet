@@ -3,6 +3,7 @@
 // Edits the wording and timing of the captions in FILE, on the whole terminal.
 import cli
 import io
+import printf
 import screen_io { ScreenIo }
 import terminal
 import extra/term_ui as ui
@@ -11,6 +12,7 @@ import ./breaks { Width }
 import ./caption { Speed }
 import ./limits { Limits }
 import ./report
+import ./storage
 import ./view
 
 // Edits the captions in FILE, which is a SubRip (.srt) file.
@@ -40,13 +42,32 @@ fn run_on_screen(edit app: App) -> ui.Ending {
   ending
 }
 
+// The user hasn't said whether to keep her changes, so this neither drops them nor replaces her
+// file.
+fn rescue_unsaved(app: App) {
+  if not app.has_unsaved_changes() { return }
+  (unsaved, width) = (app.editor.track, app.editor.limits.width)
+  name = app.file.rescue(unsaved, width) catch e {
+    for line in storage.to_srt(unsaved, width).lines() {
+      Console.print(printf.replace_control_chars(line))
+    }
+
+    return Log.line("captions: can't save your changes, so they're printed above: {e}")
+  }
+
+  Log.line("captions: your unsaved changes are in {name}")
+}
+
 fn main() -> u8 {
   options = cli.read<Options>("captions") catch e { return cli.report(e) }
   limits = Limits { speed: options.speed, width: options.width }
   var app = App.open(options.file.path(), limits) catch e { return io.report(1, "captions: {e}") }
   ending = run_on_screen(edit app) catch e {
+    rescue_unsaved(app)
     return io.report(1, "captions: can't use the terminal: {e}")
   }
+
+  if ending is :interrupted { rescue_unsaved(app) }
 
   // This stays in the terminal after the screen has gone.
   if app.has_saved {

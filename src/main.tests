@@ -98,6 +98,35 @@ test "of two editors that save at once, one has to ask before it overwrites" wit
   })
 }
 
+test "unsaved work outlasts a closed terminal or a signal, and replaces nothing" with scenarios {
+  with_talk(() => {
+    for number in 1..=2 {
+      program = open("talk.srt")
+      expect screen(program).contains("is in ./talk.srt.unsaved-1.srt") == (number == 2)
+      press(program, " Try {number}.\x0c", "locked")
+      program.signal(if number == 1 { :hup } else { :term })
+      expect program.wait_for_exit(5s) is not none
+    }
+
+    expect scenarios.read_file("talk.srt") == talk
+    for number in 1..=2 {
+      shown = screen(open("talk.srt.unsaved-{number}.srt"))
+      expect shown.contains("Try {number}.") and shown.contains("locked")
+    }
+  })
+}
+
+test "work that can't be rescued is printed" with scenarios {
+  with_talk(() => {
+    program = open("talk.srt")
+    scenarios.main_host().edit_disk((edit disk) => disk.free_bytes = 0)
+    press(program, " Hi.\x03", "Save your changes?")
+    program.type_text("\x03")
+    expect program.wait_for_exit(1s) == 130
+    expect screen(program).contains("everyone. Hi.") and screen(program).contains("printed above")
+  })
+}
+
 test "the limits are options" with scenarios {
   with_talk(() => {
     expect screen(open("talk.srt")).contains("1 too fast")

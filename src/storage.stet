@@ -76,10 +76,37 @@ fn CaptionFile.save_locks(edit self, take bytes: List<u8>) {
   }
 }
 
-fn to_srt(saved: Track, width: Width) -> Text {
+pub fn to_srt(saved: Track, width: Width) -> Text {
   srt.format(saved.captions.map(caption => Cue {
     start: caption.start,
     end: caption.end,
     text: breaks.lines(caption.wording, width).join("\n"),
   }))
 }
+
+// Saves work that the user had no chance to save, in a new file beside this one. Returns its name.
+pub fn CaptionFile.rescue(self, unsaved: Track, width: Width) -> Text {
+  var number = 1
+  loop {
+    missing = Frozen.of(Snapshot { bytes: none })
+    var spare = CaptionFile { path: rescue_path(@path, number), contents: missing, locks: missing }
+    number += 1
+    if io.exists(spare.path) { continue }
+
+    spare.save(unsaved, width, overwrites: false) catch io.Error { reason: :changed, .. } {
+      continue
+    }
+
+    return spare.name()
+  }
+}
+
+// The name of the file that an earlier `rescue` left, if it's still there.
+pub fn CaptionFile.rescued_name(self) -> Text? {
+  path = rescue_path(@path, 1)
+
+  // If it can't even be looked for, as when its name is too long, it wasn't saved either.
+  if (io.exists(path) catch _ { false }) { "{path.display()}" } else { none }
+}
+
+fn rescue_path(path: Path, number: Int) -> Path { "{path}.unsaved-{number}.srt" }
