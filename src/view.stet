@@ -85,9 +85,8 @@ fn title_bar(app: App) {
   total = app.editor.track.size().with_noun("caption", "captions")
   count = if too_fast == 0 { "none" } else { "{too_fast}" }
   state = if app.has_unsaved_changes() { "unsaved · " } else { "" }
-  style = Style { reverse: true }
-  ui.row(gap: 1, padding: (1, 0), style: style, () => {
-    ui.label(app.file.name(), style: style, width: :fill)
-    ui.label("{state}{total}, {count} too fast (over {speed} cps)", style: style)
+  ui.row(gap: 1, padding: (1, 0), style: Style { reverse: true }, () => {
+    ui.label(app.file.name(), width: :fill)
+    ui.label("{state}{total}, {count} too fast (over {speed} cps)")
   })
 }
