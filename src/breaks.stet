@@ -100,17 +100,19 @@ pub fn parts(said: Wording, width: Width) -> List<Wording> {
   line_ends = words.line_ends(width)
   if line_ends[line_ends[0]] == count { return [said] }
 
-  // For the words from i on, `costs[i]` is the least cost, and `cuts[i]` is where the first part
-  // then ends. Squaring the spare room favors few parts, of about the same length.
+  // For the words from i on, `costs[i]` is the least cost, counting the cut before them, and
+  // `cuts[i]` is where the first part then ends. Squaring the spare room favors few parts, of about
+  // the same length.
   var costs = List.filled(count + 1, 0), cuts = List.filled(count + 1, count)
   for from in reverse 0..count {
     costs[from] = Int.max_value()
     for to in from + 1..=line_ends[line_ends[from]] {
       spare = max(2 * width - words.length(from, to), 0)
-      seam = if to < count { 2 * words.cost_before(to) } else { 0 }
-      cost = spare * spare / width + seam + costs[to]
+      cost = spare * spare / width + costs[to]
       if cost < costs[from] { (costs[from], cuts[from]) = (cost, to) }
     }
+
+    if from > 0 { costs[from] += 2 * words.cost_before(from) }
   }
 
   var found = List<Wording>(), start = 0
