@@ -32,8 +32,8 @@ FILE.unsaved-1.srt. NOTES.md has the smaller rules.
 ## What's proved
 - The captions in the editor are always in order, and no two overlap.
 - A split or a join keeps the outer start and end, and leaves the other captions alone. Each part's
-  time is within a millisecond of its share of the characters. It's refused only if a share would be
-  less than a millisecond.
+  time is within a millisecond of its share of the characters. Sharing the time fails only if a share
+  would be less than a millisecond.
 - Borrowing never moves a locked caption, never shortens a caption, and takes no more than it needs.
   If an unlocked caption has silence beside it, borrowing moves no other, and takes either enough or
   all of that silence.
