@@ -16,6 +16,9 @@ pub fn Track.size(self) -> Size { @captions.size }
 
 pub fn Track.append(edit self, take added: Caption) {
   require @captions.is_empty() or @captions[@captions.size - 1].end <= added.start
+  claim @captions.size == (old @captions).size + 1
+  claim @captions[..@captions.size - 1] == old @captions
+  claim @captions[@captions.size - 1].value == old added
 
   @captions.push(Frozen.of(added))
 }
@@ -38,6 +41,11 @@ pub fn Track.silence_after(self, at: Size) -> Time {
 pub fn Track.too_fast(self, limit: Speed) -> List<Size> {
   claim every at in 0..@captions.size { result.has(at) == @captions[at].is_too_fast(limit) }
   claim every at in result { at < @captions.size }
+
+  // None is listed twice, so the list's size is how many there are.
+  claim every later in 0..result.size {
+    every earlier in 0..later { result[earlier] < result[later] }
+  }
 
   var found = List<Size>()
   for at, each in @captions {
@@ -91,6 +99,13 @@ pub fn Track.remove(edit self, from: Size, to: Size) {
 
 pub fn Track.set_locked(edit self, at: Size, is_locked: Bool) {
   require at < @captions.size
+  spec was = old @captions
+  claim @captions.size == was.size
+  claim @captions[at].is_locked == is_locked
+  claim @captions[at].start == was[at].start
+    and @captions[at].end == was[at].end
+    and @captions[at].wording == was[at].wording
+  claim every other in 0..was.size { other == at or @captions[other] == was[other] }
 
   @captions[at] = Frozen.of(Caption { ..@captions[at].value, is_locked })
 }
