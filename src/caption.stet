@@ -12,7 +12,10 @@ pub data Caption { start: Time, end: Time, wording: Wording, is_locked: Bool = f
 pub fn Caption.duration(self) -> Time { @end - @start }
 
 // How many more milliseconds it needs to be read at this speed.
-pub fn Caption.shortfall(self, limit: Speed) -> Size {
+pub fn Caption.shortfall(self, limit: Speed) -> Int {
+  claim never panics
+  claim result >= 0
+
   // That much is enough, and a millisecond less isn't.
   claim @wording.length * 1000 <= limit * (@duration() + result)
   claim result == 0 or @wording.length * 1000 > limit * (@duration() + result - 1)

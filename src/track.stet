@@ -25,6 +25,11 @@ pub fn Track.append(edit self, take added: Caption) {
 
 pub fn Track.silence_before(self, at: Size) -> Time {
   require at < @captions.size
+  claim if at == 0 {
+    result == @captions[at].start
+  } else {
+    @captions[at - 1].end + result == @captions[at].start
+  }
 
   @captions[at].start - if at > 0 { @captions[at - 1].end } else { 0 }
 }
@@ -33,6 +38,7 @@ pub fn Track.silence_before(self, at: Size) -> Time {
 // the recording ends.
 pub fn Track.silence_after(self, at: Size) -> Time {
   require at < @captions.size
+  claim @captions[at].end + result == (@captions.get(at + 1)?.start else last_time)
 
   (if at + 1 < @captions.size { @captions[at + 1].start } else { last_time }) - @captions[at].end
 }
@@ -114,6 +120,11 @@ pub fn Track.set_locked(edit self, at: Size, is_locked: Bool) {
 // set, the caption on that side slides by as much, into the silence beyond it.
 pub data Loan { before: Time, after: Time, moves_neighbors: Bool }
 
+// Whether there's a caption at this position, and it isn't locked.
+spec fn Track.may_move(self, at: Int) -> Bool {
+  0 <= at < @captions.size and not @captions[at].is_locked
+}
+
 // Returns the time that `borrow` would take, or none if it would do nothing.
 //
 // Moving a neighbor takes it away from its speech. So that's a separate offer, which is only made
@@ -121,6 +132,7 @@ pub data Loan { before: Time, after: Time, moves_neighbors: Bool }
 // is less distracting than one that comes early.
 pub fn Track.offer(self, at: Size, limit: Speed) -> Loan? {
   require at < @captions.size
+  claim if result is some(loan) { loan.before + loan.after > 0 }
 
   if @captions[at].is_locked { return none }
   var room_before = @silence_before(at), room_after = @silence_after(at)
@@ -144,6 +156,15 @@ pub fn Track.borrow(edit self, at: Size, limit: Speed) {
   spec was = old @captions
   claim @captions.size == was.size
 
+  // It does just what the offer showed.
+  claim if (old self).offer(at, limit) is some(loan) {
+    @captions[at].start == was[at].start - loan.before
+      and @captions[at].end == was[at].end + loan.after
+      and loan.moves_neighbors == (old @silence_before(at) + old @silence_after(at) == 0)
+  } else {
+    @captions == was
+  }
+
   // A locked caption never moves, and nor does any but this one and its two neighbors.
   claim every other in 0..was.size {
     if was[other].is_locked or other < at - 1 or other > at + 1 { @captions[other] == was[other] }
@@ -166,6 +187,22 @@ pub fn Track.borrow(edit self, at: Size, limit: Speed) {
   claim if not was[at].is_locked and old @silence_before(at) + old @silence_after(at) > 0 {
     (every other in 0..was.size { other == at or @captions[other] == was[other] })
       and (not @captions[at].is_too_fast(limit) or @silence_before(at) + @silence_after(at) == 0)
+  }
+
+  // If it has none, each neighbor slides exactly as far as the caption grows on that side. It takes
+  // enough, or all the silence beyond the neighbors that may move.
+  claim if old @silence_before(at) + old @silence_after(at) == 0 {
+    @silence_before(at) + @silence_after(at) == 0
+      and (was[at].is_locked
+        or not @captions[at].is_too_fast(limit)
+        or (not @may_move(at - 1) or @silence_before(at - 1) == 0)
+          and (not @may_move(at + 1) or @silence_after(at + 1) == 0))
+  }
+
+  // It only starts earlier once the time after it has run out.
+  claim if @captions[at].start < was[at].start {
+    @silence_after(at) == 0
+      and (old @silence_before(at) > 0 or not @may_move(at + 1) or @silence_after(at + 1) == 0)
   }
 
   loan = @offer(at, limit) else return

@@ -53,7 +53,7 @@ test "a locked neighbor stays, and the other one gives way" {
 test "a locked caption doesn't borrow" {
   var edited = crowded([0, 900, 900, 0])
   edited.set_locked(1, true)
-  expect edited.offer(1, 10) is none
+  expect edited.offer(1, 10) is none and after_borrowing(edited) == edited
 }
 
 test "borrowing stops at the first and last times there are" {

@@ -4,6 +4,7 @@ import unicode
 // One or more words with a single space between them. `length` counts the characters that a person
 // sees, spaces included.
 pub type Wording { pub readonly text: Text, pub readonly length: Size } where length >= 1
+  claim @length <= @text.size
 
 // Returns none if the text has no words. A no-break space stays inside its word.
 pub fn Wording.of(text: Str) -> Wording? {
