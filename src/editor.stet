@@ -172,9 +172,7 @@ pub fn Editor.delete_right(edit self) {
 
 // Makes a passage of the caption at `first` and the one after it, with the cursor where they meet.
 fn Editor.join(edit self, first: Size) {
-  if @track.captions[first].is_locked or @track.captions[first + 1].is_locked {
-    fail Refusal.locked_join
-  }
+  if not @track.may_rewrite(first, first + 2) { fail Refusal.locked_join }
 
   @go_to(Place { at: first, offset: text_end })
   @passage.to += 1
@@ -189,8 +187,8 @@ pub fn Editor.split(edit self) {
   before = Wording.of(@passage.input.before_cursor) else fail Refusal.nothing_to_split
   after = Wording.of(@passage.input.after_cursor) else fail Refusal.nothing_to_split
   first_parts = breaks.parts(before, @limits.width)
-  (from, to) = @passage_range()
-  var changed = copy @track.value
+  (from, to) = (@passage.from, @passage.to)
+  var changed = copy @passage.original.track.value
   if not changed.rewrite(from, to, first_parts + breaks.parts(after, @limits.width)) {
     fail Refusal.no_time_to_split
   }

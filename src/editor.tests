@@ -198,3 +198,13 @@ test "a caption that was too brief to split is split once it has borrowed" {
   editor.undo()
   expect editor.rows() == [(0, 1, "One two. And on we go again")]
 }
+
+test "a locked caption that has outgrown two lines can still be split at the cursor" {
+  var editor = editor_of([three[0]])
+  editor.toggle_lock()
+  editor.type_text(" And on we go again")
+  for _ in 0..11 { editor.move_left() }
+  editor.split()
+  expect editor.rows() == [(0, 576, "One two. And on"), (576, 1000, "we go again")]
+  expect editor.track.captions.all(each => each.is_locked)
+}

@@ -61,11 +61,19 @@ pub fn Track.too_fast(self, limit: Speed) -> List<Size> {
   found
 }
 
+// A locked caption can't be joined to another, since that would change its times.
+pub fn Track.may_rewrite(self, from: Size, to: Size) -> Bool {
+  require from < to <= @captions.size
+
+  to - from == 1 or @captions[from..to].all(each => not each.is_locked)
+}
+
 // Replaces the captions in from..to by one for each part, which share the time that those spanned.
 // This is how captions are reworded, split and joined. Returns false, and changes nothing, if a
 // part's share would be less than a millisecond.
 pub fn Track.rewrite(edit self, from: Size, to: Size, parts: [Wording]) -> Bool {
   require from < to <= @captions.size and parts.size >= 1
+  require @may_rewrite(from, to)
   spec start = (old @captions)[from].start
   spec end = (old @captions)[to - 1].end
   spec all_text = parts.sum(part => part.length)
@@ -84,8 +92,15 @@ pub fn Track.rewrite(edit self, from: Size, to: Size, parts: [Wording]) -> Bool 
   claim if result {
     every at in 0..parts.size {
       @captions[from + at].wording == parts[at]
-        and @captions[from + at].is_locked == (old @captions)[from].is_locked
         and has_fair_share(@captions[from + at], end - start, all_text)
+    }
+  }
+
+  // No lock is dropped or spread, and a locked caption's parts span just the time that it did.
+  claim if result {
+    every taken in (old @captions)[from..to] {
+      (every at in 0..parts.size { @captions[from + at].is_locked == taken.is_locked })
+        and (not taken.is_locked or (taken.start == start and taken.end == end))
     }
   }
 

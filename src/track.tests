@@ -8,6 +8,13 @@ test "a rewrite splits or joins, and leaves the other captions alone" {
   expect rows_of(edited) == [(0, 10, "a"), (10, 20, "b"), (20, 70, "cde f")]
 }
 
+test "a locked caption can only be rewritten alone" {
+  var edited = track_of([(0, 10, "a"), (10, 20, "b"), (20, 30, "c"), (30, 40, "d")])
+  edited.set_locked(1, true)
+  expect edited.may_rewrite(1, 2) and edited.may_rewrite(2, 4)
+  expect not edited.may_rewrite(0, each(2, 3)) and not edited.may_rewrite(1, 3)
+}
+
 // At 10 characters a second, the middle caption needs 1,000 ms, and has 400.
 fn crowded(silences: [Int; 4]) -> Track {
   first = silences[0]
