@@ -1,6 +1,6 @@
 // Chooses where a caption's text is broken. It's only ever broken at a space.
 import unicode
-import ./wording { Wording }
+import ./wording { Wording, are_words, words_of }
 
 // The most characters that a line should have.
 pub type Width = Int where it >= 1
@@ -42,9 +42,12 @@ fn seam_between(word: Str, next: Str) -> Seam {
 // A text's words. `offsets[i]` is how many characters come before word i, with one more entry as if
 // another word followed the last.
 type Words { items: List<Str>, offsets: List<Int> }
+  claim @items.size >= 1 and are_words(@items)
 
-fn Words.new(text: Str) -> Words {
-  items = text.split(' ').list()
+fn Words.new(said: Wording) -> Words {
+  claim result.items == said.words()
+
+  items = said.text.split(' ').list()
   var offsets: List<Int> = [0]
   for at, word in items { offsets.push(offsets[at] + unicode.grapheme_count(word) + 1) }
   Words { items, offsets }
@@ -60,9 +63,13 @@ fn Words.cost_before(self, at: Size) -> Int { seam_between(@items[at - 1], @item
 // takes the one that sticks out least.
 pub fn lines(said: Wording, width: Width) -> List<Text> {
   claim 1 <= result.size <= 2
+  claim result.join(" ") == said.text
+
+  // No line is blank, or has a line break inside it.
+  claim every line in result { are_words(line.parts(' ')) }
 
   if said.length <= width { return [said.text] }
-  words = Words(said.text)
+  words = Words(said)
   count = words.items.size
   best = List.filled_by(count - 1, before => before + 1).min_by(at => {
     (top, bottom) = (words.length(0, at), words.length(at, count))
@@ -70,6 +77,10 @@ pub fn lines(said: Wording, width: Width) -> List<Text> {
     (overflow, words.cost_before(at) + (top - bottom).abs())
   }) else return [said.text]
 
+  proof wording.text_has_its_words(said)
+  proof wording.join_in_two(words.items, best)
+  proof wording.joined_words_read_back(words.items[..best])
+  proof wording.joined_words_read_back(words.items[best..])
   [words.text(0, best), words.text(best, count)]
 }
 
@@ -94,8 +105,11 @@ fn Words.line_ends(self, width: Width) -> List<Size> {
 // Returns the text in parts that each fit on two lines, apart from any word that's too wide. A text
 // that fits is one part.
 pub fn parts(said: Wording, width: Width) -> List<Wording> {
+  claim result.size >= 1
+  claim words_of(result) == said.words()
+
   if fits(said, width) { return [said] }
-  words = Words(said.text)
+  words = Words(said)
   count = words.items.size
   line_ends = words.line_ends(width)
   if line_ends[line_ends[0]] == count { return [said] }
@@ -105,8 +119,12 @@ pub fn parts(said: Wording, width: Width) -> List<Wording> {
   // the same length.
   var costs = List.filled(count + 1, 0), cuts = List.filled(count + 1, count)
   for from in reverse 0..count {
+    invariant cuts.size == count + 1 and every at in 0..count { at < cuts[at] <= count }
+
     costs[from] = Int.max_value()
     for to in from + 1..=line_ends[line_ends[from]] {
+      invariant cuts.size == count + 1 and every at in 0..count { at < cuts[at] <= count }
+
       spare = max(2 * width - words.length(from, to), 0)
       cost = spare * spare / width + costs[to]
       if cost < costs[from] { (costs[from], cuts[from]) = (cost, to) }
@@ -117,6 +135,9 @@ pub fn parts(said: Wording, width: Width) -> List<Wording> {
 
   var found = List<Wording>(), start = 0
   while start < count {
+    invariant 0 <= start <= count and words_of(found) == words.items[..start]
+
+    proof wording.joined_words_read_back(words.items[start..cuts[start]])
     found.push(Wording.of(words.text(start, cuts[start])) else panic("a part has a word"))
     start = cuts[start]
   }
