@@ -24,8 +24,9 @@
   later than the next starts, and gives a millisecond to one that has none. The status line says so.
 - A line break prefers the end of a sentence, then other punctuation, then a place before an English
   conjunction, weighed against even lines. The file's own breaks aren't kept. A word is never cut.
-- Reading speed counts the characters that a person sees, with spaces, and the line break as one
-  space. Exactly the limit isn't too fast. The speed on the screen is rounded up to a tenth.
+- Reading speed and line width count the characters that a person sees, with spaces, and the line
+  break as one space. An accent that follows a space is a character of its own.
+- Exactly the limit isn't too fast. The speed on the screen is rounded up to a tenth.
 - A text that needs more than two lines is split near punctuation, on opening too. If a part would get
   less than a millisecond, it stays whole, on two lines that are marked too wide.
 - Erasing all of a caption's text removes it and leaves silence. The only caption keeps its text.

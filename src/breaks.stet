@@ -1,6 +1,6 @@
 // Chooses where a caption's text is broken. It's only ever broken at a space.
 import unicode
-import ./wording { Wording, are_words, words_of }
+import ./wording { Wording, are_words, characters_in, count_characters, length_of, words_of }
 
 // The most characters that a line should have.
 pub type Width = Int where it >= 1
@@ -43,21 +43,68 @@ fn seam_between(word: Str, next: Str) -> Seam {
 // another word followed the last.
 type Words { items: List<Str>, offsets: List<Int> }
   claim @items.size >= 1 and are_words(@items)
+  claim @offsets.size == @items.size + 1
+  claim every at in 0..@offsets.size { @offsets[at] == length_of(@items[..at]) + 1 }
 
 fn Words.new(said: Wording) -> Words {
   claim result.items == said.words()
 
   items = said.text.split(' ').list()
   var offsets: List<Int> = [0]
-  for at, word in items { offsets.push(offsets[at] + unicode.grapheme_count(word) + 1) }
+  for at, word in items {
+    invariant offsets.size == at + 1
+    invariant every done in 0..offsets.size { offsets[done] == length_of(items[..done]) + 1 }
+
+    offsets.push(offsets[at] + unicode.grapheme_count(word) + 1)
+  }
+
   Words { items, offsets }
 }
 
-fn Words.length(self, from: Size, to: Size) -> Int { @offsets[to] - @offsets[from] - 1 }
+fn Words.length(self, from: Size, to: Size) -> Int {
+  claim if from <= to { result == length_of(@items[from..to]) }
+
+  @offsets[to] - @offsets[from] - 1
+}
 
 fn Words.text(self, from: Size, to: Size) -> Text { @items[from..to].join(" ") }
 
 fn Words.cost_before(self, at: Size) -> Int { seam_between(@items[at - 1], @items[at]).cost }
+
+// Returns the word that should start the second line, or none if there's only one word.
+fn Words.best_break(self, width: Width) -> Size? {
+  claim (result is none) == (@items.size == 1)
+  claim if result is some(best) {
+    0 < best < @items.size and every at in 1..@items.size {
+      if fits_on_two_lines(@items, at, width) { fits_on_two_lines(@items, best, width) }
+    }
+  }
+
+  count = @items.size
+  candidates = List.filled_by(count - 1, before => before + 1)
+  best = try candidates.min_by(at => {
+    (top, bottom) = (@length(0, at), @length(at, count))
+    overflow = max(top - width, 0) + max(bottom - width, 0)
+    (overflow, @cost_before(at) + (top - bottom).abs())
+  })
+
+  prove every at in 1..count {
+    if fits_on_two_lines(@items, at, width) { fits_on_two_lines(@items, best, width) }
+  } by {
+    prove candidates[at - 1] == at
+  }
+
+  best
+}
+
+pub spec fn fits_on_two_lines(words: [[u8]], at: Int, width: Int) -> Bool {
+  0 < at < words.size and length_of(words[..at]) <= width and length_of(words[at..]) <= width
+}
+
+// Whether the words fit on one line, or some break between them makes two lines that fit.
+pub spec fn can_fit(words: [[u8]], width: Int) -> Bool {
+  length_of(words) <= width or any at in 1..words.size { fits_on_two_lines(words, at, width) }
+}
 
 // Returns the text as one line if that fits, and otherwise as two. If no break makes both fit, it
 // takes the one that sticks out least.
@@ -68,14 +115,13 @@ pub fn lines(said: Wording, width: Width) -> List<Text> {
   // No line is blank, or has a line break inside it.
   claim every line in result { are_words(line.parts(' ')) }
 
+  claim if said.length <= width { result.size == 1 }
+  claim can_fit(said.words(), width) == every line in result { length_of(line.parts(' ')) <= width }
+
   if said.length <= width { return [said.text] }
   words = Words(said)
   count = words.items.size
-  best = List.filled_by(count - 1, before => before + 1).min_by(at => {
-    (top, bottom) = (words.length(0, at), words.length(at, count))
-    overflow = max(top - width, 0) + max(bottom - width, 0)
-    (overflow, words.cost_before(at) + (top - bottom).abs())
-  }) else return [said.text]
+  best = words.best_break(width) else return [said.text]
 
   proof wording.text_has_its_words(said)
   proof wording.join_in_two(words.items, best)
@@ -85,7 +131,10 @@ pub fn lines(said: Wording, width: Width) -> List<Text> {
 }
 
 pub fn fits(said: Wording, width: Width) -> Bool {
-  said.length <= width or lines(said, width).all(line => unicode.grapheme_count(line) <= width)
+  claim result == can_fit(said.words(), width)
+
+  said.length <= width
+    or lines(said, width).all(line => count_characters(line.split(' ').list()) <= width)
 }
 
 // For each word, the word after the fullest line that starts with it. A word that's too wide gets a
@@ -107,6 +156,7 @@ fn Words.line_ends(self, width: Width) -> List<Size> {
 pub fn parts(said: Wording, width: Width) -> List<Wording> {
   claim result.size >= 1
   claim words_of(result) == said.words()
+  claim if can_fit(said.words(), width) { result == [said] }
 
   if fits(said, width) { return [said] }
   words = Words(said)

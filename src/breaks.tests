@@ -42,6 +42,12 @@ test "a word that's wider than a line is kept whole, and doesn't fit" {
   expect not fits(words("on electromagnetism"), 10)
 }
 
+test "an accent with no letter under it is counted the same wherever the line breaks" {
+  stray = words("ab. \u{301}c def")
+  expect fits(stray, 5) == (words("ab. \u{301}c").length <= 5)
+  expect stray.length == 10 and fits(stray, 6)
+}
+
 type SmallWidth = Int where 1 <= it <= 30
 
 const vocabulary = ["a", "the", "tide,", "moon.", "and", "gravitational", "I", "—", "rises"]

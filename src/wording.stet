@@ -8,6 +8,7 @@ import unicode
 pub type Wording { pub readonly text: Text, pub readonly length: Size } where length >= 1
   claim @length <= @text.size
   claim are_words(@text.parts(' '))
+  claim @length == length_of(@text.parts(' '))
 
 pub spec fn is_blank(text: [u8]) -> Bool {
   every char in utf8_chars(text) { is_blank_char(char) }
@@ -22,6 +23,23 @@ pub spec fn are_words(items: [[u8]]) -> Bool {
   every item in items {
     item.size > 0 and not is_blank(item) and every byte in item { not byte.is_space() }
   }
+}
+
+// The characters in these words, and one for each space between them.
+pub spec fn length_of(words: [[u8]]) -> Int { words.sum(word => characters_in(word) + 1) - 1 }
+
+pub spec fn characters_in(word: [u8]) -> Int {
+  claim 0 <= result <= word.size
+
+  if is_utf8(word) and word.size <= 1 << 48 { unicode.grapheme_count(word) } else { 0 }
+}
+
+// Counts a word at a time, or else a stray accent would merge with the space before it, and a
+// line's length wouldn't be the sum of its words'.
+pub fn count_characters(words: [Str]) -> Int {
+  claim result == length_of(words)
+
+  words.sum(word => unicode.grapheme_count(word) + 1) - 1
 }
 
 pub spec fn Wording.words(self) -> List<List<u8>> { @text.parts(' ') }
@@ -39,7 +57,7 @@ pub fn Wording.of(text: Str) -> Wording? {
   flowing = words.join(" ")
   prove are_words(words)
   proof joined_words_read_back(words)
-  Wording { text: flowing, length: unicode.grapheme_count(flowing) }
+  Wording { text: flowing, length: count_characters(words) }
 }
 
 expect Wording.of("  two\nshort \t lines ")?.text == "two short lines"

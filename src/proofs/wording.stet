@@ -35,6 +35,7 @@ pub proof fn joined_words_read_back(words: [[u8]]) {
   require words.size >= 1 and are_words(words)
   claim words.join(" ").parts(' ') == words
   claim words_in(words.join(" ")) == words
+  claim length_of(words) <= words.join(" ").size
   decreases words.size
 
   last = words[words.size - 1]
