@@ -1,4 +1,6 @@
 // Chooses where a caption's text is broken. It's only ever broken at a space.
+part proofs/breaks
+
 import unicode
 import ./wording { Wording, are_words, characters_in, count_characters, length_of, words_of }
 
@@ -137,14 +139,34 @@ pub fn fits(said: Wording, width: Width) -> Bool {
     or lines(said, width).all(line => count_characters(line.split(' ').list()) <= width)
 }
 
+// Whether the words in from..to fit on a line, or are a single word.
+spec fn Words.is_line(self, from: Int, to: Int, width: Int) -> Bool {
+  0 <= from < to <= @items.size and (to == from + 1 or length_of(@items[from..to]) <= width)
+}
+
+pub spec fn fits_unless_a_word_is_too_wide(words: [[u8]], width: Int) -> Bool {
+  can_fit(words, width) or any word in words { characters_in(word) > width }
+}
+
 // For each word, the word after the fullest line that starts with it. A word that's too wide gets a
 // line to itself. There's one more entry, for the end of the text.
 fn Words.line_ends(self, width: Width) -> List<Size> {
+  claim result.size == @items.size + 1 and result[@items.size] == @items.size
+  claim every from in 0..@items.size { @is_line(from, result[from], width) }
+
   count = @items.size
   var ends = List<Size>(), end = 0
   for from in 0..count {
+    invariant ends.size == from and every at in 0..from { @is_line(at, ends[at], width) }
+    invariant end <= count and (end <= from or @is_line(from, end, width))
+
     end = max(end, from + 1)
-    while end < count and @length(from, end + 1) <= width { end += 1 }
+    while end < count and @length(from, end + 1) <= width {
+      invariant @is_line(from, end, width)
+
+      end += 1
+    }
+
     ends.push(end)
   }
 
@@ -157,23 +179,29 @@ pub fn parts(said: Wording, width: Width) -> List<Wording> {
   claim result.size >= 1
   claim words_of(result) == said.words()
   claim if can_fit(said.words(), width) { result == [said] }
+  claim every part in result { fits_unless_a_word_is_too_wide(part.words(), width) }
 
   if fits(said, width) { return [said] }
   words = Words(said)
   count = words.items.size
   line_ends = words.line_ends(width)
-  if line_ends[line_ends[0]] == count { return [said] }
+  if line_ends[line_ends[0]] == count {
+    proof two_lines_fit(words, 0, line_ends[0], count, count, width)
+    return [said]
+  }
 
   // For the words from i on, `costs[i]` is the least cost, counting the cut before them, and
   // `cuts[i]` is where the first part then ends. Squaring the spare room favors few parts, of about
   // the same length.
   var costs = List.filled(count + 1, 0), cuts = List.filled(count + 1, count)
   for from in reverse 0..count {
-    invariant cuts.size == count + 1 and every at in 0..count { at < cuts[at] <= count }
+    invariant cuts.size == count + 1
+    invariant every at in from..count { at < cuts[at] <= line_ends[line_ends[at]] }
 
-    costs[from] = Int.max_value()
+    (costs[from], cuts[from]) = (Int.max_value(), from + 1)
     for to in from + 1..=line_ends[line_ends[from]] {
-      invariant cuts.size == count + 1 and every at in 0..count { at < cuts[at] <= count }
+      invariant cuts.size == count + 1
+      invariant every at in from..count { at < cuts[at] <= line_ends[line_ends[at]] }
 
       spare = max(2 * width - words.length(from, to), 0)
       cost = spare * spare / width + costs[to]
@@ -186,7 +214,16 @@ pub fn parts(said: Wording, width: Width) -> List<Wording> {
   var found = List<Wording>(), start = 0
   while start < count {
     invariant 0 <= start <= count and words_of(found) == words.items[..start]
+    invariant every part in found { fits_unless_a_word_is_too_wide(part.words(), width) }
 
+    proof two_lines_fit(
+      words,
+      start,
+      line_ends[start],
+      line_ends[line_ends[start]],
+      cuts[start],
+      width,
+    )
     proof wording.joined_words_read_back(words.items[start..cuts[start]])
     found.push(Wording.of(words.text(start, cuts[start])) else panic("a part has a word"))
     start = cuts[start]
