@@ -9,7 +9,11 @@ pub type Speed = Int where it >= 1
 pub data Caption { start: Time, end: Time, wording: Wording, is_locked: Bool = false }
   where start < end
 
-pub fn Caption.duration(self) -> Time { @end - @start }
+pub fn Caption.duration(self) -> Time {
+  claim @start + result == @end
+
+  @end - @start
+}
 
 // How many more milliseconds it needs to be read at this speed.
 pub fn Caption.shortfall(self, limit: Speed) -> Int {

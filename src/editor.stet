@@ -7,7 +7,7 @@ import extra/tui
 import ./breaks
 import ./limits { Limits }
 import ./track { Track }
-import ./wording { Wording }
+import ./wording { Wording, words_in, words_of }
 
 // Where the cursor is: a caption's position, and a number of bytes into its text.
 pub data Place { at: Size, offset: Size }
@@ -30,10 +30,28 @@ type Version { track: Frozen<Track>, place: Place }
 
 // `input` replaces the captions in from..to of `original`, and has become `parts`.
 type Passage { original: Version, from: Size, to: Size, input: tui.Editor, parts: List<Wording> }
+  claim @from < @to <= @original.track.size() and @original.track.may_rewrite(@from, @to)
+
+// Whether `shown` is the original track with just what's been typed in place of from..to.
+spec fn Passage.is_shown_by(self, shown: Track) -> Bool {
+  was = @original.track.value
+  if words_of(@parts) != words_in(@input.before_cursor + @input.after_cursor) { return false }
+  if @parts.is_empty() {
+    if @to - @from == was.size() { return shown == was }
+    return shown.captions == was.captions[..@from] + was.captions[@to..]
+  }
+
+  shown.is_rewrite_of(was, @from, @to)
+    and shown.wordings() == was.wordings()[..@from] + @parts + was.wordings()[@to..]
+}
 
 fn Passage.new(take original: Version) -> Passage {
+  claim result.original == old original and result.is_shown_by(result.original.track)
+  claim result.from == result.original.place.at and result.to == result.from + 1
+
   place = original.place
   said = original.track.captions[place.at].wording
+  proof wording.text_has_its_words(said)
   var input = tui.Editor.with_text(said.text, [])
   input.set_cursor(min(place.offset, said.text.size))
   Passage { parts: [said], original, from: place.at, to: place.at + 1, input }
@@ -48,6 +66,7 @@ pub type Editor {
   past: List<Version> = [],
   undone: List<Version> = [],
 }
+  claim @passage.is_shown_by(@track)
 
 pub fn Editor.new(take opened: Track, limits: Limits) -> Editor {
   require opened.size() > 0
@@ -179,7 +198,7 @@ fn Editor.join(edit self, first: Size) {
   before = @track.captions[first].wording.text
   @passage.input = tui.Editor.with_text("{before} {@track.captions[first + 1].wording.text}", [])
   @passage.input.set_cursor(before.size + 1)
-  @reflow()
+  @track = @passage.reflow(@limits.width)
 }
 
 // Starts a new caption at the cursor.
@@ -225,27 +244,28 @@ pub fn Editor.enter(edit self, event: tui.Event) {
     else => @passage.input.handle_event(event)
   }
 
-  if @passage.input.text() != before { @reflow() }
+  if @passage.input.text() != before { @track = @passage.reflow(@limits.width) }
 }
 
 fn on_one_line(text: Str) -> Text {
   text.replace("\r\n", " ").replace("\r", " ").replace("\n", " ").replace("\t", " ")
 }
 
-// Brings the track up to date with the passage.
-fn Editor.reflow(edit self) {
-  var changed = copy @passage.original.track.value
-  (from, to) = (@passage.from, @passage.to)
-  if Wording.of(@passage.input.text()) is some(said) {
-    @passage.parts = rewrite_to_fit(edit changed, from, to, said, @limits.width)
+// Brings the parts up to date with the input, and returns the track that shows them.
+fn Passage.reflow(edit self, width: breaks.Width) -> Frozen<Track> {
+  claim @is_shown_by(result)
+
+  var changed = copy @original.track.value
+  if Wording.of(@input.text()) is some(said) {
+    @parts = rewrite_to_fit(edit changed, @from, @to, said, width)
   } else {
-    @passage.parts = []
+    @parts = []
 
     // With no caption left, there would be nowhere to type.
-    if to - from < changed.size() { changed.remove(from, to) }
+    if @to - @from < changed.size() { changed.remove(@from, @to) }
   }
 
-  @track = Frozen.of(changed)
+  Frozen.of(changed)
 }
 
 // Returns the parts that the text became. It stays whole if there's too little time to share.
@@ -256,6 +276,12 @@ fn rewrite_to_fit(
   said: Wording,
   width: breaks.Width,
 ) -> List<Wording> {
+  proved require from < to <= changed.size() and changed.may_rewrite(from, to)
+  spec was = old changed
+  claim result.size >= 1 and words_of(result) == said.words()
+  claim changed.is_rewrite_of(was, from, to)
+  claim changed.wordings() == was.wordings()[..from] + result + was.wordings()[to..]
+
   parts = breaks.parts(said, width)
   if changed.rewrite(from, to, parts) { return parts }
   if not changed.rewrite(from, to, [said]) { panic("a single part gets all of the time") }

@@ -1,7 +1,7 @@
 // All the captions of a recording. Every change to them goes through this module.
 import ./caption { Caption, Speed, has_fair_share }
 import ./timecode { Time, last_time }
-import ./wording { Wording }
+import ./wording { Wording, words_of }
 
 // The captions are Frozen so that copies of a track share them.
 pub type Track { pub readonly captions: List<Frozen<Caption>> = [] }
@@ -13,6 +13,11 @@ pub type Track { pub readonly captions: List<Frozen<Caption>> = [] }
 pub fn Track.new() -> Track { Track {} }
 
 pub fn Track.size(self) -> Size { @captions.size }
+
+pub spec fn Track.wordings(self) -> List<Wording> { @captions.map(each => each.wording) }
+
+// Every word of every caption, in order.
+pub spec fn Track.words(self) -> List<List<u8>> { words_of(@wordings()) }
 
 pub fn Track.append(edit self, take added: Caption) {
   require @captions.is_empty() or @captions[@captions.size - 1].end <= added.start
@@ -68,45 +73,60 @@ pub fn Track.may_rewrite(self, from: Size, to: Size) -> Bool {
   to - from == 1 or @captions[from..to].all(each => not each.is_locked)
 }
 
+// Whether this is `was` with other captions in place of those in from..to, which share their time.
+pub spec fn Track.is_rewrite_of(self, was: Track, from: Int, to: Int) -> Bool {
+  next = to + @captions.size - was.captions.size
+  0 <= from < to <= was.captions.size
+    and from < next
+    and @captions[..from] == was.captions[..from]
+    and @captions[next..] == was.captions[to..]
+    and shares_time_of(@captions[from..next], was.captions[from..to])
+}
+
+pub spec fn shares_time_of(parts: [Frozen<Caption>], replaced: [Frozen<Caption>]) -> Bool {
+  if parts.size == 0 or replaced.size == 0 { return false }
+  (start, end) = (replaced[0].start, replaced[replaced.size - 1].end)
+  all_text = parts.sum(part => part.wording.length)
+
+  // No lock is dropped or spread, and a locked caption's parts span just the time that it did.
+  keeps_locks = every taken in replaced {
+    (every part in parts { part.is_locked == taken.is_locked })
+      and (not taken.is_locked or (taken.start == start and taken.end == end))
+  }
+
+  parts[0].start == start
+    and parts[parts.size - 1].end == end
+    and (every at in 1..parts.size { parts[at].start == parts[at - 1].end })
+    and (every part in parts { has_fair_share(part, end - start, all_text) })
+    and keeps_locks
+}
+
 // Replaces the captions in from..to by one for each part, which share the time that those spanned.
 // This is how captions are reworded, split and joined. Returns false, and changes nothing, if a
 // part's share would be less than a millisecond.
 pub fn Track.rewrite(edit self, from: Size, to: Size, parts: [Wording]) -> Bool {
   require from < to <= @captions.size and parts.size >= 1
   require @may_rewrite(from, to)
-  spec start = (old @captions)[from].start
-  spec end = (old @captions)[to - 1].end
+  proved require @may_rewrite(from, to)
+  spec was = old self
+  spec duration = was.captions[to - 1].end - was.captions[from].start
   spec all_text = parts.sum(part => part.length)
-  claim result == parts.all(part => (end - start) * part.length >= all_text)
-  claim if not result { @captions == old @captions }
+  claim result == parts.all(part => duration * part.length >= all_text)
   claim if result {
-    @captions.size == (old @captions).size - (to - from) + parts.size
-      and @captions[..from] == (old @captions)[..from]
-      and @captions[from + parts.size..] == (old @captions)[to..]
-  }
-
-  claim if result {
-    @captions[from].start == start and @captions[from + parts.size - 1].end == end
-  }
-
-  claim if result {
-    every at in 0..parts.size {
-      @captions[from + at].wording == parts[at]
-        and has_fair_share(@captions[from + at], end - start, all_text)
-    }
-  }
-
-  // No lock is dropped or spread, and a locked caption's parts span just the time that it did.
-  claim if result {
-    every taken in (old @captions)[from..to] {
-      (every at in 0..parts.size { @captions[from + at].is_locked == taken.is_locked })
-        and (not taken.is_locked or (taken.start == start and taken.end == end))
-    }
+    @is_rewrite_of(was, from, to)
+      and @wordings() == was.wordings()[..from] + parts + was.wordings()[to..]
+  } else {
+    self == was
   }
 
   whole = Caption { ..@captions[from].value, end: @captions[to - 1].end }
   pieces = whole.divide(parts) else return false
   @captions.replace_range(from, to, pieces.map(piece => Frozen.of(piece)))
+  spec added = @captions[from..from + parts.size]
+  prove added.map(each => each.wording) == parts
+  prove added.map(each => each.wording.length) == parts.map(part => part.length)
+  prove added.sum(each => each.wording.length) == all_text
+  prove shares_time_of(added, was.captions[from..to])
   true
 }
 
