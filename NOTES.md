@@ -1,6 +1,9 @@
 # Notes
 
 ## Open questions
+- **May Enter split inside a word?** It does today, which makes two words of one, despite rule 5,
+  and a join leaves a space there. It's the only way to split text that has no spaces, such as
+  Japanese. The editor's own breaks and splits never cut a word.
 - **Which file format?** SPEC.md names none. The editor reads and writes SubRip (.srt) in UTF-8.
 - **How fast is too fast, and how short is a short line?** Over 17 characters a second, and up to 42
   characters, which are common limits for English subtitles. Both are options.

@@ -3,11 +3,13 @@
 // The text that's being typed is a *passage*, which stands in for one or two captions of the track
 // as it was when the cursor arrived. Each key rewrites that track afresh. So a passage splits as it
 // grows and joins up again as it shrinks, and rounding never adds up.
+part proofs/editor
+
 import extra/tui
 import ./breaks
 import ./limits { Limits }
 import ./track { Track }
-import ./wording { Wording, words_in, words_of }
+import ./wording { Wording, length_of, words_in, words_of }
 
 // Where the cursor is: a caption's position, and a number of bytes into its text.
 pub data Place { at: Size, offset: Size }
@@ -32,10 +34,14 @@ type Version { track: Frozen<Track>, place: Place }
 type Passage { original: Version, from: Size, to: Size, input: tui.Editor, parts: List<Wording> }
   claim @from < @to <= @original.track.size() and @original.track.may_rewrite(@from, @to)
 
+spec fn Passage.typed(self) -> List<List<u8>> {
+  words_in(@input.before_cursor + @input.after_cursor)
+}
+
 // Whether `shown` is the original track with just what's been typed in place of from..to.
 spec fn Passage.is_shown_by(self, shown: Track) -> Bool {
   was = @original.track.value
-  if words_of(@parts) != words_in(@input.before_cursor + @input.after_cursor) { return false }
+  if words_of(@parts) != @typed() { return false }
   if @parts.is_empty() {
     if @to - @from == was.size() { return shown == was }
     return shown.captions == was.captions[..@from] + was.captions[@to..]
@@ -108,6 +114,9 @@ pub fn Editor.current(self) -> Size? {
 
 // Ends the passage, whose changes become one step to undo, and begins another.
 pub fn Editor.go_to(edit self, place: Place) {
+  claim @track == old @track and @passage.original.track == @track
+  claim @passage.from == place.at and @passage.to == place.at + 1
+
   if @track != @passage.original.track { @remember(@passage.original) }
   @restore(Version { track: @track, place })
 }
@@ -191,6 +200,16 @@ pub fn Editor.delete_right(edit self) {
 
 // Makes a passage of the caption at `first` and the one after it, with the cursor where they meet.
 fn Editor.join(edit self, first: Size) {
+  require first + 1 < @track.size()
+  spec was = old @track.value
+  claim fails == (was.captions[first].is_locked or was.captions[first + 1].is_locked)
+  claim if fails { @track.value == was } else { @track.is_rewrite_of(was, first, first + 2) }
+  claim @track.words() == was.words()
+
+  // If the two texts fit in one caption, that's what they become.
+  spec both = was.captions[first].wording.words() + was.captions[first + 1].wording.words()
+  claim if succeeds and breaks.can_fit(both, @limits.width) { @track.size() == was.size() - 1 }
+
   if not @track.may_rewrite(first, first + 2) { fail Refusal.locked_join }
 
   @go_to(Place { at: first, offset: text_end })
@@ -198,18 +217,63 @@ fn Editor.join(edit self, first: Size) {
   before = @track.captions[first].wording.text
   @passage.input = tui.Editor.with_text("{before} {@track.captions[first + 1].wording.text}", [])
   @passage.input.set_cursor(before.size + 1)
+  proof wording.text_has_its_words(was.captions[first].wording)
+  proof wording.text_has_its_words(was.captions[first + 1].wording)
+  proof wording.space_parts_words(before, was.captions[first + 1].wording.text)
+  prove @passage.typed() == both
   @track = @passage.reflow(@limits.width)
+  prove @passage.original.track.value == was and @passage.from == first and @passage.to == first + 2
+  proof words_around(@passage, @track)
+  proof words_around_pair(was.wordings(), first)
 }
 
 // Starts a new caption at the cursor.
 pub fn Editor.split(edit self) {
+  spec was = old @passage
+  spec left = words_in(was.input.before_cursor)
+  spec right = words_in(was.input.after_cursor)
+  claim fails :nothing_to_split == (left.size == 0 or right.size == 0)
+  claim if fails :no_time_to_split {
+    was.original.track.time_spanned(was.from, was.to) < length_of(left + right)
+  }
+
+  claim if fails {
+    @track == old @track
+  } else {
+    @track.is_rewrite_of(was.original.track, was.from, was.to)
+  }
+
+  // The cursor's caption starts with the first word that was after it.
+  claim if succeeds {
+    all = was.original.track.wordings()
+    words_of(@track.wordings()[..@passage.from]) == words_of(all[..was.from]) + left
+      and words_of(@track.wordings()[@passage.from..]) == right + words_of(all[was.to..])
+  }
+
+  // No word changes, unless the cursor is inside one.
+  claim if was.input.before_cursor.ends_with(" ") or was.input.after_cursor.starts_with(" ") {
+    @track.words() == (old @track).words()
+  }
+
   before = Wording.of(@passage.input.before_cursor) else fail Refusal.nothing_to_split
   after = Wording.of(@passage.input.after_cursor) else fail Refusal.nothing_to_split
   first_parts = breaks.parts(before, @limits.width)
   (from, to) = (@passage.from, @passage.to)
   var changed = copy @passage.original.track.value
-  if not changed.rewrite(from, to, first_parts + breaks.parts(after, @limits.width)) {
-    fail Refusal.no_time_to_split
+  parts = first_parts + breaks.parts(after, @limits.width)
+  prove words_of(parts) == left + right
+  proof wording.time_to_share(parts, changed.time_spanned(from, to))
+  if not changed.rewrite(from, to, parts) { fail Refusal.no_time_to_split }
+
+  spec all = was.original.track.wordings()
+  spec cut = from + first_parts.size
+  prove changed.wordings()[..cut] == all[..from] + first_parts
+  prove changed.wordings()[cut..] == parts[first_parts.size..] + all[to..]
+  proof wording.space_at_cut_keeps_words(was.input.before_cursor, was.input.after_cursor)
+  proof wording.words_add_up(changed.wordings()[..cut], changed.wordings()[cut..])
+  prove changed.words() == words_of(all[..from]) + (left + right) + words_of(all[to..])
+  prove if was.typed() == left + right { changed.words() == @track.words() } by {
+    words_around(was, @track)
   }
 
   @commit(changed, Place { at: from + first_parts.size, offset: 0 })
@@ -254,6 +318,10 @@ fn on_one_line(text: Str) -> Text {
 // Brings the parts up to date with the input, and returns the track that shows them.
 fn Passage.reflow(edit self, width: breaks.Width) -> Frozen<Track> {
   claim @is_shown_by(result)
+  claim if breaks.can_fit(@typed(), width) { @parts.size <= 1 }
+  claim if @original.track.time_spanned(@from, @to) >= length_of(@typed()) {
+    every part in @parts { breaks.fits_unless_a_word_is_too_wide(part.words(), width) }
+  }
 
   var changed = copy @original.track.value
   if Wording.of(@input.text()) is some(said) {
@@ -279,10 +347,16 @@ fn rewrite_to_fit(
   proved require from < to <= changed.size() and changed.may_rewrite(from, to)
   spec was = old changed
   claim result.size >= 1 and words_of(result) == said.words()
+  claim if breaks.can_fit(said.words(), width) { result.size == 1 }
+  claim if was.time_spanned(from, to) >= said.length {
+    every part in result { breaks.fits_unless_a_word_is_too_wide(part.words(), width) }
+  }
+
   claim changed.is_rewrite_of(was, from, to)
   claim changed.wordings() == was.wordings()[..from] + result + was.wordings()[to..]
 
   parts = breaks.parts(said, width)
+  proof wording.time_to_share(parts, was.time_spanned(from, to))
   if changed.rewrite(from, to, parts) { return parts }
   if not changed.rewrite(from, to, [said]) { panic("a single part gets all of the time") }
   [said]

@@ -94,6 +94,13 @@ test "a split at the cursor overrides the one that the editor chose" {
   expect editor.rows() == [(0, 576, "One two. And on"), (576, 1000, "we go again")]
 }
 
+test "a split inside a word makes two words of it, as text with no spaces needs" {
+  var editor = editor_of([(0, 1000, "月が海を引く")])
+  editor.go_to(Place { at: 0, offset: "月が".size })
+  editor.split()
+  expect editor.rows() == [(0, 333, "月が"), (333, 1000, "海を引く")]
+}
+
 test "a split needs words and time on both sides" {
   var editor = editor_of([(0, 1, "One two.")])
   editor.go_to(Place { at: 0, offset: each(0, text_end) })

@@ -73,6 +73,10 @@ pub fn Track.may_rewrite(self, from: Size, to: Size) -> Bool {
   to - from == 1 or @captions[from..to].all(each => not each.is_locked)
 }
 
+pub spec fn Track.time_spanned(self, from: Int, to: Int) -> Int {
+  if 0 <= from < to <= @captions.size { @captions[to - 1].end - @captions[from].start } else { 0 }
+}
+
 // Whether this is `was` with other captions in place of those in from..to, which share their time.
 pub spec fn Track.is_rewrite_of(self, was: Track, from: Int, to: Int) -> Bool {
   next = to + @captions.size - was.captions.size
@@ -109,9 +113,8 @@ pub fn Track.rewrite(edit self, from: Size, to: Size, parts: [Wording]) -> Bool 
   require @may_rewrite(from, to)
   proved require @may_rewrite(from, to)
   spec was = old self
-  spec duration = was.captions[to - 1].end - was.captions[from].start
   spec all_text = parts.sum(part => part.length)
-  claim result == parts.all(part => duration * part.length >= all_text)
+  claim result == parts.all(part => was.time_spanned(from, to) * part.length >= all_text)
   claim if result {
     @is_rewrite_of(was, from, to)
       and @wordings() == was.wordings()[..from] + parts + was.wordings()[to..]

@@ -68,3 +68,39 @@ pub proof fn join_in_two(words: [[u8]], at: Int) {
 
   if at < words.size - 1 { join_in_two(words[..words.size - 1], at) }
 }
+
+pub proof fn space_at_cut_keeps_words(left: [u8], right: [u8]) {
+  claim if left.ends_with(" ") or right.starts_with(" ") {
+    words_in(left + right) == words_in(left) + words_in(right)
+  }
+
+  if left.ends_with(" ") {
+    prove left == left[..left.size - 1] + " " + ""
+    space_parts_words(left[..left.size - 1], right)
+    space_parts_words(left[..left.size - 1], "")
+  } else if right.starts_with(" ") {
+    prove right == "" + " " + right[1..]
+    space_parts_words(left, right[1..])
+    space_parts_words("", right[1..])
+  }
+}
+
+pub proof fn words_add_up(left: [Wording], right: [Wording]) {
+  claim words_of(left + right) == words_of(left) + words_of(right)
+}
+
+// A millisecond for each character is enough to give every part one.
+pub proof fn time_to_share(parts: [Wording], duration: Int) {
+  claim if duration >= length_of(words_of(parts)) {
+    every part in parts { duration * part.length >= parts.sum(each => each.length) }
+  }
+
+  lengths_add_up(parts)
+}
+
+proof fn lengths_add_up(parts: [Wording]) {
+  claim parts.sum(part => part.length) + parts.size == length_of(words_of(parts)) + 1
+  decreases parts.size
+
+  if parts.size > 0 { lengths_add_up(parts[..parts.size - 1]) }
+}
