@@ -7,8 +7,9 @@ part proofs/editor
 
 import extra/tui
 import ./breaks
+import ./caption { Caption }
 import ./limits { Limits }
-import ./track { Track }
+import ./track { Track, shares_fairly }
 import ./wording { Wording, length_of, words_in, words_of }
 
 // Where the cursor is: a caption's position, and a number of bytes into its text.
@@ -109,6 +110,9 @@ pub fn Editor.place(self) -> Place {
 
 // The caption that has the cursor, or none if its text has been erased.
 pub fn Editor.current(self) -> Size? {
+  claim (result is none) == @passage.parts.is_empty()
+  claim if result is some(at) { @passage.from <= at < @passage.from + @passage.parts.size }
+
   if @passage.parts.is_empty() { none } else { @place().at }
 }
 
@@ -133,6 +137,8 @@ fn Editor.restore(edit self, take version: Version) {
 
 // Takes the result of a command as a step of its own to undo.
 fn Editor.commit(edit self, take changed: Track, place: Place) {
+  claim @track.value == old changed and @passage.from == place.at
+
   @go_to(@place())
   @remember(@passage.original)
   @restore(Version { track: Frozen.of(changed), place })
@@ -280,6 +286,14 @@ pub fn Editor.split(edit self) {
 }
 
 pub fn Editor.toggle_lock(edit self) {
+  spec was = old @track.value
+  spec here = (old self).current()
+  claim @track.size() == was.size()
+  claim every at, before in was.captions {
+    @track.captions[at].value
+      == Caption { ..before.value, is_locked: before.is_locked != (here == at) }
+  }
+
   at = @current() else fail Refusal.no_caption
   var changed = copy @track.value
   changed.set_locked(at, not changed.captions[at].is_locked)
@@ -288,12 +302,40 @@ pub fn Editor.toggle_lock(edit self) {
 
 // Accepts the current caption's offer.
 pub fn Editor.borrow(edit self) {
+  spec was = old @track.value
+  spec here = (old self).current()
+  claim succeeds == (here is some(at) and was.offer(at, @limits.speed) is not none)
+  claim if fails { @track.value == was }
+  claim @track.words() == was.words()
+
+  // The caption, or the parts that it's then split into, share just the time that was offered.
+  claim if here is some(at) and was.offer(at, @limits.speed) is some(loan) {
+    last = at + @track.size() - was.size()
+    at <= last
+      and @track.captions[at].start == was.captions[at].start - loan.before
+      and @track.captions[last].end == was.captions[at].end + loan.after
+      and shares_fairly(@track.captions[at..last + 1])
+  }
+
+  // No locked caption changes at all, and no other caption gets harder to read.
+  claim if here is some(at) {
+    every other, before in was.captions {
+      after = @track.captions[if other <= at { other } else { other + @track.size() - was.size() }]
+      (if before.is_locked or other < at - 1 or other > at + 1 { after == before })
+        and after.is_locked == before.is_locked
+        and (other == at
+          or (after.wording == before.wording and after.duration() == before.duration()))
+    }
+  }
+
   at = @current() else fail Refusal.no_caption
   if @track.offer(at, @limits.speed) is none { fail Refusal.nothing_to_borrow }
   var changed = copy @track.value
   changed.borrow(at, @limits.speed)
 
   // A caption that was too brief to split may now have the time.
+  prove changed.wordings() == was.wordings()
+  prove changed.wordings()[at..at + 1] == [@track.captions[at].wording]
   _ = rewrite_to_fit(edit changed, at, at + 1, @track.captions[at].wording, @limits.width)
   @commit(changed, @place())
 }
@@ -354,6 +396,11 @@ fn rewrite_to_fit(
 
   claim changed.is_rewrite_of(was, from, to)
   claim changed.wordings() == was.wordings()[..from] + result + was.wordings()[to..]
+  claim if said.words() == words_of(was.wordings()[from..to]) {
+    changed.words() == was.words()
+  } by {
+    same_words_in_place(was.wordings(), from, to, result)
+  }
 
   parts = breaks.parts(said, width)
   proof wording.time_to_share(parts, was.time_spanned(from, to))

@@ -90,7 +90,6 @@ pub spec fn Track.is_rewrite_of(self, was: Track, from: Int, to: Int) -> Bool {
 pub spec fn shares_time_of(parts: [Frozen<Caption>], replaced: [Frozen<Caption>]) -> Bool {
   if parts.size == 0 or replaced.size == 0 { return false }
   (start, end) = (replaced[0].start, replaced[replaced.size - 1].end)
-  all_text = parts.sum(part => part.wording.length)
 
   // No lock is dropped or spread, and a locked caption's parts span just the time that it did.
   keeps_locks = every taken in replaced {
@@ -100,9 +99,17 @@ pub spec fn shares_time_of(parts: [Frozen<Caption>], replaced: [Frozen<Caption>]
 
   parts[0].start == start
     and parts[parts.size - 1].end == end
-    and (every at in 1..parts.size { parts[at].start == parts[at - 1].end })
-    and (every part in parts { has_fair_share(part, end - start, all_text) })
+    and shares_fairly(parts)
     and keeps_locks
+}
+
+// Whether the parts have no gaps, and share their time in proportion to their text.
+pub spec fn shares_fairly(parts: [Frozen<Caption>]) -> Bool {
+  if parts.size == 0 { return false }
+  duration = parts[parts.size - 1].end - parts[0].start
+  all_text = parts.sum(part => part.wording.length)
+  (every at in 1..parts.size { parts[at].start == parts[at - 1].end })
+    and every part in parts { has_fair_share(part, duration, all_text) }
 }
 
 // Replaces the captions in from..to by one for each part, which share the time that those spanned.
