@@ -1,32 +1,39 @@
 // Presses keys at random, and checks the rules in NOTES.md on the whole program's state.
 import system { FakeDisk }
 import extra/term_ui as ui
-import ./helpers { rows_of }
+import ./advice
+import ./editor { Editor }
+import ./helpers { Row, caption_of, rows_of }
 import ./limits { Limits }
+import ./report
+import ./srt
+import ./timecode
 import ./track { Track }
 import ./view
 
 with Fs, Disk, FileInfo, FileControl = FakeDisk.new()
 
-table Press | keys: Str             | changes_words: Bool {
-  word      | "tide, "              | true
-  sentence  | " Et voilà. On we go" | true
-  erase     | "\x05\x15"            | true
-  backspace | "\x7f"                | true
-  delete    | "\x1b[3~"             | true
-  undo      | "\x1a"                | true
-  redo      | "\x19"                | true
-  split     | "\r"                  | false
-  join_back | "\x01\x7f"            | false
-  join_next | "\x05\x1b[3~"         | false
-  left      | "\x1b[D"              | false
-  right     | "\x1b[C"              | false
-  word_left | "\x1bb"               | false
-  up        | "\x1b[A"              | false
-  down      | "\x1b[B"              | false
-  next_fast | "\t"                  | false
-  lock      | "\x0c"                | false
-  borrow    | "\x14"                | false
+table Press  | keys: Str                          | changes_words: Bool {
+  word       | "tide, "                           | true
+  sentence   | " Et voilà. On we go"              | true
+  erase      | "\x05\x15"                         | true
+  paste      | "\x1b[200~sea\r\n\tlevel\x1b[201~" | true
+  erase_word | "\x17"                             | true
+  backspace  | "\x7f"                             | true
+  delete     | "\x1b[3~"                          | true
+  undo       | "\x1a"                             | true
+  redo       | "\x19"                             | true
+  split      | "\r"                               | false
+  join_back  | "\x01\x7f"                         | false
+  join_next  | "\x05\x1b[3~"                      | false
+  left       | "\x1b[D"                           | false
+  right      | "\x1b[C"                           | false
+  word_left  | "\x1bb"                            | false
+  up         | "\x1b[A"                           | false
+  down       | "\x1b[B"                           | false
+  next_fast  | "\t"                               | false
+  lock       | "\x0c"                             | false
+  borrow     | "\x14"                             | false
 }
 
 // Each key redraws the screen and reflows all that's been typed, so long runs are slow.
@@ -51,40 +58,227 @@ fn crowded() -> App {
   App.open("a.srt", narrow)
 }
 
-fn press(edit app: App, keys: Str) {
-  var session = ui.Session.new((80, 24))
-  session.send_keys(keys)
-  _ = session.render((edit provider) => with ui.View = edit provider { view.show(edit app) })
+table Silence | ms: Int {
+  touching    | 0
+  tiny        | 1
+  short       | 150
+  long        | 3000
 }
 
-// A split may fall inside a word, so this leaves out the spaces.
-fn letters(shown: Track) -> Text { rows_of(shown).map(row => row.2.replace(" ", "")).join("") }
+table Stay | ms: Int {
+  instant  | 1
+  flash    | 7
+  brief    | 301
+  steady   | 1000
+  slow     | 6007
+}
 
-test "the rules hold whatever is pressed" (presses: Presses) {
-  var app = crowded()
-  for each in presses {
-    before = app.editor.track
-    press(edit app, each.keys)
-    after = app.editor.track
+table Phrase | text: Str {
+  single     | "Go"
+  at_limit   | "seventeen letters"
+  two_lines  | "One two, three four."
+  too_wide   | "on électromagnétisme"
+  number     | "7"
+  long       | "The moon pulls on the sea, and so it rises. Then it falls, and we go down to the shore again."
+}
 
-    rows = rows_of(after)
-    for at in 1..rows.size { expect rows[at - 1].1 <= rows[at].0 }
-    if not each.changes_words { expect letters(after) == letters(before) }
-    if each is :borrow {
-      for caption in before.captions {
-        if caption.is_locked { expect after.captions.has(caption) }
-      }
+table Setting | speed: Int | width: Int {
+  usual       | 17         | 42
+  cramped     | 17         | 12
+  patient     | 4          | 20
+}
+
+data Draft { silence: Silence, stay: Stay, phrase: Phrase, is_locked: Bool }
+type Drafts = List<Draft> where 1 <= it.size <= 6
+
+fn drafted(drafts: Drafts, setting: Setting) -> App {
+  var cues = "", locks = "", end = 0
+  for draft in drafts {
+    start = end + draft.silence.ms
+    end = start + draft.stay.ms
+    times = "{timecode.format(start)} --> {timecode.format(end)}\n"
+    cues.add("{times}{draft.phrase.text}\n")
+    if draft.is_locked { locks.add(times) }
+  }
+
+  Fs.write_file("a.srt", cues)
+  Fs.write_file("a.srt.locks", locks)
+  App.open("a.srt", Limits { speed: setting.speed, width: setting.width })
+}
+
+// Returns the text on the screen afterward.
+fn press(edit app: App, keys: Str) -> Text {
+  var session = ui.Session.new((80, 24))
+  session.send_keys(keys)
+  session.render((edit provider) => with ui.View = edit provider { view.show(edit app) }).text()
+}
+
+fn said(shown: Track) -> Text { rows_of(shown).map(row => row.2).join(" ") }
+
+// These tests measure for themselves, so no text here has a combining accent.
+fn length(row: Row) -> Int { row.2.char_count() }
+
+fn numbers_too_fast(rows: [Row], limit: Int) -> List<Int> {
+  var found = List<Int>()
+  for at, row in rows {
+    if length(row) * 1000 > limit * (row.1 - row.0) { found.push(at + 1) }
+  }
+
+  found
+}
+
+fn expect_fair_shares(parts: [Row]) {
+  duration = parts[parts.size - 1].1 - parts[0].0
+  total = parts.sum(part => length(part))
+  for at, part in parts {
+    expect ((part.1 - part.0) * total - duration * length(part)).abs() < total
+    if at > 0 { expect part.0 == parts[at - 1].1 }
+  }
+}
+
+// Rule 2, where the captions in from..to have been replaced.
+fn expect_shared_time(before: Track, after: Track, from: Int, to: Int) {
+  next = to + after.size() - before.size()
+  expect after.captions[..from] == before.captions[..from]
+  expect after.captions[next..] == before.captions[to..]
+  expect after.captions[from].start == before.captions[from].start
+  expect after.captions[next - 1].end == before.captions[to - 1].end
+  expect_fair_shares(rows_of(after)[from..next])
+  for taken in before.captions[from..to] {
+    expect after.captions[from..next].all(part => part.is_locked == taken.is_locked)
+  }
+}
+
+// Rules 3 and 4, and that what happened is what the screen had offered.
+fn expect_fair_loan(before: Track, after: Track, at: Int, offer: Str) {
+  last = at + after.size() - before.size()
+  expect not before.captions[at].is_locked
+  expect_fair_shares(rows_of(after)[at..=last])
+
+  var slides = List<Text>()
+  for other, was in before.captions {
+    if other == at { continue }
+    now = after.captions[if other < at { other } else { other + last - at }]
+    expect now.wording == was.wording and now.end - now.start == was.end - was.start
+    moved = Int(now.start) - was.start
+    if moved < 0 {
+      slides.push("#{other + 1} earlier by {timecode.in_seconds(-moved)}")
+    }
+
+    if moved > 0 {
+      slides.push("#{other + 1} later by {timecode.in_seconds(moved)}")
     }
   }
 
-  app.save()
-  expect App.open("a.srt", narrow).editor.track == app.editor.track
+  var gains = List<Text>()
+  earlier = before.captions[at].start - after.captions[at].start
+  later = after.captions[last].end - before.captions[at].end
+  if earlier > 0 { gains.push("{timecode.in_seconds(earlier)} before") }
+  if later > 0 { gains.push("{timecode.in_seconds(later)} after") }
+
+  action = if slides.is_empty() {
+    "borrows silence, {gains.join(" and ")}"
+  } else {
+    "moves {slides.join(" and ")}"
+  }
+
+  longer =
+    caption_of(after.captions[at].start, after.captions[last].end, before.captions[at].wording.text)
+  expect offer == "^T {action}: {longer.speed_text()} cps."
+}
+
+fn expect_rules_kept(was: Editor, now: Editor, pressed: Press) {
+  (before, after) = (was.track, now.track)
+  rows = rows_of(after)
+  for at in 1..rows.size { expect rows[at - 1].1 <= rows[at].0 }
+
+  if not pressed.changes_words {
+    expect said(after).replace(" ", "") == said(before).replace(" ", "")
+    is_between_words =
+      was.input().before_cursor.ends_with(" ") or was.input().after_cursor.starts_with(" ")
+    if pressed is not :split or is_between_words { expect said(after) == said(before) }
+  }
+
+  match pressed {
+    :undo | :redo => {}
+    :left | :right | :word_left | :up | :down | :next_fast => expect after == before
+    :lock => expect rows == rows_of(before)
+    :borrow => {
+      for caption in before.captions {
+        if caption.is_locked { expect after.captions.has(caption) }
+      }
+
+      offer = advice.about(was)
+      expect (after != before) == offer.starts_with("^T")
+      if after != before { expect_fair_loan(before, after, was.place().at, offer) }
+    }
+    :split => if after != before {
+      (from, to) = was.passage_range()
+      expect_shared_time(before, after, from, to)
+    }
+    :word | :sentence | :paste | :erase | :erase_word | :backspace | :delete | :join_back
+        | :join_next => {
+      (from, to) = now.passage_range()
+      if after != before and was.current() is not none and now.current() is not none {
+        expect_shared_time(before, after, from, to + before.size() - after.size())
+      }
+    }
+  }
+}
+
+// Rules 5 to 7, going by the file that Ctrl-S writes.
+fn expect_faithful_save(edit app: App) {
+  limits = app.editor.limits
+  var screen = press(edit app, "\x13")
+  expect App.open("a.srt", limits).editor.track == app.editor.track
+
+  cues = srt.parse(Fs.files["a.srt"].utf8_lossy())
+  expect cues.all(cue => cue.text.lines().size <= 2)
+  rows: List<Row> = cues.map(cue => (Int(cue.start), Int(cue.end), cue.text.replace("\n", " ")))
+  expect rows == rows_of(app.editor.track)
+
+  numbers = numbers_too_fast(rows, limits.speed)
+  expect screen.contains("Saved.") and (app.dialog is none) == numbers.is_empty()
+  expect screen.contains(report.heading(numbers.size, limits.speed))
+
+  // The list scrolls, so this goes down it.
+  var listed = List<Int>()
+  for _ in 0..numbers.size {
+    for at, row in rows {
+      if screen.contains(" {at + 1}  {timecode.format(row.0)} ") { listed.push_unique(at + 1) }
+    }
+
+    screen = press(edit app, "\x1b[B")
+  }
+
+  expect listed == numbers
+}
+
+fn expect_rules_hold(take app: App, presses: Presses) {
+  for each in presses {
+    was = app.editor
+    screen = press(edit app, each.keys)
+    expect_rules_kept(was, app.editor, each)
+
+    count = numbers_too_fast(rows_of(app.editor.track), was.limits.speed).size
+    expect screen.contains(if count == 0 { ", none too fast" } else { ", {count} too fast" })
+  }
+
+  expect_faithful_save(edit app)
+}
+
+test "the rules hold whatever is pressed" (presses: Presses) {
+  expect_rules_hold(crowded(), presses)
+}
+
+test "the rules hold whatever is opened" (drafts: Drafts, setting: Setting, presses: Presses) {
+  expect_rules_hold(drafted(drafts, setting), presses)
 }
 
 test "undo goes all the way back, and redo all the way forward" (presses: Presses) {
   var app = crowded()
   opened = app.editor.track
-  for each in presses { press(edit app, each.keys) }
+  for each in presses { _ = press(edit app, each.keys) }
   edited = app.editor.track
 
   var steps = 0
