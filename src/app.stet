@@ -37,6 +37,21 @@ pub fn App.ask_to_quit(edit self) {
 }
 
 pub fn App.save(edit self, then_quits: Bool = false, overwrites: Bool = false) {
+  claim before CaptionFile.save(_, written, _, _) { written == (old @editor).track.value }
+
+  // The work only counts as saved, and the editor only quits, once the file has it.
+  claim if CaptionFile.save returned _ {
+    @saved == @editor.track and @has_saved
+  } else {
+    @saved == old @saved and @has_quit == old @has_quit
+  }
+
+  // The list then opens if any caption is too fast.
+  claim if CaptionFile.save returned _ {
+    (@dialog is :too_fast(_))
+      == @editor.track.captions.any(each => each.is_too_fast(@editor.limits.speed))
+  }
+
   @dialog = none
   @file.save(@editor.track, @editor.limits.width, overwrites) catch e {
     @notice = "Not saved: {e}"
@@ -52,6 +67,12 @@ pub fn App.save(edit self, then_quits: Bool = false, overwrites: Bool = false) {
 }
 
 pub fn App.list_too_fast(edit self) {
+  claim if @editor.track.captions.any(each => each.is_too_fast(@editor.limits.speed)) {
+    @dialog is :too_fast(_)
+  } else {
+    @dialog == old @dialog
+  }
+
   limit = @editor.limits.speed
   if @editor.track.too_fast(limit).is_empty() {
     @notice = report.heading(0, limit)

@@ -84,6 +84,31 @@ test "a save that fails says so, and doesn't quit" with scenarios {
   })
 }
 
+test "a kill, a power cut or a bad disk in a save leaves one whole file, with its lock"
+    with scenarios {
+  with_talk(() => {
+    old_lock = "00:00:01,000 --> 00:00:03,000\n"
+    new_lock = "00:00:03,000 --> 00:00:04,000\n"
+    scenarios.write_file("talk.srt.locks", old_lock)
+    program = open("talk.srt")
+    press(program, " Hi.\x0c\x1b[B\x0c", "Too fast, and locked")
+
+    is_saved = simulate(() => {
+      program.type_text("\x13")
+      becomes_true(5s, () => screen(program).contains("Saved."))
+    })
+
+    scenarios.power_loss()
+    locks = scenarios.read_file("talk.srt.locks") else ""
+    if scenarios.read_file("talk.srt") == talk {
+      expect not is_saved and locks.contains(old_lock)
+    } else {
+      expect scenarios.read_file("talk.srt") == talk.replace("everyone.", "everyone. Hi.") + "\n"
+      expect if is_saved { locks == new_lock } else { locks.contains(new_lock) }
+    }
+  })
+}
+
 test "of two editors that save at once, one has to ask before it overwrites" with scenarios {
   with_talk(() => {
     programs = [open("talk.srt"), open("talk.srt")]

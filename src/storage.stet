@@ -2,10 +2,12 @@
 import file_changes { Snapshot }
 import io
 import ./breaks { Width }
+import ./caption { Caption }
 import ./locks
 import ./repair { Repairs }
 import ./srt { Cue }
 import ./track { Track }
+import ./wording
 
 pub type Unreadable { message: LogLine }
 
@@ -48,6 +50,13 @@ fn read_locks(path: Path, edit opened: Track) -> Snapshot {
 
 // Fails with `changed` if something else has written to the file, unless `overwrites` is set.
 pub fn CaptionFile.save(edit self, saved: Track, width: Width, overwrites: Bool) {
+  // Nothing is written in place, where a failure could leave it half done.
+  claim never uses files except [
+    file_changes.snapshot,
+    Snapshot.replace_if_unchanged,
+    Snapshot.remove_if_unchanged,
+  ]
+
   if overwrites {
     @contents = Frozen.of(file_changes.snapshot(@path))
     @locks = Frozen.of(file_changes.snapshot(locks_path(@path)))
@@ -77,11 +86,19 @@ fn CaptionFile.save_locks(edit self, take bytes: List<u8>) {
 }
 
 pub fn to_srt(saved: Track, width: Width) -> Text {
-  srt.format(saved.captions.map(caption => Cue {
-    start: caption.start,
-    end: caption.end,
-    text: breaks.lines(caption.wording, width).join("\n"),
-  }))
+  srt.format(saved.captions.map(caption => to_cue(caption, width)))
+}
+
+fn to_cue(saved: Caption, width: Width) -> Cue {
+  claim result.start == saved.start and result.end == saved.end
+  claim result.text.parts('\n').size <= 2
+  claim result.text.parts('\n').join(" ") == saved.wording.text
+
+  lines = breaks.lines(saved.wording, width)
+  proof wording.has_no_line_break(lines[0])
+  proof wording.has_no_line_break(lines[lines.size - 1])
+  proof parts_join(lines[0], '\n', lines[lines.size - 1])
+  Cue { start: saved.start, end: saved.end, text: lines.join("\n") }
 }
 
 // Saves work that the user had no chance to save, in a new file beside this one. Returns its name.

@@ -1,6 +1,7 @@
 import sim
 import system { FakeDisk }
 import ./helpers { Row, rows_of, track_of }
+import ./wording { Wording }
 
 with Fs, Disk, FileInfo, FileControl = FakeDisk.new()
 
@@ -37,6 +38,17 @@ test "what's saved is what's opened" (captions: List<(u16, u16, u8, u8)>) {
   file.save(track_of(rows), width, false)
   (_, reopened, repairs) = open("a.srt", width)
   expect rows_of(reopened) == rows and repairs == Repairs {}
+}
+
+test "any text is saved and opened as it was, apart from an arrow" (text: Text, width: u8) {
+  said = Wording.of(text) else return
+  if said.text.contains("-->") { return }
+
+  // With only a millisecond, a long text isn't split on opening.
+  saved = track_of([(0, 1, said.text), (1, 2, said.text)])
+  var file = opened_file(42)
+  file.save(saved, Int(width) + 1, false)
+  expect open("a.srt", Int(width) + 1).1 == saved
 }
 
 test "text that looks like times doesn't become a caption" {

@@ -52,6 +52,7 @@ pub fn Track.silence_after(self, at: Size) -> Time {
 pub fn Track.too_fast(self, limit: Speed) -> List<Size> {
   claim every at in 0..@captions.size { result.has(at) == @captions[at].is_too_fast(limit) }
   claim every at in result { at < @captions.size }
+  claim result.is_empty() == not @captions.any(each => each.is_too_fast(limit))
 
   // None is listed twice, so the list's size is how many there are.
   claim every later in 0..result.size {

@@ -104,3 +104,16 @@ proof fn lengths_add_up(parts: [Wording]) {
 
   if parts.size > 0 { lengths_add_up(parts[..parts.size - 1]) }
 }
+
+pub proof fn has_no_line_break(line: [u8]) {
+  require are_words(line.parts(' '))
+  claim not line.has('\n')
+  decreases line.size
+
+  end = line.find_or_end(' ')
+  prove line.parts(' ')[0] == line[..end]
+  if end < line.size {
+    prove line.parts(' ')[1..] == line[end + 1..].parts(' ')
+    has_no_line_break(line[end + 1..])
+  }
+}
