@@ -199,8 +199,19 @@ fn expect_rules_kept(was: Editor, now: Editor, pressed: Press) {
     if pressed is not :split or is_between_words { expect said(after) == said(before) }
   }
 
+  // A command is exactly one step to undo.
+  if pressed is :split | :lock | :borrow and after != before {
+    var undone = copy now
+    undone.undo()
+    expect undone.track == before
+  }
+
   match pressed {
-    :undo | :redo => {}
+    :undo | :redo => if after != before {
+      var reversed = copy now
+      if pressed is :undo { reversed.redo() } else { reversed.undo() }
+      expect reversed.track == before
+    }
     :left | :right | :word_left | :up | :down | :next_fast => expect after == before
     :lock => expect rows == rows_of(before)
     :borrow => {
@@ -290,4 +301,14 @@ test "undo goes all the way back, and redo all the way forward" (presses: Presse
   expect app.editor.track == opened
   for _ in 0..steps { app.editor.redo() }
   expect app.editor.track == edited
+}
+
+test "the page keys go ten captions, and Ctrl-Home and Ctrl-End go all the way" {
+  cues = List.filled_by(25, at => srt.Cue { start: at * 1000, end: at * 1000 + 900, text: "Go" })
+  Fs.write_file("a.srt", srt.format(cues))
+  var app = App.open("a.srt", narrow)
+  for (keys, at) in [("\x1b[6~", 10), ("\x1b[1;5F", 24), ("\x1b[5~", 14), ("\x1b[1;5H", 0)] {
+    _ = press(edit app, keys)
+    expect app.editor.current() == at
+  }
 }

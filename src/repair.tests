@@ -32,7 +32,7 @@ test "a caption that needs more than two lines is split, if it has the time" {
   second = "It pulls on the rock too, but that moves much less than it."
   (rows, repairs) = repaired([(0, 1000, "{first}\n{second}"), (1000, 1001, "{first} {second}")])
   expect rows == [(0, 410, first), (410, 1000, second), (1000, 1001, "{first} {second}")]
-  expect repairs == Repairs { split: 1 }
+  expect repairs == Repairs { split: 1 } and repairs.summary() == "On opening: split 1 (too long)."
 }
 
 test "no word is lost, however the cues are timed" (times: List<(u8, u8)>, offset: Time) {
@@ -44,6 +44,30 @@ test "no word is lost, however the cues are timed" (times: List<(u8, u8)>, offse
 
   said = rows_of(to_track(cues, 10).0).map(row => row.2).join(" ")
   expect said.words().map(word => "{word}").sorted() == cues.map(cue => cue.text).sorted()
+}
+
+test "words come in the order of their times, and a cue that overlaps none keeps its own" (
+  times: List<(u8, u8)>,
+) {
+  var cues = List<Cue>()
+  for at, (from, length) in times {
+    start = Int(from % 32) * 10
+    cues.push(Cue { start, end: start + Int(length % 4) * 10, text: "w{at}" })
+  }
+
+  var expected = List<Text>()
+  for start in 0..320 by 10 {
+    for cue in cues {
+      if cue.start == start { expected.push(cue.text) }
+    }
+  }
+
+  rows = rows_of(to_track(cues, 10).0)
+  expect rows.map(row => row.2).join(" ") == expected.join(" ")
+  for cue in cues {
+    sharing = cues.count(other => cue.start <= other.start < cue.end)
+    if sharing == 1 { expect rows.has((Int(cue.start), Int(cue.end), cue.text)) }
+  }
 }
 
 test "any text is kept or counted as blank" (text: Text) {

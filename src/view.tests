@@ -74,6 +74,16 @@ test "Ctrl-R lists the captions that are too fast, and Enter goes to one" {
   expect screen_after(edit app, "\x1b[B\r").contains("Caption 2") and app.dialog is none
 }
 
+test "Escape leaves a dialog, and changes nothing" {
+  var app = lecture()
+  Fs.write_file("tides.srt", "Someone else's")
+  _ = screen_after(edit app, " Hi.{each("\x11", "\x12", "\x13")}")
+  expect app.dialog is not none
+  expect screen_after(edit app, "\x1b").contains("everyone. Hi.")
+  expect app.dialog is none and app.has_unsaved_changes() and not app.has_quit
+  expect Fs.files["tides.srt"] == "Someone else's"
+}
+
 test "a save with nothing too fast just says so" {
   var app = lecture()
   expect screen_after(edit app, "\t\x15Tides.\x13").contains("Saved. No caption is too fast")
