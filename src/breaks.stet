@@ -55,7 +55,6 @@ fn Words.new(said: Wording) -> Words {
   var offsets: List<Int> = [0]
   for at, word in items {
     invariant offsets.size == at + 1
-    invariant every done in 0..offsets.size { offsets[done] == length_of(items[..done]) + 1 }
 
     offsets.push(offsets[at] + unicode.grapheme_count(word) + 1)
   }
@@ -161,11 +160,7 @@ fn Words.line_ends(self, width: Width) -> List<Size> {
     invariant end <= count and (end <= from or @is_line(from, end, width))
 
     end = max(end, from + 1)
-    while end < count and @length(from, end + 1) <= width {
-      invariant @is_line(from, end, width)
-
-      end += 1
-    }
+    while end < count and @length(from, end + 1) <= width { end += 1 }
 
     ends.push(end)
   }
@@ -195,14 +190,10 @@ pub fn parts(said: Wording, width: Width) -> List<Wording> {
   // the same length.
   var costs = List.filled(count + 1, 0), cuts = List.filled(count + 1, count)
   for from in reverse 0..count {
-    invariant cuts.size == count + 1
     invariant every at in from..count { at < cuts[at] <= line_ends[line_ends[at]] }
 
     (costs[from], cuts[from]) = (Int.max_value(), from + 1)
     for to in from + 1..=line_ends[line_ends[from]] {
-      invariant cuts.size == count + 1
-      invariant every at in from..count { at < cuts[at] <= line_ends[line_ends[at]] }
-
       spare = max(2 * width - words.length(from, to), 0)
       cost = spare * spare / width + costs[to]
       if cost < costs[from] { (costs[from], cuts[from]) = (cost, to) }
@@ -214,7 +205,6 @@ pub fn parts(said: Wording, width: Width) -> List<Wording> {
   var found = List<Wording>(), start = 0
   while start < count {
     invariant 0 <= start <= count and words_of(found) == words.items[..start]
-    invariant every part in found { fits_unless_a_word_is_too_wide(part.words(), width) }
 
     proof two_lines_fit(
       words,

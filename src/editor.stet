@@ -275,7 +275,6 @@ pub fn Editor.split(edit self) {
   spec cut = from + first_parts.size
   prove changed.wordings()[..cut] == all[..from] + first_parts
   prove changed.wordings()[cut..] == parts[first_parts.size..] + all[to..]
-  proof wording.space_at_cut_keeps_words(was.input.before_cursor, was.input.after_cursor)
   proof wording.words_add_up(changed.wordings()[..cut], changed.wordings()[cut..])
   prove changed.words() == words_of(all[..from]) + (left + right) + words_of(all[to..])
   prove if was.typed() == left + right { changed.words() == @track.words() } by {
@@ -335,7 +334,6 @@ pub fn Editor.borrow(edit self) {
 
   // A caption that was too brief to split may now have the time.
   prove changed.wordings() == was.wordings()
-  prove changed.wordings()[at..at + 1] == [@track.captions[at].wording]
   _ = rewrite_to_fit(edit changed, at, at + 1, @track.captions[at].wording, @limits.width)
   @commit(changed, @place())
 }

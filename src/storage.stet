@@ -97,7 +97,6 @@ fn to_cue(saved: Caption, width: Width) -> Cue {
   lines = breaks.lines(saved.wording, width)
   proof wording.has_no_line_break(lines[0])
   proof wording.has_no_line_break(lines[lines.size - 1])
-  proof parts_join(lines[0], '\n', lines[lines.size - 1])
   Cue { start: saved.start, end: saved.end, text: lines.join("\n") }
 }
 

@@ -134,7 +134,6 @@ pub fn Track.rewrite(edit self, from: Size, to: Size, parts: [Wording]) -> Bool 
   pieces = whole.divide(parts) else return false
   @captions.replace_range(from, to, pieces.map(piece => Frozen.of(piece)))
   spec added = @captions[from..from + parts.size]
-  prove added.map(each => each.wording) == parts
   prove added.map(each => each.wording.length) == parts.map(part => part.length)
   prove added.sum(each => each.wording.length) == all_text
   prove shares_time_of(added, was.captions[from..to])

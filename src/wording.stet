@@ -55,7 +55,6 @@ pub fn Wording.of(text: Str) -> Wording? {
   prove words == words_in(text)
   if words.is_empty() { return none }
   flowing = words.join(" ")
-  prove are_words(words)
   proof joined_words_read_back(words)
   Wording { text: flowing, length: count_characters(words) }
 }

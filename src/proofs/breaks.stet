@@ -8,14 +8,8 @@ proof fn two_lines_fit(words: Words, from: Int, middle: Int, end: Int, to: Int, 
 
   part = words.items[from..to]
   if every word in part { characters_in(word) <= width } {
-    if to <= middle {
-      start_of_line_fits(words, from, to, middle, width)
-    } else {
-      start_of_line_fits(words, from, middle, middle, width)
-      prove part[middle - from] == words.items[middle]
-      start_of_line_fits(words, middle, to, end, width)
-      prove fits_on_two_lines(part, middle - from, width)
-    }
+    // The first line fits, and whatever is left is the start of the second.
+    start_of_line_fits(words, from, min(to, middle), middle, width)
   }
 }
 

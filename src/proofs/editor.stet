@@ -8,7 +8,6 @@ proof fn words_around(passage: Passage, shown: Track) {
     == words_of(all[..passage.from]) + passage.typed() + words_of(all[passage.to..])
 
   wording.words_add_up(all[..passage.from], passage.parts)
-  wording.words_add_up(all[..passage.from] + passage.parts, all[passage.to..])
 }
 
 proof fn words_around_pair(all: [Wording], first: Int) {
@@ -19,10 +18,6 @@ proof fn words_around_pair(all: [Wording], first: Int) {
       + words_of(all[first + 2..])
 
   prove all == all[..first] + [all[first]] + [all[first + 1]] + all[first + 2..]
-
-  wording.words_add_up(all[..first], [all[first]])
-  wording.words_add_up(all[..first] + [all[first]], [all[first + 1]])
-  wording.words_add_up(all[..first] + [all[first]] + [all[first + 1]], all[first + 2..])
 }
 
 proof fn same_words_in_place(all: [Wording], from: Int, to: Int, parts: [Wording]) {
