@@ -191,6 +191,14 @@ pub fn Editor.move_right(edit self) {
 
 // Deletes the character before the cursor, or at the start of a caption joins it to the one before.
 pub fn Editor.delete_left(edit self) {
+  spec was = old @passage
+  claim if succeeds
+      and was.input.before_cursor.is_empty()
+      and not was.parts.is_empty()
+      and was.from > 0 {
+    @track.is_rewrite_of(old @track, was.from - 1, was.from + 1)
+  }
+
   if not @passage.input.before_cursor.is_empty() { return @enter(:key(:backspace, :plain)) }
   if @passage.parts.is_empty() { return @move_left() }
   if @passage.from > 0 { @join(@passage.from - 1) }
@@ -198,6 +206,15 @@ pub fn Editor.delete_left(edit self) {
 
 // Deletes the character after the cursor, or at the end of a caption joins the next one to it.
 pub fn Editor.delete_right(edit self) {
+  spec was = old @passage
+  spec last = was.from + was.parts.size - 1
+  claim if succeeds
+      and was.input.after_cursor.is_empty()
+      and not was.parts.is_empty()
+      and last + 1 < (old @track).size() {
+    @track.is_rewrite_of(old @track, last, last + 2)
+  }
+
   if not @passage.input.after_cursor.is_empty() { return @enter(:key(:delete, :plain)) }
   if @passage.parts.is_empty() { return @move_right() }
   (_, next) = @passage_range()

@@ -16,7 +16,7 @@ fn Editor.erase(edit self) { @enter(:key(:char('u'), :ctrl)) }
 test "rewording changes the text and not the times" {
   var editor = editor_of(three)
   editor.type_text("  Go ")
-  editor.enter(:paste("on\r\nnow"))
+  editor.enter(:paste("on{each("\r\n", "\r", "\n", "\t")}now"))
   expect editor.rows() == [(0, 1000, "One two. Go on now"), three[1], three[2]]
 }
 
@@ -78,6 +78,11 @@ test "the search for a fast caption goes round" {
   expect not calm.go_to_too_fast()
 }
 
+test "the search for a fast caption doesn't skip the very next one" {
+  var editor = editor_of([(0, 10, "Fast"), (10, 20, "Fast"), (20, 30, "Fast")])
+  expect editor.go_to_too_fast() and editor.current() == 1
+}
+
 test "a split shares the time at the cursor, and keeps the outer start and end" {
   var editor = editor_of(three)
   editor.go_to(Place { at: 1, offset: each(5, 6) })
@@ -121,6 +126,18 @@ test "deleting across the end of a caption joins it to its neighbor" {
 
   expect editor.rows() == [(0, 2500, "One two. Three four."), three[2]]
   expect editor.input().after_cursor == "Three four."
+}
+
+test "a join takes the two captions on either side of the cursor" {
+  var editor = editor_of(three)
+  editor.go_to(Place { at: 2, offset: 0 })
+  editor.delete_left()
+  expect editor.rows() == [three[0], (1500, 2600, "Three four. Five.")]
+
+  editor = editor_of([three[0], three[2]])
+  editor.type_text(" And on we go again")
+  editor.delete_right()
+  expect editor.rows() == [(0, 307, "One two."), (307, 2600, "And on we go again Five.")]
 }
 
 test "a join that's too long is split again, at a better place" {

@@ -61,6 +61,19 @@ test "Ctrl-S saves, and lists what's still too fast" with scenarios {
   })
 }
 
+test "the list that's printed on leaving is about the file, and not about discarded changes"
+    with scenarios {
+  with_talk(() => {
+    program = open("talk.srt")
+    press(program, "\x13", "Saved")
+    press(program, "\r\x15Tides.", "none too fast")
+    press(program, "\x11", "Save your changes?")
+    program.type_text("\x04")
+    expect program.wait_for_exit(1s) == 0
+    expect screen(program).contains("2  00:00:03,000  27.0 cps  Today we look at the tides.")
+  })
+}
+
 test "quitting asks about unsaved changes, and letters don't answer" with scenarios {
   with_talk(() => {
     program = open("talk.srt")

@@ -74,6 +74,11 @@ test "Ctrl-R lists the captions that are too fast, and Enter goes to one" {
   expect screen_after(edit app, "\x1b[B\r").contains("Caption 2") and app.dialog is none
 }
 
+test "Enter in the list goes by the caption's number, and not by its row" {
+  var app = lecture()
+  expect screen_after(edit app, "\x12\r").contains("Caption 2") and app.editor.current() == 1
+}
+
 test "Escape leaves a dialog, and changes nothing" {
   var app = lecture()
   Fs.write_file("tides.srt", "Someone else's")
