@@ -118,7 +118,6 @@ pub spec fn shares_fairly(parts: [Frozen<Caption>]) -> Bool {
 // part's share would be less than a millisecond.
 pub fn Track.rewrite(edit self, from: Size, to: Size, parts: [Wording]) -> Bool {
   require from < to <= @captions.size and parts.size >= 1
-  require @may_rewrite(from, to)
   proved require @may_rewrite(from, to)
   spec was = old self
   spec all_text = parts.sum(part => part.length)
