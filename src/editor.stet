@@ -333,6 +333,15 @@ pub fn Editor.borrow(edit self) {
       and shares_fairly(@track.captions[at..last + 1])
   }
 
+  // Its neighbors slide by just what the offer showed, if at all.
+  claim if here is some(at) and was.offer(at, @limits.speed) is some(loan) {
+    (earlier, later) = if loan.moves_neighbors { (loan.before, loan.after) } else { (0, 0) }
+    next = at + 1 + @track.size() - was.size()
+    (at == 0 or @track.captions[at - 1].start == was.captions[at - 1].start - earlier)
+      and (at + 1 == was.size()
+        or @track.captions[next].start == was.captions[at + 1].start + later)
+  }
+
   // No locked caption changes at all, and no other caption gets harder to read.
   claim if here is some(at) {
     every other, before in was.captions {
