@@ -30,21 +30,43 @@ Locks are saved beside the captions, in FILE.locks. If the terminal closes, unsa
 FILE.unsaved-1.srt. NOTES.md has the smaller rules.
 
 ## What's proved
-- The captions in the editor are always in order, and no two overlap.
-- A split or a join keeps the outer start and end, and leaves the other captions alone. Each part's
-  time is within a millisecond of its share of the characters. Sharing the time fails only if a share
-  would be less than a millisecond.
-- Borrowing never moves a locked caption, never shortens a caption, and takes no more than it needs.
-  If an unlocked caption has silence beside it, borrowing moves no other, and takes either enough or
-  all of that silence.
-- The captions that are found too fast are exactly those whose characters a second are over the limit.
-- Line breaking gives a caption one or two lines.
+These hold for any captions. They're about commands that finish, and don't rule out a panic.
 
-## What's only tested
-- That each key asks for the right change, that undo reverses it, and what the screen and the list show.
-- Counting characters, where lines and captions are broken, and that no word is lost.
-- How far a neighbor slides when there's no silence left, and that a locked caption can't be joined.
-- Reading, repairing and saving files and their locks, with simulated crashes, a failing disk and two
-  editors at once, and on 100 hours of captions.
+- **No overlaps.** The captions in the editor are always in order, and no two overlap.
+- **Times.** Typing, a split or a join keeps the outer start and end, and leaves the other captions
+  alone. The parts have no gaps, and each one's time is within a millisecond of its share of the
+  characters. Sharing the time fails only if a share would be less than a millisecond.
+- **Words.** The captions being edited have just the words in the text field, in order. If it's
+  emptied they're removed, unless there are no others. Breaking lines, automatic splits, joins and
+  borrowing keep every word, in order. So does Enter beside a space. Enter inside a word makes two
+  words of it.
+- **Lines.** A caption has one or two lines, and they fit if any break between its words would. A
+  text that fits isn't split automatically. Each part of one that doesn't will fit, unless it has a
+  word that's wider than a line. Typed text is split like that whenever it has a millisecond for
+  each character.
+- **Locks.** Borrowing never changes a locked caption. A join is refused exactly when one of the two
+  is locked. The parts of a locked caption are locked, and locking changes nothing else.
+- **Borrowing.** It takes just the time that's offered, even if the caption is then split, and every
+  other caption keeps its text and its duration. It takes what's needed, or else all there is,
+  starting with the time after. Neighbors move only when there's no silence beside the caption, and
+  each by exactly what the caption gains on that side.
+- **Too fast.** The captions that are found are exactly those whose characters a second are over the
+  limit, each once and in order. A save opens the list exactly when there are some.
+- **Saving.** A caption is handed to the SubRip writer with its times and its words, on at most two
+  lines. Files are only replaced or removed whole, and work counts as saved only if the save
+  succeeded.
+
+## Where the proofs stop, and tests take over
+- **Keys and the screen:** that each key asks for the right change, what the text field does with
+  it, which part the cursor is in, undo, and what the screen, the offer and the list show. Random
+  keys are pressed on generated files, with rules 1 to 5 of NOTES.md checked as they go. Rules 6
+  and 7 are then checked against the saved file.
+- **Characters:** the proofs take the `unicode` library's count for each word as given.
+- **Which break is best,** among those that fit.
+- **Files:** reading and writing SubRip, repairing a rough file, and saving and restoring locks.
+  These are tested with kills, power cuts and a failing disk during a save, with two editors at
+  once, and on 100 hours of captions. What's saved is what's opened, apart from the `-->` that
+  NOTES.md mentions.
 
 That a caption lasts at least a millisecond, and ends by 99:59:59,999, is checked as the program runs.
+So is that the captions of a repaired file are added in order.
