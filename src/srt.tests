@@ -58,3 +58,19 @@ test "any lines are either read or refused" (picks: List<u8>) {
     return
   }
 }
+
+fn texts_in(text: Str) -> List<Text> { parse(text).map(cue => cue.text) }
+
+const first_times = "00:00:01,000 --> 00:00:02,000"
+const second_times = "00:00:03,000 --> 00:00:04,000"
+
+test "a number that's spoken is kept, in a file that has no numbers or blank lines" {
+  text = "{first_times}\nThe year was\n1984\n{second_times}\nTwo\n"
+  expect texts_in(text) == ["The year was\n1984", "Two"]
+}
+
+test "a caption's number isn't text, after a byte-order mark or before a blank line" {
+  number = each("\u{feff}1", "2\n")
+  text = "1\n{first_times}\nOne\n\n{number}\n{second_times}\nTwo\n"
+  expect texts_in(text) == ["One", "Two"]
+}
