@@ -74,3 +74,57 @@ test "a caption's number isn't text, after a byte-order mark or before a blank l
   text = "1\n{first_times}\nOne\n\n{number}\n{second_times}\nTwo\n"
   expect texts_in(text) == ["One", "Two"]
 }
+
+table Speech       | text: Str {
+  nothing          | ""
+  words            | "Good morning,\neveryone."
+  only_a_number    | "1984"
+  ends_in_number   | "The year was\n1984"
+  starts_in_number | "42\nis the answer"
+  names_a_time     | "At 00:00:03,000 it starts"
+}
+
+// What comes between two captions: before the second one's number, and after it.
+table Gap       | before: Str  | after: Str {
+  blank_line    | "\n"         | ""
+  no_line       | ""           | ""
+  extra_lines   | "\n \n\n"    | ""
+  around_number | "\n"         | "\n"
+  next_file     | "\n\u{feff}" | ""
+  tight_file    | "\u{feff}"   | ""
+}
+
+data Block { gap: Gap, speech: Speech, skips_a_number: Bool }
+type Blocks = List<Block> where 1 <= it.size <= 12
+
+fn cues_of(blocks: Blocks) -> List<Cue> {
+  List.filled_by(blocks.size, at => {
+    Cue { start: at * 1000, end: at * 1000 + 900, text: blocks[at].speech.text }
+  })
+}
+
+fn times_of(cue: Cue) -> Text {
+  "{timecode.format(cue.start)} --> {timecode.format(cue.end)}"
+}
+
+fn rough_file(blocks: Blocks, is_numbered: Bool) -> Text {
+  var text = "", number = 0
+  for at, cue in cues_of(blocks) {
+    block = blocks[at]
+    number += if block.skips_a_number { 2 } else { 1 }
+    if at > 0 { text.add(block.gap.before) }
+    if is_numbered { text.add("{number}\n{block.gap.after}") }
+    text.add("{times_of(cue)}\n")
+    if not cue.text.is_empty() { text.add("{cue.text}\n") }
+  }
+
+  text
+}
+
+test "however a file is laid out, each caption has just its own times and words" (
+  blocks: Blocks,
+  is_numbered: Bool,
+) {
+  text = rough_file(blocks, is_numbered).replace("\n", each("\n", "\r\n"))
+  expect parse(text) == cues_of(blocks)
+}
