@@ -23,6 +23,9 @@
 ## Other rules
 - A file with damaged times, or a caption that ends before it starts, is refused with its line number.
   The latest time is 99:59:59,999.
+- Captions needn't have numbers, or blank lines between them. Digits that could be either a caption's
+  number or the last words of the one before are a number if that one had a number, or if they're the
+  caption's position in the file.
 - Opening a file sorts its captions, drops blank ones, joins those that start together, ends each no
   later than the next starts, and gives a millisecond to one that has none. The status line says so.
 - A line break prefers the end of a sentence, then other punctuation, then a place before an English

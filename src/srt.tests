@@ -23,7 +23,7 @@ test "reads a file with missing numbers, missing and extra blank lines, and posi
 
     Good morning,
     everyone.
-    7
+    2
     00:00:03,000 --> 00:00:04,000
     42
 
