@@ -128,3 +128,17 @@ test "however a file is laid out, each caption has just its own times and words"
   text = rough_file(blocks, is_numbered).replace("\n", each("\n", "\r\n"))
   expect parse(text) == cues_of(blocks)
 }
+
+test "times with a broken arrow are refused, even with no number or blank line before them" {
+  before = each("\n", "2\n")
+  text = "1\n{first_times}\nOne\n{before}00:00:03,000 -> 00:00:04,000\nTwo\n"
+  expect parse(text) fails Malformed { line_number: 5, problem: :expected_times }
+}
+
+test "words on the line of the times aren't dropped" {
+  expect parse("1\n{first_times} Do not\ntouch the wire.\n") fails Malformed { line_number: 2, .. }
+}
+
+test "a file that's cut short after a caption's number is refused" {
+  expect parse("1\n{first_times}\nOne\n\n2\n") fails Malformed { line_number: 5, .. }
+}

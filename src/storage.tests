@@ -84,6 +84,12 @@ test "locks that can't be read aren't ignored" {
   expect open("a.srt", 42) fails Unreadable { .. }
 }
 
+test "a damaged lock isn't ignored because a good one comes first" {
+  _ = opened_file(42)
+  Fs.write_file("a.srt.locks", "00:00:00,100 --> 00:00:00,200\n00:00:01,0")
+  expect open("a.srt", 42) fails Unreadable { .. }
+}
+
 test "one editor doesn't replace another's locks without asking" {
   var first = opened_file(42)
   first.save(track_of(touching), 42, false)
