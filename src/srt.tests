@@ -142,3 +142,43 @@ test "words on the line of the times aren't dropped" {
 test "a file that's cut short after a caption's number is refused" {
   expect parse("1\n{first_times}\nOne\n\n2\n") fails Malformed { line_number: 5, .. }
 }
+
+table Damage | removes: Size | adds: Str {
+  dropped    | 1             | ""
+  mistyped   | 1             | "l"
+  spaced     | 0             | " "
+  run_on     | 0             | " Do not"
+}
+
+test "wherever times are damaged, that line is refused or every caption keeps its words" (
+  blocks: Blocks,
+  is_numbered: Bool,
+  pick: u8,
+  damage: Damage,
+) {
+  cues = cues_of(blocks)
+  at = Int(pick) % cues.size
+
+  // Without these, the line can be just where a save puts text, and must be read as that.
+  follows_blank = at == 0 or blocks[at].gap.before.has('\n')
+  if not follows_blank and (cues[at - 1].text.is_empty() or cues[at].text.is_empty()) { return }
+
+  times = times_of(cues[at])
+  for column in 0..=times.size - damage.removes {
+    damaged = times[..column] + damage.adds + times[column + damage.removes..]
+    text = rough_file(blocks, is_numbered).replace(times, damaged)
+    texts = texts_in(text) catch e {
+      expect text.lines()[e.line_number - 1].ends_with(damaged)
+      continue
+    }
+
+    expect texts == cues.map(cue => cue.text) and damage is not :run_on
+  }
+}
+
+test "a file that's cut anywhere in a caption's number or times is refused" {
+  heading = "12\n{second_times}"
+  expect parse("11\n{first_times}\nOne\n\n{heading[..each(1..heading.size)]}") fails Malformed {
+    ..,
+  }
+}

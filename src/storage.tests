@@ -90,6 +90,18 @@ test "a damaged lock isn't ignored because a good one comes first" {
   expect open("a.srt", 42) fails Unreadable { .. }
 }
 
+test "wherever the locks are damaged, the file is refused or has them all" {
+  var file = opened_file(42), saved = locked_at(0, touching)
+  saved.set_locked(2, true)
+  file.save(saved, 42, false)
+
+  locks_text = Fs.files["a.srt.locks"].utf8_lossy()
+  at = each(0..locks_text.size)
+  Fs.write_file("a.srt.locks", locks_text[..at] + each("", " ", "l") + locks_text[at + 1..])
+  reopened = open("a.srt", 42).1 catch _ { return }
+  expect reopened == saved
+}
+
 test "one editor doesn't replace another's locks without asking" {
   var first = opened_file(42)
   first.save(track_of(touching), 42, false)
