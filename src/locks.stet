@@ -17,7 +17,9 @@ pub fn format(saved: Track) -> Text {
 // Locks every caption that's shown during any of the times. They needn't match exactly, so a lock
 // lasts even if its caption has been split on opening, or nudged by another program.
 pub fn apply(edit opened: Track, text: Str) {
-  for span in srt.parse(text) {
+  for index, line in text.lines() {
+    if line.is_blank() { continue }
+    span = srt.parse_times(line, line_number: index + 1)
     var at = opened.captions.partition_point(each => each.end <= span.start)
     while at < opened.size() and opened.captions[at].start < span.end {
       opened.set_locked(at, true)

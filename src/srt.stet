@@ -7,6 +7,8 @@ pub data Cue { start: Time, end: Time, text: Text } where start <= end
 pub table Problem | message: LogLine {
   expected_times  | "expected times, as in 00:01:02,500 --> 00:01:04,000"
   ends_too_early  | "the caption ends before it starts"
+  text_on_times   | "a caption's text has to start on the line below its times"
+  cut_short       | "the file ends after a caption's number"
 }
 
 pub data Malformed { line_number: Int, problem: Problem }
@@ -15,24 +17,29 @@ pub data Malformed { line_number: Int, problem: Problem }
 // the blank lines between them.
 pub fn parse(text: Str) -> List<Cue> {
   lines = text.lines()
-  var cues = List<Cue>(), has_number = false, last_had_number = true
+  var cues = List<Cue>(), times_at = 0, last_had_number = true
+  var number_at: Size? = none
   for at, line in lines {
     if line.is_blank() { continue }
-    if not has_number and is_cue_number(lines, at, cues.size + 1, last_had_number) {
-      has_number = true
+    if number_at is none and is_cue_number(lines, at, cues.size + 1, last_had_number) {
+      number_at = at
       continue
     }
 
     // Damaged times mustn't pass for text, or their caption would vanish into the one before it.
-    if cues.is_empty() or has_number or looks_like_times(line) {
-      cues.push(parse_times(line) catch problem { fail Malformed { line_number: at + 1, problem } })
-      (last_had_number, has_number) = (has_number, false)
+    is_times =
+      looks_like_times(line) or (starts_with_time(line) and at >= tidy_end(lines, times_at))
+    if cues.is_empty() or number_at is not none or is_times {
+      cues.push(parse_times(line, line_number: at + 1))
+      (times_at, last_had_number) = (at, number_at is not none)
+      number_at = none
     } else {
       edit cue = cues[cues.size - 1]
       cue.text.add(if cue.text.is_empty() { "{line}" } else { "\n{line}" })
     }
   }
 
+  if number_at is some(at) { fail Malformed { line_number: at + 1, problem: :cut_short } }
   cues
 }
 
@@ -51,13 +58,37 @@ fn bare(line: Str) -> Str { line.trim_prefix("\u{feff}").trim() }
 
 fn looks_like_times(line: Str) -> Bool { line.contains("-->") and line.count(":") >= 2 }
 
-// Anything after the second time, such as a position on the screen, is dropped.
-fn parse_times(line: Str) -> Cue {
-  (before, some(after)) = line.cut_text("-->") else fail Problem.expected_times
-  start = timecode.parse(bare(before)) else fail Problem.expected_times
-  end = timecode.parse(after.trim().cut(' ').0) else fail Problem.expected_times
-  if end < start { fail Problem.ends_too_early }
+const time_bytes = ascii_set("0123456789:,.")
+
+fn starts_with_time(line: Str) -> Bool {
+  text = bare(line)
+  timecode.parse(text[..text.skip(0, time_bytes)]) is not none
+}
+
+// A save writes one or two lines of text and then a blank line, so lines like that are text even if
+// they start with a time. This returns where they end, or `times_at` if the cue isn't like that.
+fn tidy_end(lines: [Str], times_at: Size) -> Size {
+  times_at + (lines[times_at..].first_items(4).find_where(line => line.is_blank()) else 0)
+}
+
+// Reads a line of times, as a cue with no text. A position on the screen after them is dropped.
+pub fn parse_times(line: Str, line_number: Int) -> Cue {
+  unreadable = Malformed { line_number, problem: :expected_times }
+  (before, some(after)) = line.cut_text("-->") else fail unreadable
+  (second, rest) = after.trim().cut(' ')
+  start = timecode.parse(bare(before)) else fail unreadable
+  end = timecode.parse(second) else fail unreadable
+  if end < start { fail Malformed { line_number, problem: :ends_too_early } }
+  if not (rest else "").words().all(word => is_position(word)) {
+    fail Malformed { line_number, problem: :text_on_times }
+  }
+
   Cue { start, end, text: "" }
+}
+
+// As in X1:40 or align:start.
+fn is_position(word: Str) -> Bool {
+  word[0].is_letter() and word.cut(':').1 is some(value) and not value.is_empty()
 }
 
 // Numbers the cues from 1. No line of their text may be blank.

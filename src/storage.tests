@@ -57,6 +57,14 @@ test "text that looks like times doesn't become a caption" {
   expect rows_of(open("a.srt", 42).1) == [(0, 9, "00:00:05,000 → 00:00:06,000")]
 }
 
+test "text that starts with a time is saved and opened as it was" {
+  text = each("00:00:05,000 -> 00:00:06,000", "7 00:00:05,000", "00:00:05,000")
+  saved = track_of([(0, 9, text), (9, 18, text)])
+  var file = opened_file(42)
+  file.save(saved, each(1, 42), false)
+  expect open("a.srt", 42).1 == saved
+}
+
 fn locked(shown: Track) -> List<Bool> { shown.captions.map(each => each.is_locked) }
 
 fn locked_at(at: Size, rows: [Row]) -> Track {
