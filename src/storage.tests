@@ -136,3 +136,18 @@ test "whatever fails in a save, the file is the old one or the new one, with its
   reopened = open("a.srt", 42).1
   expect reopened == locked_at(0, later) or (not is_saved and reopened == locked_at(1, touching))
 }
+
+test "a save that has to ask first leaves the locks alone" {
+  var first = opened_file(42), second = open("a.srt", 42).0
+  first.save(track_of(touching), 42, false)
+  expect second.save(locked_at(0, touching), 42, false) fails io.Error { reason: :changed, .. }
+  expect not Fs.files.has("a.srt.locks")
+}
+
+test "an editor that has no locks asks before it saves over another's" {
+  var first = opened_file(42)
+  first.save(track_of(touching), 42, false)
+  var second = open("a.srt", 42).0
+  first.save(locked_at(0, touching), 42, false)
+  expect second.save(track_of([(0, 150, "a")]), 42, false) fails io.Error { reason: :changed, .. }
+}
