@@ -151,3 +151,39 @@ test "an editor that has no locks asks before it saves over another's" {
   first.save(locked_at(0, touching), 42, false)
   expect second.save(track_of([(0, 150, "a")]), 42, false) fails io.Error { reason: :changed, .. }
 }
+
+data Turn {
+  is_first: Bool,
+  is_reworded: Bool,
+  locks_first: Bool,
+  locks_last: Bool,
+  overwrites: Bool,
+}
+
+type Turns = List<Turn> where it.size <= 8
+
+fn on_disk() -> List<Text?> {
+  ["a.srt", "a.srt.locks"].map(name => Fs.files.get(name).map(bytes => bytes.utf8_lossy()))
+}
+
+test "two editors' saves ask just when the files have changed, and write all or nothing" (
+  turns: Turns,
+) {
+  var files = List.filled(2, opened_file(42)), last_seen = List.filled(2, on_disk())
+  for turn in turns {
+    var saved = track_of(touching + [(300, 400, if turn.is_reworded { "new" } else { "old" })])
+    saved.set_locked(0, turn.locks_first)
+    saved.set_locked(3, turn.locks_last)
+
+    who = if turn.is_first { 0 } else { 1 }
+    before = on_disk()
+    must_ask = before != last_seen[who] and not turn.overwrites
+    files[who].save(saved, 42, turn.overwrites) catch io.Error { reason: :changed, .. } {
+      expect must_ask and on_disk() == before
+      continue
+    }
+
+    expect not must_ask and open("a.srt", 42).1 == saved
+    last_seen[who] = on_disk()
+  }
+}
