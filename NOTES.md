@@ -42,8 +42,8 @@
   captions, and if the text then needs more than two lines, it's split afresh.
 - All the typing in one visit to a caption is one step to undo.
 - A save replaces the file, numbered from 1, with LF line endings, no byte-order mark and no screen
-  positions. It asks first if something else has changed the file. In a line of text that could be
-  taken for times, `-->` is saved as `→`.
+  positions. It asks first if something else has changed the file or its locks. In a line of text that
+  could be taken for times, `-->` is saved as `→`.
 - Borrowing takes only what's needed, from the silence after and then before. Once there's none, a
   second offer slides the unlocked caption on either side into its own silence, without shortening it.
   The last caption can always borrow after itself, since the recording's length isn't known.

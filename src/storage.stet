@@ -48,7 +48,8 @@ fn read_locks(path: Path, edit opened: Track) -> Snapshot {
   found
 }
 
-// Fails with `changed` if something else has written to the file, unless `overwrites` is set.
+// Fails with `changed` if something else has written to the file or its locks, unless `overwrites`
+// is set.
 pub fn CaptionFile.save(edit self, saved: Track, width: Width, overwrites: Bool) {
   // Nothing is written in place, where a failure could leave it half done.
   claim never uses files except [
@@ -57,10 +58,15 @@ pub fn CaptionFile.save(edit self, saved: Track, width: Width, overwrites: Bool)
     Snapshot.remove_if_unchanged,
   ]
 
-  if overwrites {
-    @contents = Frozen.of(file_changes.snapshot(@path))
-    @locks = Frozen.of(file_changes.snapshot(locks_path(@path)))
+  // Both files are checked before either is written. Each write then checks its own file again.
+  contents = Frozen.of(file_changes.snapshot(@path))
+  locks_found = Frozen.of(file_changes.snapshot(locks_path(@path)))
+  if not overwrites {
+    if contents != @contents { fail io.error(@path, :changed) }
+    if locks_found != @locks { fail io.error(locks_path(@path), :changed) }
   }
+
+  (@contents, @locks) = (contents, locks_found)
 
   // The old locks and the new are both kept while the captions are replaced. So wherever this
   // stops, the captions on the disk have their locks.
