@@ -154,6 +154,19 @@ test "unsaved work outlasts a closed terminal or a signal, and replaces nothing"
   })
 }
 
+test "rescued work is mentioned, though an earlier rescue's file has gone" with scenarios {
+  with_talk(() => {
+    // She moved the first rescue's captions away, and didn't think of their locks.
+    scenarios.write_file("talk.srt.unsaved-1.srt.locks", "00:00:01,000 --> 00:00:03,000\n")
+    program = open("talk.srt")
+    press(program, " Hi.\x0c", "locked")
+    program.signal(:hup)
+    expect program.wait_for_exit(5s) is not none
+    expect scenarios.read_file("talk.srt.unsaved-2.srt")?.contains("Hi.") == true
+    expect screen(open("talk.srt")).contains("talk.srt.unsaved-2.srt")
+  })
+}
+
 test "work that can't be rescued is printed" with scenarios {
   with_talk(() => {
     program = open("talk.srt")
