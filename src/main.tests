@@ -167,6 +167,30 @@ test "rescued work is mentioned, though an earlier rescue's file has gone" with 
   })
 }
 
+test "whatever earlier rescues left, opening names just the work that's there" with scenarios {
+  with_talk(() => {
+    for number in [1, 2, 10] {
+      left_behind = each("nothing", "srt", "srt.locks")
+      if left_behind != "nothing" {
+        scenarios.write_file("talk.srt.unsaved-{number}.{left_behind}", talk)
+      }
+    }
+
+    scenarios.write_file("old talk.srt.unsaved-4.srt", talk)
+    program = open("talk.srt")
+    press(program, " Hi.", "Hi.")
+    program.signal(:hup)
+    expect program.wait_for_exit(5s) is not none
+
+    shown = screen(open("talk.srt"))
+    names = List.filled_by(11, number => "talk.srt.unsaved-{number}.srt")
+    expect names.count(name => scenarios.read_file(name)?.contains("Hi.") == true) == 1
+    for name in names {
+      expect shown.contains(name) == (scenarios.read_file(name) is not none)
+    }
+  })
+}
+
 test "work that can't be rescued is printed" with scenarios {
   with_talk(() => {
     program = open("talk.srt")
