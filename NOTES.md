@@ -52,4 +52,4 @@
 - Locks are saved as times in FILE.locks, and lock every caption that's shown during them. A save that
   fails partway may leave extra locks, but loses none. If that file is damaged, FILE is refused.
 - A signal, a closed terminal or Ctrl-C in a dialog puts unsaved work in FILE.unsaved-N.srt, or prints
-  it if that fails. Opening FILE mentions the first such file.
+  it if that fails. N is the first number that's free. Opening FILE names every such file.

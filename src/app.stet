@@ -22,12 +22,19 @@ pub data App {
 pub fn App.open(path: Path, limits: Limits) -> App {
   (file, opened, repairs) = storage.open(path, limits.width)
   editor = Editor(opened, limits)
-  var notice = repairs.summary()
-  if file.rescued_name() is some(name) {
-    notice = "Earlier work wasn't saved, and is in {name}. {notice}"
+  App { saved: editor.track, editor, file, notice: repairs.summary() }
+}
+
+// If the terminal closed, this is the user's only way to learn where her work went.
+pub fn App.mention_rescued(edit self, folder: Path) {
+  names = @file.rescued_names(folder) catch e {
+    @notice = "Can't look for earlier work that wasn't saved: {e}. {@notice}"
+    return
   }
 
-  App { saved: editor.track, editor, file, notice }
+  if not names.is_empty() {
+    @notice = "Earlier work wasn't saved, and is in {names.join(" and ")}. {@notice}"
+  }
 }
 
 pub fn App.has_unsaved_changes(self) -> Bool { @editor.track != @saved }

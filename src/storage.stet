@@ -123,12 +123,16 @@ pub fn CaptionFile.rescue(self, unsaved: Track, width: Width) -> Text {
   }
 }
 
-// The name of the file that an earlier `rescue` left, if it's still there.
-pub fn CaptionFile.rescued_name(self) -> Text? {
-  path = rescue_path(@path, 1)
+// The names of the files that `rescue` has left in `folder`, which is the one that this file is in.
+// Their numbers have gaps once the user has removed some.
+pub fn CaptionFile.rescued_names(self, folder: Path) -> List<Text> {
+  own_name = (@path.name() else panic("a file has a name")).bytes
+  numbers = io.list_names(folder).filter_map(name => {
+    ending = try name.bytes.strip_prefix(own_name)
+    (try (try ending.strip_prefix(".unsaved-")).strip_suffix(".srt")).parse_digits(10)
+  })
 
-  // If it can't even be looked for, as when its name is too long, it wasn't saved either.
-  if (io.exists(path) catch _ { false }) { "{path.display()}" } else { none }
+  numbers.sorted().map(number => rescue_path(@path, number).display())
 }
 
 fn rescue_path(path: Path, number: Int) -> Path { "{path}.unsaved-{number}.srt" }
