@@ -232,3 +232,11 @@ test "a locked caption that has outgrown two lines can still be split at the cur
   expect editor.rows() == [(0, 576, "One two. And on"), (576, 1000, "we go again")]
   expect editor.track.captions.all(each => each.is_locked)
 }
+
+test "a redo with nothing to redo leaves an erased caption there to be retyped" {
+  var editor = editor_of(three)
+  editor.erase()
+  expect editor.redo() fails :nothing_to_redo
+  editor.type_text("New")
+  expect editor.rows() == [(0, 1000, "New"), three[1], three[2]]
+}
