@@ -75,6 +75,9 @@ pub type Editor {
 }
   claim @passage.is_shown_by(@track)
 
+  // A command that's refused changes nothing, not even the cursor or what there is to undo.
+  claim every method { if fails { identical(self, old self) } }
+
 pub fn Editor.new(take opened: Track, limits: Limits) -> Editor {
   require opened.size() > 0
 
