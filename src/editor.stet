@@ -76,7 +76,9 @@ pub type Editor {
   claim @passage.is_shown_by(@track)
 
   // A command that's refused changes nothing, not even the cursor or what there is to undo.
-  claim every method { if fails { identical(self, old self) } }
+  claim every method {
+    if fails { identical(self, old self) }
+  }
 
 pub fn Editor.new(take opened: Track, limits: Limits) -> Editor {
   require opened.size() > 0
@@ -124,8 +126,13 @@ pub fn Editor.go_to(edit self, place: Place) {
   claim @track == old @track and @passage.original.track == @track
   claim @passage.from == place.at and @passage.to == place.at + 1
 
-  if @track != @passage.original.track { @remember(@passage.original) }
+  if @has_typed() { @remember(@passage.original) }
   @restore(Version { track: @track, place })
+}
+
+// Erasing the only caption counts, though the track keeps its text.
+fn Editor.has_typed(self) -> Bool {
+  @track != @passage.original.track or @passage.parts.is_empty()
 }
 
 fn Editor.remember(edit self, take version: Version) {
@@ -148,15 +155,17 @@ fn Editor.commit(edit self, take changed: Track, place: Place) {
 }
 
 pub fn Editor.undo(edit self) {
+  if @past.is_empty() and not @has_typed() { fail Refusal.nothing_to_undo }
   @go_to(@place())
-  version = @past.pop() else fail Refusal.nothing_to_undo
+  version = @past.pop() else panic("any typing is now a step")
   @undone.push(@passage.original)
   @restore(version)
 }
 
 pub fn Editor.redo(edit self) {
+  if @undone.is_empty() or @has_typed() { fail Refusal.nothing_to_redo }
   @go_to(@place())
-  version = @undone.pop() else fail Refusal.nothing_to_redo
+  version = @undone.pop() else panic("only typing clears the steps")
   @past.push(@passage.original)
   @restore(version)
 }

@@ -61,6 +61,13 @@ test "the only caption can't be removed" {
   expect editor.rows() == [three[0]] and editor.input().text() == "One two."
 }
 
+test "undo brings back the only caption's text" {
+  var editor = editor_of([three[0]])
+  editor.erase()
+  editor.undo()
+  expect editor.input().text() == "One two."
+}
+
 test "the cursor flows from one caption into the next" {
   var editor = editor_of(three)
   editor.move_right()
