@@ -247,3 +247,19 @@ test "a redo with nothing to redo leaves an erased caption there to be retyped" 
   editor.type_text("New")
   expect editor.rows() == [(0, 1000, "New"), three[1], three[2]]
 }
+
+test "a space that was just typed outlasts borrowing or locking" {
+  var editor = editor_of([(0, 100, "And")])
+  editor.type_text(" so ")
+  if each(true, false) { editor.borrow() } else { editor.toggle_lock() }
+  editor.type_text("on")
+  expect editor.rows()[0].2 == "And so on"
+}
+
+test "the cursor keeps its place in a caption that's split once it has borrowed" {
+  var editor = editor_of([(0, 1, "One two. And on we go")])
+  editor.type_text(" again")
+  editor.borrow()
+  editor.type_text("!")
+  expect editor.rows().map(row => row.2) == ["One two.", "And on we go again!"]
+}
