@@ -115,6 +115,11 @@ fn press(edit app: App, keys: Str) -> Text {
 
 fn said(shown: Track) -> Text { rows_of(shown).map(row => row.2).join(" ") }
 
+fn said_after_a_letter(take editor: Editor) -> Text {
+  editor.enter(:key(:char('x'), :plain))
+  said(editor.track)
+}
+
 // These tests measure for themselves, so no text here has a combining accent.
 fn length(row: Row) -> Int { row.2.char_count() }
 
@@ -205,6 +210,9 @@ fn expect_rules_kept(was: Editor, now: Editor, pressed: Press) {
     undone.undo()
     expect undone.track == before
   }
+
+  // A command about times doesn't change what the next letter does to the words.
+  if pressed is :lock | :borrow { expect said_after_a_letter(now) == said_after_a_letter(was) }
 
   match pressed {
     :undo | :redo => if after != before {
