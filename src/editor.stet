@@ -96,21 +96,31 @@ pub fn Editor.passage_range(self) -> (Size, Size) {
 
 // If the passage is blank, this is the start of the nearest caption.
 pub fn Editor.place(self) -> Place {
+  if @passage.parts.is_empty() {
+    return Place { at: min(@passage.from, @track.size() - 1), offset: 0 }
+  }
+
   before = @passage.input.before_cursor
   var offset = 0
   if Wording.of(before) is some(said) {
     offset = said.text.size + if before.ends_with(" ") { 1 } else { 0 }
   }
 
-  for index, part in @passage.parts {
-    if offset <= part.text.size or index == @passage.parts.size - 1 {
-      return Place { at: @passage.from + index, offset: min(offset, part.text.size) }
-    }
+  place_among(@passage.parts, Place { at: @passage.from, offset })
+}
 
-    offset -= part.text.size + 1
+// Where a place in a caption is, once that caption has become `parts`.
+fn place_among(parts: [Wording], whole: Place) -> Place {
+  require parts.size >= 1
+  claim whole.at <= result.at < whole.at + parts.size
+
+  var index = 0, offset = whole.offset
+  while index < parts.size - 1 and offset > parts[index].text.size {
+    offset -= parts[index].text.size + 1
+    index += 1
   }
 
-  Place { at: min(@passage.from, @track.size() - 1), offset: 0 }
+  Place { at: whole.at + index, offset: min(offset, parts[index].text.size) }
 }
 
 // The caption that has the cursor, or none if its text has been erased.
@@ -152,6 +162,24 @@ fn Editor.commit(edit self, take changed: Track, place: Place) {
   @go_to(@place())
   @remember(@passage.original)
   @restore(Version { track: Frozen.of(changed), place })
+}
+
+// Commits a change that leaves the words alone, so that typing can go on as if it hadn't happened.
+// A caption's text has no spare spaces, so this puts back one that was typed beside the cursor.
+fn Editor.commit_in_place(edit self, take changed: Track, place: Place) {
+  claim @track.value == old changed
+
+  was = @passage.input
+  @commit(changed, place)
+  (before, after) = (@passage.input.before_cursor, @passage.input.after_cursor)
+  lacks_space_before = was.before_cursor.ends_with(" ") and after.is_empty()
+  lacks_space_after =
+    was.after_cursor.starts_with(" ") and (before.is_empty() or before.ends_with(" "))
+  if not (lacks_space_before or lacks_space_after) { return }
+
+  proof wording.space_parts_words(before, after)
+  @passage.input = tui.Editor.with_text("{before} {after}", [])
+  @passage.input.set_cursor(if lacks_space_before { before.size + 1 } else { before.size })
 }
 
 pub fn Editor.undo(edit self) {
@@ -325,7 +353,7 @@ pub fn Editor.toggle_lock(edit self) {
   at = @current() else fail Refusal.no_caption
   var changed = copy @track.value
   changed.set_locked(at, not changed.captions[at].is_locked)
-  @commit(changed, @place())
+  @commit_in_place(changed, @place())
 }
 
 // Accepts the current caption's offer.
@@ -372,8 +400,8 @@ pub fn Editor.borrow(edit self) {
 
   // A caption that was too brief to split may now have the time.
   prove changed.wordings() == was.wordings()
-  _ = rewrite_to_fit(edit changed, at, at + 1, @track.captions[at].wording, @limits.width)
-  @commit(changed, @place())
+  parts = rewrite_to_fit(edit changed, at, at + 1, @track.captions[at].wording, @limits.width)
+  @commit_in_place(changed, place_among(parts, @place()))
 }
 
 // Applies a letter, a paste or one of a text field's usual keys to the passage.
