@@ -263,3 +263,11 @@ test "the cursor keeps its place in a caption that's split once it has borrowed"
   editor.type_text("!")
   expect editor.rows().map(row => row.2) == ["One two.", "And on we go again!"]
 }
+
+test "Enter a letter away from a space, and then Backspace, leave the word whole" {
+  var editor = editor_of([three[0]])
+  editor.go_to(Place { at: 0, offset: 2 })
+  editor.split() catch _ {}
+  if editor.track.size() > 1 { editor.delete_left() }
+  expect editor.rows() == [three[0]]
+}
