@@ -313,10 +313,7 @@ pub fn Editor.split(edit self) {
       and words_of(@track.wordings()[@passage.from..]) == right + words_of(all[was.to..])
   }
 
-  // No word changes, unless the cursor is inside one.
-  claim if was.input.before_cursor.ends_with(" ") or was.input.after_cursor.starts_with(" ") {
-    @track.words() == (old @track).words()
-  }
+  claim @track.words() == (old @track).words()
 
   before = Wording.of(@passage.input.before_cursor) else fail Refusal.nothing_to_split
   after = Wording.of(@passage.input.after_cursor) else fail Refusal.nothing_to_split

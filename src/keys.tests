@@ -197,12 +197,7 @@ fn expect_rules_kept(was: Editor, now: Editor, pressed: Press) {
   rows = rows_of(after)
   for at in 1..rows.size { expect rows[at - 1].1 <= rows[at].0 }
 
-  if not pressed.changes_words {
-    expect said(after).replace(" ", "") == said(before).replace(" ", "")
-    is_between_words =
-      was.input().before_cursor.ends_with(" ") or was.input().after_cursor.starts_with(" ")
-    if pressed is not :split or is_between_words { expect said(after) == said(before) }
-  }
+  if not pressed.changes_words { expect said(after) == said(before) }
 
   // A command is exactly one step to undo.
   if pressed is :split | :lock | :borrow and after != before {
