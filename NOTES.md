@@ -1,9 +1,6 @@
 # Notes
 
 ## Open questions
-- **May Enter split inside a word?** It does today, which makes two words of one, despite rule 5,
-  and a join leaves a space there. It's the only way to split text that has no spaces, such as
-  Japanese. The editor's own breaks and splits never cut a word.
 - **Which file format?** SPEC.md names none. The editor reads and writes SubRip (.srt) in UTF-8.
 - **How fast is too fast, and how short is a short line?** Over 17 characters a second, and up to 42
   characters, which are common limits for English subtitles. Both are options.
@@ -38,6 +35,7 @@
 - A text that needs more than two lines is split near punctuation, on opening too. If a part would get
   less than a millisecond, it stays whole, on two lines that are marked too wide.
 - Erasing all of a caption's text removes it and leaves silence. The only caption keeps its text.
+- Enter inside a word is refused. Text with no spaces is split by typing one first.
 - A split's shares leave out the space that it replaces. A join takes in any silence between the two
   captions, and if the text then needs more than two lines, it's split afresh.
 - All the typing in one visit to a caption is one step to undo.

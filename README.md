@@ -17,7 +17,7 @@ laid out for 80 columns or more.
 | Letters, Left, Right, Home, End, Ctrl-W, Ctrl-U, Ctrl-K | Edit the text. Erasing all of it removes the caption |
 | Up, Down, Page Up, Page Down, Ctrl-Home, Ctrl-End | Go to another caption |
 | Tab | Go to the next caption that's too fast |
-| Enter | Split at the cursor |
+| Enter | Split at the cursor, between two words |
 | Backspace at the start, Delete at the end | Join to the caption on that side |
 | Ctrl-T | Borrow the time that's offered below the text |
 | Ctrl-L | Lock or unlock the caption's times |
@@ -37,9 +37,8 @@ These hold for any captions. They're about commands that finish, and don't rule 
   alone. The parts have no gaps, and each one's time is within a millisecond of its share of the
   characters. Sharing the time fails only if a share would be less than a millisecond.
 - **Words.** The captions being edited have just the words in the text field, in order. If it's
-  emptied they're removed, unless there are no others. Breaking lines, automatic splits, joins and
-  borrowing keep every word, in order. So does Enter beside a space. Enter inside a word makes two
-  words of it.
+  emptied they're removed, unless there are no others. Breaking lines, splits, joins and borrowing
+  keep every word, in order.
 - **Lines.** A caption has one or two lines, and they fit if any break between its words would. A
   text that fits isn't split automatically. Each part of one that doesn't will fit, unless it has a
   word that's wider than a line. Typed text is split like that whenever it has a millisecond for

@@ -21,6 +21,7 @@ pub const text_end = Size.largest()
 // Why a command did nothing.
 pub table Refusal   | message: Str {
   nothing_to_split  | "To split a caption, put the cursor between two of its words."
+  inside_word       | "To split inside a word, type a space there first."
   no_time_to_split  | "This caption has too little time to share."
   no_caption        | "This caption has no text."
   locked_join       | "A locked caption can't be joined, since that would change its times."
@@ -296,6 +297,10 @@ pub fn Editor.split(edit self) {
   spec left = words_in(was.input.before_cursor)
   spec right = words_in(was.input.after_cursor)
   claim fails :nothing_to_split == (left.size == 0 or right.size == 0)
+  claim if fails :inside_word {
+    not (was.input.before_cursor.ends_with(" ") or was.input.after_cursor.starts_with(" "))
+  }
+
   claim if fails :no_time_to_split {
     was.original.track.time_spanned(was.from, was.to) < length_of(left + right)
   }
@@ -317,6 +322,11 @@ pub fn Editor.split(edit self) {
 
   before = Wording.of(@passage.input.before_cursor) else fail Refusal.nothing_to_split
   after = Wording.of(@passage.input.after_cursor) else fail Refusal.nothing_to_split
+  if not (@passage.input.before_cursor.ends_with(" ")
+      or @passage.input.after_cursor.starts_with(" ")) {
+    fail Refusal.inside_word
+  }
+
   first_parts = breaks.parts(before, @limits.width)
   (from, to) = (@passage.from, @passage.to)
   var changed = copy @passage.original.track.value

@@ -106,9 +106,11 @@ test "a split at the cursor overrides the one that the editor chose" {
   expect editor.rows() == [(0, 576, "One two. And on"), (576, 1000, "we go again")]
 }
 
-test "a split inside a word makes two words of it, as text with no spaces needs" {
+test "text with no spaces is split by typing one first" {
   var editor = editor_of([(0, 1000, "月が海を引く")])
   editor.go_to(Place { at: 0, offset: "月が".size })
+  expect editor.split() fails :inside_word
+  editor.type_text(" ")
   editor.split()
   expect editor.rows() == [(0, 333, "月が"), (333, 1000, "海を引く")]
 }
@@ -264,10 +266,9 @@ test "the cursor keeps its place in a caption that's split once it has borrowed"
   expect editor.rows().map(row => row.2) == ["One two.", "And on we go again!"]
 }
 
-test "Enter a letter away from a space, and then Backspace, leave the word whole" {
+test "Enter a letter away from a space leaves the word whole" {
   var editor = editor_of([three[0]])
   editor.go_to(Place { at: 0, offset: 2 })
-  editor.split() catch _ {}
-  if editor.track.size() > 1 { editor.delete_left() }
+  expect editor.split() fails :inside_word
   expect editor.rows() == [three[0]]
 }
