@@ -74,3 +74,8 @@ test "any text is kept or counted as blank" (text: Text) {
   (rows, repairs) = repaired([(0, 1, text)])
   expect rows.size + repairs.blank == 1
 }
+
+test "the status line says that captions were sorted, though none overlapped" {
+  (_, repairs) = repaired([(0, 10, "a"), (3_600_020, 3_600_030, "b"), (40, 50, "c")])
+  expect repairs.summary() == "On opening: sorted (out of order)."
+}
