@@ -79,3 +79,14 @@ test "the status line says that captions were sorted, though none overlapped" {
   (_, repairs) = repaired([(0, 10, "a"), (3_600_020, 3_600_030, "b"), (40, 50, "c")])
   expect repairs.summary() == "On opening: sorted (out of order)."
 }
+
+test "the status line is empty exactly when opening changed nothing" (picks: List<(u8, u8, u8)>) {
+  texts = ["a", "b", "c", " ", "word ".repeat(20) + "end"]
+  rows: List<Row> = picks.first_items(3).map(((from, length, text)) => {
+    start = Int(from % 8) * 1000
+    (start, start + Int(length % 4) * 500, texts[Int(text) % texts.size])
+  })
+
+  (result, repairs) = repaired(rows)
+  expect repairs.summary().is_empty() == (result == rows)
+}
