@@ -6,15 +6,17 @@ import ./timecode { Time, last_time }
 import ./track { Track }
 import ./wording { Wording }
 
-// How many cues had to be changed, so that the user can be told.
-pub data Repairs { blank: Size = 0, retimed: Size = 0, split: Size = 0 }
+// What had to be changed, and in how many cues, so that the user can be told.
+pub data Repairs { is_reordered: Bool = false, blank: Size = 0, retimed: Size = 0, split: Size = 0 }
 
 // Drops the blank cues, sorts the rest, joins those that start together, and ends each no later
 // than the next one starts. One that takes no time gets a millisecond, and so shows as too fast.
 // One that needs more than two lines is split.
 pub fn to_track(cues: [Cue], width: Width) -> (Track, Repairs) {
-  spoken = cues.filter(cue => not cue.text.is_blank()).sorted_by(cue => start_of(cue))
-  var repaired = Track.new(), repairs = Repairs { blank: cues.size - spoken.size }
+  as_given = cues.filter(cue => not cue.text.is_blank())
+  spoken = as_given.sorted_by(cue => start_of(cue))
+  var repairs = Repairs { is_reordered: spoken != as_given, blank: cues.size - spoken.size }
+  var repaired = Track.new()
   groups = spoken.chunks_by(cue => start_of(cue)).list()
   for at, group in groups {
     start = start_of(group[0])
@@ -41,6 +43,7 @@ fn start_of(cue: Cue) -> Time { min(cue.start, last_time - 1) }
 // Returns "" if nothing was repaired.
 pub fn Repairs.summary(self) -> Text {
   var done = List<Text>()
+  if @is_reordered { done.push("sorted (out of order)") }
   if @retimed > 0 { done.push("retimed {@retimed} (overlapping or instant)") }
   if @split > 0 { done.push("split {@split} (too long)") }
   if @blank > 0 { done.push("dropped {@blank} (blank)") }

@@ -14,7 +14,8 @@ test "captions that are apart or only touch are left alone" {
 test "captions are sorted, and an overlap shortens the earlier one" {
   (rows, repairs) = repaired([(20, 30, "b"), (0, 25, "a"), (5, 8, " ")])
   expect rows == [(0, 20, "a"), (20, 30, "b")]
-  expect repairs.summary() == "On opening: retimed 1 (overlapping or instant), dropped 1 (blank)."
+  expect repairs.summary()
+    == "On opening: sorted (out of order), retimed 1 (overlapping or instant), dropped 1 (blank)."
 }
 
 test "captions that start together are joined, in the file's order" {
