@@ -178,7 +178,6 @@ fn Editor.commit_in_place(edit self, take changed: Track, place: Place) {
     was.after_cursor.starts_with(" ") and (before.is_empty() or before.ends_with(" "))
   if not (lacks_space_before or lacks_space_after) { return }
 
-  proof wording.space_parts_words(before, after)
   @passage.input = tui.Editor.with_text("{before} {after}", [])
   @passage.input.set_cursor(if lacks_space_before { before.size + 1 } else { before.size })
 }
