@@ -1,11 +1,25 @@
 # Notes
 
 ## Open questions
+- **Should formatting be understood?** SPEC.md mentions none, so a tag such as `<i>` is ordinary
+  text. It counts as characters, so a caption with `<font color="…">` tags can be split on opening and
+  called too fast when its words aren't. A split can part a tag from its closing tag, and a line can
+  break inside one, so just opening and saving can spoil them. Tags could be stripped, or skipped over.
+- **Should any of the file's own line breaks be kept?** Each becomes a space. So two speakers' lines
+  are saved as `- Ready? - Yes.`, and Japanese gains a space, as it does at a join. Text with no spaces
+  is never broken for the user.
+- **May an arrow in the text be changed, despite rules 6 and 7?** SubRip has no escapes, so a line with
+  `-->` and two colons is taken for times. `At 1:30 --> 2:45pm` is saved with `→`, but its speed is
+  still counted with `-->`, so it can be listed when the saved text is just within the limit. Someone
+  else's file with such a line is refused. A narrower test would let more damaged times pass for text.
+- **Should the last caption borrow without limit?** The recording's length isn't known, so it can
+  borrow past the end, and is then called readable. An option could give the length.
+- **Should locks follow the file?** They go by its name. A file that's renamed, copied or opened
+  through a link has none, without warning, unless FILE.locks is given the new name too. That includes
+  a rescued file that's moved over the original.
 - **Which file format?** SPEC.md names none. The editor reads and writes SubRip (.srt) in UTF-8.
 - **How fast is too fast, and how short is a short line?** Over 17 characters a second, and up to 42
   characters, which are common limits for English subtitles. Both are options.
-- **Should formatting be understood?** SPEC.md mentions none, so a tag such as `<i>` is ordinary
-  text. It's kept, it counts as characters, and a split can separate it from its closing tag.
 
 ## Rules that must always hold
 1. Two captions are never on the screen at once, whatever I edit.
@@ -38,13 +52,12 @@
 - Enter inside a word is refused. Text with no spaces is split by typing one first.
 - A split's shares leave out the space that it replaces. A join takes in any silence between the two
   captions, and if the text then needs more than two lines, it's split afresh.
-- All the typing in one visit to a caption is one step to undo.
+- All the typing in one visit to a caption is one step to undo. Ctrl-T and Ctrl-L are steps of their
+  own, and typing goes on after them just where it was.
 - A save replaces the file, numbered from 1, with LF line endings, no byte-order mark and no screen
-  positions. It asks first if something else has changed the file or its locks. In a line of text that
-  could be taken for times, `-->` is saved as `→`.
+  positions. It asks first if something else has changed the file or its locks.
 - Borrowing takes only what's needed, from the silence after and then before. Once there's none, a
   second offer slides the unlocked caption on either side into its own silence, without shortening it.
-  The last caption can always borrow after itself, since the recording's length isn't known.
 - A locked caption can't borrow, be slid or be joined. It can be reworded, erased or split, and its
   parts are then locked.
 - Locks are saved as times in FILE.locks, and lock every caption that's shown during them. A save that

@@ -27,7 +27,8 @@ laid out for 80 columns or more.
 | Ctrl-Q | Quit. If you've saved, the list is printed too |
 
 Locks are saved beside the captions, in FILE.locks. If the terminal closes, unsaved work goes to
-FILE.unsaved-1.srt. NOTES.md has the smaller rules.
+a file such as FILE.unsaved-1.srt, which is named when you next open FILE. NOTES.md has the smaller
+rules.
 
 ## What's proved
 These hold for any captions. They're about commands that finish, and don't rule out a panic.
@@ -51,21 +52,24 @@ These hold for any captions. They're about commands that finish, and don't rule 
   each by exactly what the caption gains on that side.
 - **Too fast.** The captions that are found are exactly those whose characters a second are over the
   limit, each once and in order. A save opens the list exactly when there are some.
-- **Saving.** A caption is handed to the SubRip writer with its times and its words, on at most two
-  lines. Files are only replaced or removed whole, and work counts as saved only if the save
-  succeeded.
+- **Refusals.** A split, join, borrow, lock, undo or redo that's refused changes nothing.
+- **Saving.** Each caption that's handed to the SubRip writer has its times and its words, on at most
+  two lines. Files are only replaced or removed whole, and work counts as saved only if the save
+  succeeded. That every caption reaches the file, and that a save asks before it replaces someone
+  else's changes, are only tested.
 
 ## Where the proofs stop, and tests take over
 - **Keys and the screen:** that each key asks for the right change, what the text field does with
   it, which part the cursor is in, undo, and what the screen, the offer and the list show. Random
   keys are pressed on generated files, with rules 1 to 5 of NOTES.md checked as they go. Rules 6
   and 7 are then checked against the saved file.
-- **Characters:** the proofs take the `unicode` library's count for each word as given.
+- **Characters:** the proofs take the `unicode` library's count for each word as given. Tags such as
+  `<i>` count too.
 - **Which break is best,** among those that fit.
 - **Files:** reading and writing SubRip, repairing a rough file, and saving and restoring locks.
-  These are tested with kills, power cuts and a failing disk during a save, with two editors at
-  once, and on 100 hours of captions. What's saved is what's opened, apart from the `-->` that
-  NOTES.md mentions.
+  These are tested on generated files with rough layouts and damaged times, with kills, power cuts
+  and a failing disk during a save, with two editors at once, and on 100 hours of captions. What's
+  saved is what's opened, apart from the `-->` that NOTES.md mentions.
 
 That a caption lasts at least a millisecond, and ends by 99:59:59,999, is checked as the program runs.
 So is that the captions of a repaired file are added in order.
