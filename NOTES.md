@@ -5,21 +5,6 @@
   text. It counts as characters, so a caption with `<font color="…">` tags can be split on opening and
   called too fast when its words aren't. A split can part a tag from its closing tag, and a line can
   break inside one, so just opening and saving can spoil them. Tags could be stripped, or skipped over.
-- **Should any of the file's own line breaks be kept?** Each becomes a space. So two speakers' lines
-  are saved as `- Ready? - Yes.`, and Japanese gains a space, as it does at a join. Text with no spaces
-  is never broken for the user.
-- **May an arrow in the text be changed, despite rules 6 and 7?** SubRip has no escapes, so a line with
-  `-->` and two colons is taken for times. `At 1:30 --> 2:45pm` is saved with `→`, but its speed is
-  still counted with `-->`, so it can be listed when the saved text is just within the limit. Someone
-  else's file with such a line is refused. A narrower test would let more damaged times pass for text.
-- **Should the last caption borrow without limit?** The recording's length isn't known, so it can
-  borrow past the end, and is then called readable. An option could give the length.
-- **Should locks follow the file?** They go by its name. A file that's renamed, copied or opened
-  through a link has none, without warning, unless FILE.locks is given the new name too. That includes
-  a rescued file that's moved over the original.
-- **Which file format?** SPEC.md names none. The editor reads and writes SubRip (.srt) in UTF-8.
-- **How fast is too fast, and how short is a short line?** Over 17 characters a second, and up to 42
-  characters, which are common limits for English subtitles. Both are options.
 
 ## Rules that must always hold
 1. Two captions are never on the screen at once, whatever I edit.
@@ -31,7 +16,12 @@
 6. What I save is what I get back, to the millisecond, and a save that fails doesn't damage the file.
 7. After a save, every caption that's still too fast is listed, and no other is called too fast.
 
+Rules 6 and 7 have one accepted exception. SubRip has no escapes, so a line with `-->` and two colons
+is taken for times. `At 1:30 --> 2:45pm` is saved with `→`, but its speed is still counted with `-->`.
+Someone else's file with such a line is refused.
+
 ## Other rules
+- Files are SubRip in UTF-8.
 - A file with damaged times, words on the line of the times, a number with no times after it, or a
   caption that ends before it starts, is refused with its line number. A line that starts with a time
   counts as damaged times, unless it's one of a caption's one or two lines and a blank line ends them.
@@ -42,7 +32,9 @@
 - Opening a file sorts its captions, drops blank ones, joins those that start together, ends each no
   later than the next starts, and gives a millisecond to one that has none. The status line says so.
 - A line break prefers the end of a sentence, then other punctuation, then a place before an English
-  conjunction, weighed against even lines. The file's own breaks aren't kept. A word is never cut.
+  conjunction, weighed against even lines. A word is never cut.
+- The file's own line breaks aren't kept: each becomes a space. Text without spaces isn't catered for,
+  so it's never broken for the user, and it gains a space at a line break or a join.
 - Reading speed and line width count the characters that a person sees, with spaces, and the line
   break as one space. An accent that follows a space is a character of its own.
 - Exactly the limit isn't too fast. The speed on the screen is rounded up to a tenth.
@@ -58,9 +50,12 @@
   positions. It asks first if something else has changed the file or its locks.
 - Borrowing takes only what's needed, from the silence after and then before. Once there's none, a
   second offer slides the unlocked caption on either side into its own silence, without shortening it.
+  The last caption may borrow past the recording's end, which isn't known.
 - A locked caption can't borrow, be slid or be joined. It can be reworded, erased or split, and its
   parts are then locked.
 - Locks are saved as times in FILE.locks, and lock every caption that's shown during them. A save that
   fails partway may leave extra locks, but loses none. If that file is damaged, FILE is refused.
+- Locks go by the file's name. A file that's renamed, copied or opened through a link has none, without
+  warning, unless FILE.locks is given the new name too.
 - A signal, a closed terminal or Ctrl-C in a dialog puts unsaved work in FILE.unsaved-N.srt, or prints
   it if that fails. N is the first number that's free. Opening FILE names every such file.
