@@ -1,10 +1,11 @@
 // Opens, edits and saves files that have tags.
 import system { FakeDisk }
 import ./app { App }
-import ./helpers { Row, rows_of }
+import ./helpers { Row, rows_of, tags_in, untagged }
 import ./limits { Limits }
 import ./report
 import ./srt { Cue }
+import ./wording { Wording }
 
 with Fs, Disk, FileInfo, FileControl = FakeDisk.new()
 
@@ -53,4 +54,128 @@ test "other angle brackets are text, and a caption that has only tags is blank" 
   expect rows_of(app.editor.track) == [(1000, 2000, "If x < 3 and y > 2 <laughs>")]
   expect app.notice == "On opening: dropped 1 (blank)." and measured(app) == (27, "27.0")
   expect listed(app) == ["    1  00:00:01,000  27.0 cps  If x < 3 and y > 2 <laughs>"]
+}
+
+table Mark   | text: Str {
+  nothing    | ""
+  italic     | "<i>"
+  upright    | "</i>"
+  bold       | "<B>"
+  light      | "</b>"
+  underlined | "<u>"
+  bare       | "</U>"
+  colored    | `<font color="red">`
+  spaced     | `<FONT  face="Dr. No,  bold" size=é >`
+  uncolored  | "</font>"
+  top        | `{\an8}`
+  moved      | `{\pos(1, 2) <i>}`
+  alone      | " <i> "
+  closed     | " </i> "
+  empty      | " <u>\u{a0}</u> "
+}
+
+// A tag can come between a word's start and its end.
+table Spoken  | start: Str      | end: Str {
+  plain       | "ri"            | "ses"
+  article     | "th"            | "e"
+  clause      | "tide"          | ","
+  sentence    | "moon."         | "\""
+  title       | "Dr"            | "."
+  conjunction | "a"             | "nd"
+  dash        | "-"             | ""
+  accented    | "e"             | "\u{301}té"
+  long        | "gravitational" | "ly"
+  sound       | "<laughs"       | ">"
+  half_typed  | "<font"         | ""
+}
+
+data Word { before: Mark, spoken: Spoken, inside: Mark, after: Mark, ends_line: Bool }
+type Words = List<Word> where 1 <= it.size <= 24
+
+table Stay | ms: Int {
+  steady   | 3001
+  brief    | 301
+  flash    | 3
+}
+
+data Draft { words: Words, stay: Stay, starts_together: Bool }
+type Drafts = List<Draft> where 1 <= it.size <= 3
+type SmallWidth = Int where 4 <= it <= 42
+
+fn written(word: Word, has_tags: Bool) -> Text {
+  (start, end) = (word.spoken.start, word.spoken.end)
+  if not has_tags { return "{start}{end}" }
+
+  // A mark that has a space around it would make two words of one.
+  inside = if word.inside.text.starts_with(" ") { "" } else { word.inside.text }
+  "{word.before.text}{start}{inside}{end}{word.after.text}"
+}
+
+fn drafted(drafts: Drafts, has_tags: Bool) -> List<Row> {
+  var rows = List<Row>(), start = 0
+  for draft in drafts {
+    if not draft.starts_together { start += 4000 }
+    words = draft.words.map(word => {
+      written(word, has_tags) + if word.ends_line { "\n" } else { " " }
+    })
+
+    rows.push((start, start + draft.stay.ms, words.join("").trim()))
+  }
+
+  rows
+}
+
+fn without_tags(rows: [Row]) -> List<Row> {
+  rows.map(((start, end, text)) => (start, end, untagged(text)))
+}
+
+test "a file with tags gets the times, lines and list that it would without them" (
+  drafts: Drafts,
+  width: SmallWidth,
+) {
+  rows = drafted(drafts, has_tags: true)
+  (tagged, plain) = (opened(rows, width), opened(drafted(drafts, has_tags: false), width))
+  result = saved(tagged)
+  expect without_tags(result) == saved(plain)
+  expect listed(tagged) == listed(plain) and tagged.notice == plain.notice
+
+  // Every tag is still there, as it was written, in order and on one line.
+  var missing = rows.flat_map(row => tags_in(row.2))
+  for tag in result.flat_map(row => row.2.lines().flat_map(line => tags_in(line))) {
+    if missing.first() == tag { missing.remove(0) }
+  }
+
+  expect missing.is_empty()
+}
+
+const scraps = [
+  "<",
+  ">",
+  "/",
+  "i",
+  "B",
+  "font",
+  `{\`,
+  "{", "}",
+  " ",
+  "\n",
+  "\t",
+  "\u{a0}",
+  "a. ",
+  "é",
+  "<i>",
+  "</i>",
+  "<font ",
+  "</font>",
+  `{\an8}`,
+]
+
+type Scraps = List<u8> where it.size <= 40
+
+fn jumble(picks: Scraps) -> Text { picks.map(pick => scraps[Int(pick) % scraps.size]).join("") }
+
+test "only whole tags go uncounted, whatever is half typed" (picks: Scraps) {
+  text = jumble(picks)
+  said = untagged(text.replace("\n", " "))
+  expect (Wording.of(text)?.length else 0) == said.char_count()
 }

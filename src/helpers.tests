@@ -21,3 +21,38 @@ pub fn track_of(rows: [Row]) -> Track {
 pub fn rows_of(shown: Track) -> List<Row> {
   shown.captions.map(each => (Int(each.start), Int(each.end), each.wording.text))
 }
+
+// The tests' own account of tags, which is slow and shares nothing with the program's.
+pub fn is_tag(text: Str) -> Bool {
+  if text.starts_with(`{\`) { return text.ends_with("}") and text.count("}") == 1 }
+  if not text.ends_with(">") or text.count("<") != 1 or text.count(">") != 1 { return false }
+  lower = text.lower_ascii()
+  lower.words().first() == "<font" and lower.starts_with("<")
+    or ["i", "b", "u", "font"].any(name => lower == "<{name}>" or lower == "</{name}>")
+}
+
+// Each tag, and each character outside them.
+pub fn tags_and_characters(text: Str) -> List<Text> {
+  var found = List<Text>(), rest = text
+  while rest.chars.first() is some(first) {
+    var size = first.utf8_size()
+    if first is '<' | '{' {
+      for end in 1..=rest.size {
+        if rest[end - 1] is '>' | '}' and is_tag(rest[..end]) { size = end }
+      }
+    }
+
+    found.push(rest[..size])
+    rest = rest[size..]
+  }
+
+  found
+}
+
+pub fn tags_in(text: Str) -> List<Text> { tags_and_characters(text).filter(each => is_tag(each)) }
+
+// What a viewer reads, on the same lines.
+pub fn untagged(text: Str) -> Text {
+  shown = tags_and_characters(text).filter(each => not is_tag(each)).join("")
+  shown.lines().map(line => line.words().filter(word => not word.is_blank()).join(" ")).join("\n")
+}
