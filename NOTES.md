@@ -1,10 +1,7 @@
 # Notes
 
 ## Open questions
-- **Should formatting be understood?** SPEC.md mentions none, so a tag such as `<i>` is ordinary
-  text. It counts as characters, so a caption with `<font color="…">` tags can be split on opening and
-  called too fast when its words aren't. A split can part a tag from its closing tag, and a line can
-  break inside one, so just opening and saving can spoil them. Tags could be stripped, or skipped over.
+None.
 
 ## Rules that must always hold
 1. Two captions are never on the screen at once, whatever I edit.
@@ -13,8 +10,10 @@
 4. Borrowing time for one caption never makes another harder to read.
 5. Splitting, joining and breaking lines never lose, add or reorder my words, and no caption has
    more than two lines.
-6. What I save is what I get back, to the millisecond, and a save that fails doesn't damage the file.
+6. What I save is what I get back, to the millisecond, and saving it again changes nothing. A save
+   that fails doesn't damage the file.
 7. After a save, every caption that's still too fast is listed, and no other is called too fast.
+8. A file with tags gets the same times, lines and list of fast captions as that file without them.
 
 Rules 6 and 7 have one accepted exception. SubRip has no escapes, so a line with `-->` and two colons
 is taken for times. `At 1:30 --> 2:45pm` is saved with `→`, but its speed is still counted with `-->`.
@@ -37,6 +36,11 @@ Someone else's file with such a line is refused.
   so it's never broken for the user, and it gains a space at a line break or a join.
 - Reading speed and line width count the characters that a person sees, with spaces, and the line
   break as one space. An accent that follows a space is a character of its own.
+- A tag ends at its first `>`, and can't have a `<` inside it. A line break inside one in the file
+  becomes a space. A caption that has only tags is blank.
+- A tag that has spaces around it goes with the next word, unless it's a closing one.
+- A join is refused if it would turn words into a tag, as with `{\a` and `b}`. So is a file in which
+  two such captions start together.
 - Exactly the limit isn't too fast. The speed on the screen is rounded up to a tenth.
 - A text that needs more than two lines is split near punctuation, on opening too. If a part would get
   less than a millisecond, it stays whole, on two lines that are marked too wide.

@@ -1,8 +1,9 @@
-// Chooses where a caption's text is broken. It's only ever broken at a space.
+// Chooses where a caption's text is broken. It's only ever broken at a space between two words, and
+// its tags play no part in the choice.
 part proofs/breaks
 
 import unicode
-import ./wording { Wording, are_words, characters_in, count_characters, length_of, words_of }
+import ./wording { Wording, are_words, characters_in, length_of, words_of }
 
 // The most characters that a line should have.
 pub type Width = Int where it >= 1
@@ -51,7 +52,7 @@ type Words { items: List<Str>, offsets: List<Int> }
 fn Words.new(said: Wording) -> Words {
   claim result.items == said.words()
 
-  items = said.text.split(' ').list()
+  items = said.plain.split(' ').list()
   var offsets: List<Int> = [0]
   for at, word in items {
     invariant offsets.size == at + 1
@@ -67,8 +68,6 @@ fn Words.length(self, from: Size, to: Size) -> Int {
 
   @offsets[to] - @offsets[from] - 1
 }
-
-fn Words.text(self, from: Size, to: Size) -> Text { @items[from..to].join(" ") }
 
 fn Words.cost_before(self, at: Size) -> Int { seam_between(@items[at - 1], @items[at]).cost }
 
@@ -109,33 +108,25 @@ pub spec fn can_fit(words: [[u8]], width: Int) -> Bool {
 
 // Returns the text as one line if that fits, and otherwise as two. If no break makes both fit, it
 // takes the one that sticks out least.
-pub fn lines(said: Wording, width: Width) -> List<Text> {
+pub fn lines(said: Wording, width: Width) -> List<Wording> {
   claim 1 <= result.size <= 2
-  claim result.join(" ") == said.text
-
-  // No line is blank, or has a line break inside it.
-  claim every line in result { are_words(line.parts(' ')) }
-
+  claim result.map(line => line.text).join(" ") == said.text
+  claim words_of(result) == said.words()
   claim if said.length <= width { result.size == 1 }
-  claim can_fit(said.words(), width) == every line in result { length_of(line.parts(' ')) <= width }
+  claim can_fit(said.words(), width) == every line in result { line.length <= width }
 
-  if said.length <= width { return [said.text] }
-  words = Words(said)
-  count = words.items.size
-  best = words.best_break(width) else return [said.text]
-
-  proof wording.text_has_its_words(said)
-  proof wording.join_in_two(words.items, best)
-  proof wording.joined_words_read_back(words.items[..best])
-  proof wording.joined_words_read_back(words.items[best..])
-  [words.text(0, best), words.text(best, count)]
+  if said.length <= width { return [said] }
+  best = Words(said).best_break(width) else return [said]
+  said.break_before(best)
 }
 
 pub fn fits(said: Wording, width: Width) -> Bool {
   claim result == can_fit(said.words(), width)
 
-  said.length <= width
-    or lines(said, width).all(line => count_characters(line.split(' ').list()) <= width)
+  if said.length <= width { return true }
+  words = Words(said)
+  best = words.best_break(width) else return false
+  words.length(0, best) <= width and words.length(best, words.items.size) <= width
 }
 
 // Whether the words in from..to fit on a line, or are a single word.
@@ -202,10 +193,8 @@ pub fn parts(said: Wording, width: Width) -> List<Wording> {
     if from > 0 { costs[from] += 2 * words.cost_before(from) }
   }
 
-  var found = List<Wording>(), start = 0
+  var bounds: List<Size> = [0], start = 0
   while start < count {
-    invariant 0 <= start <= count and words_of(found) == words.items[..start]
-
     proof two_lines_fit(
       words,
       start,
@@ -214,10 +203,9 @@ pub fn parts(said: Wording, width: Width) -> List<Wording> {
       cuts[start],
       width,
     )
-    proof wording.joined_words_read_back(words.items[start..cuts[start]])
-    found.push(Wording.of(words.text(start, cuts[start])) else panic("a part has a word"))
     start = cuts[start]
+    bounds.push(start)
   }
 
-  found
+  said.split(bounds)
 }

@@ -1,6 +1,10 @@
 import ./helpers { words }
 
-fn broken(text: Str, width: Width = 42) -> Text { lines(words(text), width).join(" / ") }
+fn texts_of_lines(said: Wording, width: Width) -> List<Text> {
+  lines(said, width).map(line => line.text)
+}
+
+fn broken(text: Str, width: Width = 42) -> Text { texts_of_lines(words(text), width).join(" / ") }
 
 test "a text that fits stays on one line" {
   expect broken("One, two.", 9) == "One, two."
@@ -73,7 +77,7 @@ test "the lines have every word, and fit whenever some break would" (
   width: SmallWidth,
 ) {
   text = sentence(first, rest)
-  chosen = lines(words(text), width)
+  chosen = texts_of_lines(words(text), width)
   expect chosen.join(" ") == text
   expect chosen.all(line => line.char_count() <= width) == can_fit(text, width)
   expect fits(words(text), width) == can_fit(text, width)
@@ -115,11 +119,13 @@ test "the parts have every word, and each fits and wouldn't be split again" (
   if can_fit(text, width) { expect found == [text] }
   for part in found {
     expect split(part, width) == [part]
-    for line in lines(words(part), width) { expect line.char_count() <= width or not line.has(' ') }
+    for line in texts_of_lines(words(part), width) {
+      expect line.char_count() <= width or not line.has(' ')
+    }
   }
 }
 
 test "any text keeps its words" (text: Text, width: SmallWidth) {
   said = Wording.of(text) else return
-  expect parts(said, width).flat_map(part => lines(part, width)).join(" ") == said.text
+  expect parts(said, width).flat_map(part => texts_of_lines(part, width)).join(" ") == said.text
 }

@@ -9,6 +9,7 @@ import extra/tui
 import ./breaks
 import ./caption { Caption }
 import ./limits { Limits }
+import ./tags
 import ./track { Track, shares_fairly }
 import ./wording { Wording, length_of, words_in, words_of }
 
@@ -25,6 +26,7 @@ pub table Refusal   | message: Str {
   no_time_to_split  | "This caption has too little time to share."
   no_caption        | "This caption has no text."
   locked_join       | "A locked caption can't be joined, since that would change its times."
+  join_makes_tag    | "Joining these would turn some of their words into a tag."
   nothing_to_borrow | "There's no time to borrow here."
   nothing_to_undo   | "There's nothing to undo."
   nothing_to_redo   | "There's nothing to redo."
@@ -36,9 +38,7 @@ type Version { track: Frozen<Track>, place: Place }
 type Passage { original: Version, from: Size, to: Size, input: tui.Editor, parts: List<Wording> }
   claim @from < @to <= @original.track.size() and @original.track.may_rewrite(@from, @to)
 
-spec fn Passage.typed(self) -> List<List<u8>> {
-  words_in(@input.before_cursor + @input.after_cursor)
-}
+spec fn Passage.typed(self) -> List<List<u8>> { words_in(tags.removed(@input.text())) }
 
 // Whether `shown` is the original track with just what's been typed in place of from..to.
 spec fn Passage.is_shown_by(self, shown: Track) -> Bool {
@@ -101,12 +101,7 @@ pub fn Editor.place(self) -> Place {
     return Place { at: min(@passage.from, @track.size() - 1), offset: 0 }
   }
 
-  before = @passage.input.before_cursor
-  var offset = 0
-  if Wording.of(before) is some(said) {
-    offset = said.text.size + if before.ends_with(" ") { 1 } else { 0 }
-  }
-
+  offset = tags.flowing_offset(@passage.input.text(), @passage.input.before_cursor.size)
   place_among(@passage.parts, Place { at: @passage.from, offset })
 }
 
@@ -265,7 +260,11 @@ pub fn Editor.delete_right(edit self) {
 fn Editor.join(edit self, first: Size) {
   require first + 1 < @track.size()
   spec was = old @track.value
-  claim fails == (was.captions[first].is_locked or was.captions[first + 1].is_locked)
+  spec pair = [was.captions[first].wording, was.captions[first + 1].wording]
+  claim fails
+    == (was.captions[first].is_locked
+      or was.captions[first + 1].is_locked
+      or wording.joined(pair) is none)
   claim if fails { @track.value == was } else { @track.is_rewrite_of(was, first, first + 2) }
   claim @track.words() == was.words()
 
@@ -274,15 +273,13 @@ fn Editor.join(edit self, first: Size) {
   claim if succeeds and breaks.can_fit(both, @limits.width) { @track.size() == was.size() - 1 }
 
   if not @track.may_rewrite(first, first + 2) { fail Refusal.locked_join }
+  (earlier, later) = (@track.captions[first].wording, @track.captions[first + 1].wording)
+  whole = wording.joined([earlier, later]) else fail Refusal.join_makes_tag
 
   @go_to(Place { at: first, offset: text_end })
   @passage.to += 1
-  before = @track.captions[first].wording.text
-  @passage.input = tui.Editor.with_text("{before} {@track.captions[first + 1].wording.text}", [])
-  @passage.input.set_cursor(before.size + 1)
-  proof wording.text_has_its_words(was.captions[first].wording)
-  proof wording.text_has_its_words(was.captions[first + 1].wording)
-  proof wording.space_parts_words(before, was.captions[first + 1].wording.text)
+  @passage.input = tui.Editor.with_text(whole.text, [])
+  @passage.input.set_cursor(whole.text.size - later.text.size)
   prove @passage.typed() == both
   @track = @passage.reflow(@limits.width)
   prove @passage.original.track.value == was and @passage.from == first and @passage.to == first + 2

@@ -5,6 +5,7 @@ import ./helpers { Row, rows_of, tags_in, untagged }
 import ./limits { Limits }
 import ./report
 import ./srt { Cue }
+import ./storage
 import ./wording { Wording }
 
 with Fs, Disk, FileInfo, FileControl = FakeDisk.new()
@@ -178,4 +179,24 @@ test "only whole tags go uncounted, whatever is half typed" (picks: Scraps) {
   text = jumble(picks)
   said = untagged(text.replace("\n", " "))
   expect (Wording.of(text)?.length else 0) == said.char_count()
+}
+
+test "a join that would turn words into a tag is refused, on opening too" {
+  (first, second) = each((`a {\b`, "c} d"), (`{\`, "}"), ("<font", "size=2>d"))
+  var app = opened([(0, 1000, first), (1000, 2000, second)])
+  expect app.editor.delete_right() fails :join_makes_tag
+  expect opened([(0, 1000, first), (0, 2000, second)]) fails storage.Unreadable { .. }
+}
+
+test "a line break inside a tag becomes a space, and the tag's other spaces stay" {
+  app = opened([(0, 1000, "<font\ncolor=red  face=\"A\tB\">Go</font>")])
+  expect saved(app) == [(0, 1000, "<font color=red  face=\"A\tB\">Go</font>")]
+}
+
+test "a caption that's edited down to its tags is blank, until a word is typed" {
+  var app = opened([(0, 1000, "<i>A"), (1000, 2000, "B")])
+  app.editor.delete_left()
+  expect rows_of(app.editor.track) == [(1000, 2000, "B")]
+  app.editor.enter(:paste("C"))
+  expect rows_of(app.editor.track) == [(0, 1000, "<i>C"), (1000, 2000, "B")]
 }

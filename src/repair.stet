@@ -2,6 +2,7 @@
 import ./breaks { Width }
 import ./caption { Caption }
 import ./srt { Cue }
+import ./tags
 import ./timecode { Time, last_time }
 import ./track { Track }
 import ./wording { Wording }
@@ -9,11 +10,14 @@ import ./wording { Wording }
 // What had to be changed, and in how many cues, so that the user can be told.
 pub data Repairs { is_reordered: Bool = false, blank: Size = 0, retimed: Size = 0, split: Size = 0 }
 
+// The cues that start at this time can't be joined, since some of their words would become a tag.
+pub data Unjoinable { start: Time }
+
 // Drops the blank cues, sorts the rest, joins those that start together, and ends each no later
 // than the next one starts. One that takes no time gets a millisecond, and so shows as too fast.
 // One that needs more than two lines is split.
 pub fn to_track(cues: [Cue], width: Width) -> (Track, Repairs) {
-  as_given = cues.filter(cue => not cue.text.is_blank())
+  as_given = cues.filter(cue => not tags.removed(cue.text).is_blank())
   spoken = as_given.sorted_by(cue => start_of(cue))
   var repairs = Repairs { is_reordered: spoken != as_given, blank: cues.size - spoken.size }
   var repaired = Track.new()
@@ -24,8 +28,8 @@ pub fn to_track(cues: [Cue], width: Width) -> (Track, Repairs) {
     var end = start + 1
     for cue in group { end = max(end, min(cue.end, next_start)) }
 
-    text = group.map(cue => cue.text).join(" ")
-    whole = Caption { start, end, wording: Wording.of(text) else panic("it isn't blank") }
+    texts = group.map(cue => Wording.of(cue.text) else panic("it isn't blank"))
+    whole = Caption { start, end, wording: wording.joined(texts) else fail Unjoinable { start } }
     pieces = whole.divide(breaks.parts(whole.wording, width)) else [whole]
     for piece in pieces { repaired.append(piece) }
 

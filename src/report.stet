@@ -13,7 +13,7 @@ pub fn heading(count: Size, limit: Speed) -> Text {
 pub fn entry(listed: Track, at: Size) -> Text {
   shown = listed.captions[at]
   number = "{at + 1}".pad_start(5)
-  text = printf.replace_control_chars(shown.wording.text)
+  text = printf.replace_control_chars(shown.wording.plain)
   "{number}  {timecode.format(shown.start)} {shown.speed_text().pad_start(5)} cps  {text}"
 }
 

@@ -6,8 +6,8 @@ import ./caption { Caption }
 import ./locks
 import ./repair { Repairs }
 import ./srt { Cue }
+import ./timecode
 import ./track { Track }
-import ./wording
 
 pub type Unreadable { message: LogLine }
 
@@ -28,7 +28,11 @@ pub fn open(path: Path, width: Width) -> (CaptionFile, Track, Repairs) {
     fail Unreadable { message: "line {e.line_number}: {e.problem.message}" }
   }
 
-  (repaired, repairs) = repair.to_track(cues, width)
+  (repaired, repairs) = repair.to_track(cues, width) catch e {
+    start = timecode.format(e.start)
+    fail Unreadable { message: "joining the captions that start at {start} would make a tag" }
+  }
+
   if repaired.size() == 0 { fail Unreadable { message: "the file has no captions" } }
 
   var opened = repaired
@@ -101,9 +105,7 @@ fn to_cue(saved: Caption, width: Width) -> Cue {
   claim result.text.parts('\n').join(" ") == saved.wording.text
 
   lines = breaks.lines(saved.wording, width)
-  proof wording.has_no_line_break(lines[0])
-  proof wording.has_no_line_break(lines[lines.size - 1])
-  Cue { start: saved.start, end: saved.end, text: lines.join("\n") }
+  Cue { start: saved.start, end: saved.end, text: lines.map(line => line.text).join("\n") }
 }
 
 // Saves work that the user had no chance to save, in a new file beside this one. Returns its name.

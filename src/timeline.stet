@@ -74,6 +74,6 @@ fn draw_caption(edit frame: Frame, row: Int, editor: Editor, at: Size) {
   }
 
   for down, line in breaks.lines(caption.wording, limits.width) {
-    frame.put(text_column, row + down, line, style)
+    frame.put(text_column, row + down, line.plain, style)
   }
 }

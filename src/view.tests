@@ -113,3 +113,10 @@ test "Ctrl-L locks a caption, and the offer changes" {
   expect screen_after(edit app, "\x14").contains("no time to borrow. Cut 11 characters.")
   expect screen_after(edit app, "\x0c").contains("Too fast, and locked.")
 }
+
+test "tags are in the text that's edited, and not in the lines that a viewer would read" {
+  var app = lecture()
+  shown = screen_after(edit app, "\x01<i>\x05</i>")
+  expect shown.contains("11.5 cps       Good morning, everyone.")
+  expect shown.contains("<i>Good morning, everyone.</i>") and shown.contains("23 characters")
+}

@@ -2,13 +2,23 @@
 part proofs/wording
 
 import unicode
+import ./tags
 
-// One or more words with a single space between them. `length` counts the characters that a person
-// sees, spaces included.
-pub type Wording { pub readonly text: Text, pub readonly length: Size } where length >= 1
-  claim @length <= @text.size
-  claim are_words(@text.parts(' '))
-  claim @length == length_of(@text.parts(' '))
+// One or more words. `text` has their tags, and is what's edited and saved. `plain` has just the
+// words, with a single space between them, and is all that timing and line breaking go by. `length`
+// counts the characters that a person sees, spaces included.
+pub type Wording { pub readonly text: Text, pub readonly plain: Text, pub readonly length: Size }
+  where length >= 1 and not text.has('\n') and says(text, plain)
+  claim @length <= @plain.size
+  claim are_words(@plain.parts(' '))
+  claim @length == length_of(@plain.parts(' '))
+
+// Whether the text has just these words once its tags are taken out. One that's been cut inside a
+// tag doesn't.
+fn says(text: Str, plain: Str) -> Bool {
+  shown = tags.removed(text)
+  shown == plain or words_among(shown).join(" ") == plain
+}
 
 pub spec fn is_blank(text: [u8]) -> Bool {
   every char in utf8_chars(text) { is_blank_char(char) }
@@ -36,27 +46,89 @@ pub spec fn characters_in(word: [u8]) -> Int {
 
 // Counts a word at a time, or else a stray accent would merge with the space before it, and a
 // line's length wouldn't be the sum of its words'.
-pub fn count_characters(words: [Str]) -> Int {
+fn count_characters(words: [Str]) -> Int {
   claim result == length_of(words)
 
   words.sum(word => unicode.grapheme_count(word) + 1) - 1
 }
 
-pub spec fn Wording.words(self) -> List<List<u8>> { @text.parts(' ') }
+pub spec fn Wording.words(self) -> List<List<u8>> { @plain.parts(' ') }
 
 pub spec fn words_of(parts: [Wording]) -> List<List<u8>> { parts.flat_map(part => part.words()) }
 
-// Returns none if the text has no words. A no-break space stays inside its word.
-pub fn Wording.of(text: Str) -> Wording? {
-  claim (result is none) == (words_in(text).size == 0)
-  claim if result is some(said) { said.words() == words_in(text) }
+// A no-break space stays inside its word.
+fn words_among(plain: Str) -> List<Str> {
+  claim result == words_in(plain)
 
-  words = text.words().filter(word => not word.is_blank())
-  prove words == words_in(text)
-  if words.is_empty() { return none }
-  flowing = words.join(" ")
+  plain.words().filter(word => not word.is_blank())
+}
+
+// Returns none if the text has no words, apart from its tags.
+pub fn Wording.of(text: Str) -> Wording? {
+  claim (result is none) == (words_in(tags.removed(text)).size == 0)
+  claim if result is some(said) { said.words() == words_in(tags.removed(text)) }
+
+  shown = tags.removed(text)
+  words = words_among(shown)
+  if words.is_empty() { none } else { written_as(tags.flowing(text), words) }
+}
+
+fn written_as(take text: Text, words: [Str]) -> Wording {
+  proved require words.size >= 1 and are_words(words)
+  claim result.text == old text and result.words() == words
+
   proof joined_words_read_back(words)
-  Wording { text: flowing, length: count_characters(words) }
+
+  // allow(slow-guard): checking the text against its words is what rules out a damaged tag.
+  Wording { text, plain: words.join(" "), length: count_characters(words) }
+}
+
+// Returns the two lines that it makes if this word starts the second.
+pub fn Wording.break_before(self, word: Size) -> List<Wording> {
+  proved require 0 < word < @words().size
+  claim result.size == 2 and result[0].text + " " + result[1].text == @text
+  claim result[0].words() == @words()[..word] and result[1].words() == @words()[word..]
+
+  words = @plain.split(' ').list()
+  start = tags.word_starts(@text)[word]
+  top = @text[..start].strip_suffix(" ") else panic("a space comes before each word")
+  [written_as(top, words[..word]), written_as(@text[start..], words[word..])]
+}
+
+// Returns a part for the words from each of the bounds up to the next.
+pub fn Wording.split(self, bounds: [Size]) -> List<Wording> {
+  proved require are_bounds(bounds, @words().size)
+  claim result.size == bounds.size - 1 and words_of(result) == @words()
+  claim every at, part in result { part.words() == @words()[bounds[at]..bounds[at + 1]] }
+
+  words = @plain.split(' ').list()
+  starts = tags.word_starts(@text)
+  var parts = List<Wording>()
+  for at in 0..bounds.size - 1 {
+    (from, to) = (bounds[at], bounds[at + 1])
+    parts.push(written_as(@text[starts[from]..starts[to] - 1], words[from..to]))
+  }
+
+  parts
+}
+
+// Whether the positions rise from the first word to just after the last.
+pub spec fn are_bounds(bounds: [Size], count: Int) -> Bool {
+  bounds.size >= 2
+    and bounds[0] == 0
+    and bounds[bounds.size - 1] == count
+    and every at in 1..bounds.size { bounds[at - 1] < bounds[at] <= count }
+}
+
+// Returns them as one text, or none if that would change their words. It can if one has the start
+// of a tag, and a later one the end.
+pub fn joined(parts: [Wording]) -> Wording? {
+  require parts.size >= 1
+  claim if result is some(whole) { whole.words() == words_of(parts) }
+
+  if parts is [only] { return only }
+  whole = try Wording.of(parts.map(part => part.text).join(" "))
+  if whole.plain == parts.map(part => part.plain).join(" ") { whole } else { none }
 }
 
 expect Wording.of("  two\nshort \t lines ")?.text == "two short lines"

@@ -29,14 +29,6 @@ pub proof fn text_has_its_words(said: Wording) {
   parts_rejoin(said.text, said.words(), " ")
 }
 
-pub proof fn join_in_two(words: [[u8]], at: Int) {
-  require 0 < at < words.size
-  claim words[..at].join(" ") + " " + words[at..].join(" ") == words.join(" ")
-  decreases words.size
-
-  if at < words.size - 1 { join_in_two(words[..words.size - 1], at) }
-}
-
 pub proof fn words_add_up(left: [Wording], right: [Wording]) {
   claim words_of(left + right) == words_of(left) + words_of(right)
 }
@@ -55,13 +47,4 @@ proof fn lengths_add_up(parts: [Wording]) {
   decreases parts.size
 
   if parts.size > 0 { lengths_add_up(parts[..parts.size - 1]) }
-}
-
-pub proof fn has_no_line_break(line: [u8]) {
-  require are_words(line.parts(' '))
-  claim not line.has('\n')
-  decreases line.size
-
-  end = line.find_or_end(' ')
-  if end < line.size { has_no_line_break(line[end + 1..]) }
 }

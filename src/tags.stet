@@ -1,0 +1,93 @@
+// Formatting in a caption's text: <i>, <b>, <u>, <font …>, their closing forms, and codes such as
+// {\an8}. Anything else is text, including a tag that's only half typed.
+
+const angle_brackets = ascii_set("<>")
+const tag_starts = ascii_set(`<{`)
+
+// Returns the size of the tag that the text starts with, or none if it doesn't start with one.
+fn tag_size(text: [u8]) -> Size? {
+  if text.starts_with(`{\`) { return (try text.find('}')) + 1 }
+
+  // Stopping at a `<` keeps a half-typed tag from swallowing the words up to the next whole one.
+  rest = try text.strip_prefix("<")
+  end = try rest.find_in(angle_brackets)
+  inside = rest[..end].lower_ascii()
+  has_attributes = inside.starts_with("font") and inside.size > 4 and inside[4].is_space()
+  is_known = has_attributes or (inside.strip_prefix("/") else inside) is "i" | "b" | "u" | "font"
+  if is_known and rest[end] == '>' { end + 2 } else { none }
+}
+
+// The bytes that a tag takes up in a text.
+data Span { from: Size, to: Size }
+
+fn spans(text: [u8]) -> List<Span> {
+  var found = List<Span>(), at = 0
+  while text[at..].find_in(tag_starts) is some(skipped) {
+    at += skipped
+    if tag_size(text[at..]) is some(size) {
+      found.push(Span { from: at, to: at + size })
+      at += size
+    } else {
+      at += 1
+    }
+  }
+
+  found
+}
+
+// Returns the text with its tags taken out.
+pub fn removed(text: Str) -> Text {
+  var shown = "", at = 0
+  for tag in spans(text) {
+    shown.add(text[at..tag.from])
+    at = tag.to
+  }
+
+  shown + text[at..]
+}
+
+// The pieces between the whitespace that's outside tags, apart from blank ones.
+fn chunks(text: Str) -> List<Str> {
+  var found = List<Str>(), start = 0, at = 0
+  while at < text.size {
+    if text[at].is_space() {
+      found.push(text[start..at])
+      start = at + 1
+    }
+
+    at += if tag_starts.has(text[at]) { tag_size(text.bytes[at..]) else 1 } else { 1 }
+  }
+
+  found.push(text[start..])
+  found.filter(chunk => not chunk.is_blank())
+}
+
+// Returns the text on one line, with no spare spaces. Those inside a tag stay as they were written.
+pub fn flowing(text: Str) -> Text { chunks(text).join(" ").replace("\r", " ").replace("\n", " ") }
+
+// Where an offset in the text ends up in its flowing form.
+pub fn flowing_offset(text: Str, offset: Size) -> Size {
+  end = spans(text).first_where(tag => tag.from < offset < tag.to)?.to else offset
+  size = flowing(text[..end]).size
+  if size > 0 and text[end - 1] == ' ' { size + 1 } else { size - (end - offset) }
+}
+
+// Where each word of a flowing text starts, counting its tags, with one more entry as if another
+// word followed the last. A tag that has spaces around it goes with the next word, unless it's a
+// closing one or there are no more.
+pub fn word_starts(text: Str) -> List<Size> {
+  var starts: List<Size> = [0], at = 0, has_word = false
+  for chunk in chunks(text) {
+    is_word = chunk.bytes.find_in(tag_starts) is none or not removed(chunk).is_blank()
+    if has_word and (is_word or not chunk.starts_with("</")) {
+      starts.push(at)
+      has_word = false
+    }
+
+    has_word = has_word or is_word
+    at += chunk.size + 1
+  }
+
+  if not has_word { _ = starts.pop() }
+  starts + [at]
+}
