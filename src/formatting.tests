@@ -1,6 +1,7 @@
 // Opens, edits and saves files that have tags.
 import system { FakeDisk }
 import ./app { App }
+import ./editor { Place }
 import ./helpers { Row, rows_of, tags_in, untagged }
 import ./limits { Limits }
 import ./report
@@ -199,4 +200,41 @@ test "a caption that's edited down to its tags is blank, until a word is typed" 
   expect rows_of(app.editor.track) == [(1000, 2000, "B")]
   app.editor.enter(:paste("C"))
   expect rows_of(app.editor.track) == [(0, 1000, "<i>C"), (1000, 2000, "B")]
+}
+
+// Opens one caption, with the cursor where the text has a bar.
+fn opened_at_bar(text: Str) -> App {
+  var app = opened([(1000, 4000, text.replace("|", ""))])
+  app.editor.go_to(Place { at: 0, offset: text.find('|') else panic("it has no bar") })
+  app
+}
+
+test "Enter closes the open tags, and the next part has them and the opening code" {
+  var app = opened_at_bar(`{\an8}<i><b>Look up.| The moon</b> is full.</i>`)
+  app.editor.split()
+  expect saved(app) == [
+    (1000, 1960, `{\an8}<i><b>Look up.</b></i>`),
+    (1960, 4000, `{\an8}<i><b>The moon</b> is full.</i>`),
+  ]
+}
+
+test "both parts of a long caption in italics are in italics" {
+  text = "<i>The moon pulls on the water that is nearest to it. "
+    + "The sea then bulges out on that side of the earth.</i>"
+  expect saved(opened([(0, 8000, text)])) == [
+    (0, 4000, "<i>The moon pulls on the water\nthat is nearest to it.</i>"),
+    (4000, 8000, "<i>The sea then bulges out\non that side of the earth.</i>"),
+  ]
+}
+
+test "a join closes what the first caption left open" {
+  var app = opened([(0, 1000, "<i>Hello"), (1000, 2000, "there.")])
+  app.editor.delete_right()
+  expect saved(app) == [(0, 2000, "<i>Hello</i> there.")] and measured(app) == (12, "6.0")
+  expect app.editor.input().after_cursor == "there."
+}
+
+test "Enter at a space inside a tag leaves the tag whole" {
+  var app = opened_at_bar("Look <font| color=red>up</font>")
+  expect app.editor.split() fails _
 }
