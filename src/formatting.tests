@@ -1,8 +1,8 @@
 // Opens, edits and saves files that have tags.
 import system { FakeDisk }
 import ./app { App }
-import ./editor { Place }
-import ./helpers { Row, rows_of, tags_in, untagged }
+import ./editor { Editor, Place, text_end }
+import ./helpers { Row, is_tag, rows_of, styles_of, tags_and_characters, tags_in, untagged }
 import ./limits { Limits }
 import ./report
 import ./srt { Cue }
@@ -158,7 +158,8 @@ const scraps = [
   "B",
   "font",
   `{\`,
-  "{", "}",
+  `{`,
+  `}`,
   " ",
   "\n",
   "\t",
@@ -237,4 +238,81 @@ test "a join closes what the first caption left open" {
 test "Enter at a space inside a tag leaves the tag whole" {
   var app = opened_at_bar("Look <font| color=red>up</font>")
   expect app.editor.split() fails _
+}
+
+type Step = split(caption: u8, offset: u8) | join(caption: u8) | borrow(caption: u8)
+type Steps = List<Step> where it.size <= 8
+
+fn shown_in(text: Str) -> Text {
+  tags_and_characters(text).filter(each => not is_tag(each)).join("")
+}
+
+// Presses Enter at a place in one editor, and between the same two words in the other.
+fn split_both(edit tagged: Editor, edit plain: Editor, place: Place) {
+  tagged.go_to(place)
+  input = tagged.input()
+  (before, after) = (copy input.before_cursor, copy input.after_cursor)
+  is_in_tag = tags_in(before) + tags_in(after) != tags_in(before + after)
+  if is_in_tag or not (shown_in(before).ends_with(" ") or shown_in(after).starts_with(" ")) {
+    expect tagged.split() fails _
+    return
+  }
+
+  plain.go_to(Place { at: place.at, offset: untagged(before).size })
+  count = tagged.track.size()
+  tagged.split() catch _ {}
+  plain.split() catch _ {}
+
+  if (before + after).starts_with(`{\an8}`) {
+    parts = rows_of(tagged.track)[place.at..=place.at + tagged.track.size() - count]
+    expect parts.all(part => part.2.starts_with(`{\an8}`))
+  }
+}
+
+test "splits, joins and borrowing go as they would without tags, and keep every word's style" (
+  drafts: Drafts,
+  width: SmallWidth,
+  steps: Steps,
+) {
+  rows = drafted(drafts, has_tags: true)
+  var tagged = opened(rows, width), plain = opened(drafted(drafts, has_tags: false), width)
+  styles = styles_of(rows)
+  expect styles_of(rows_of(tagged.editor.track)) == styles
+  for step in steps {
+    (:split(pick, _) | :join(pick) | :borrow(pick)) = step
+    at = Int(pick) % tagged.editor.track.size()
+    tagged.editor.go_to(Place { at, offset: text_end })
+    plain.editor.go_to(Place { at, offset: text_end })
+    match step {
+      :split(_, offset) => {
+        // Half of these are at a space, since few others would split anything.
+        text = tagged.editor.input().text()
+        near = Int(offset) % text.size
+        cursor = if offset % 2 == 0 { near + text.bytes[near..].find_or_end(' ') } else { near }
+        split_both(edit tagged.editor, edit plain.editor, Place { at, offset: cursor })
+      }
+      :join(_) => {
+        tagged.editor.delete_right()
+        plain.editor.delete_right()
+      }
+      :borrow(_) => {
+        tagged.editor.borrow() catch _ {}
+        plain.editor.borrow() catch _ {}
+      }
+    }
+
+    expect without_tags(rows_of(tagged.editor.track)) == rows_of(plain.editor.track)
+    expect styles_of(rows_of(tagged.editor.track)) == styles
+  }
+
+  result = saved(tagged)
+  expect without_tags(result) == saved(plain) and styles_of(result) == styles
+}
+
+test "whatever is half typed, opening keeps every character and its style" (
+  picks: Scraps,
+  width: SmallWidth,
+) {
+  rows: List<Row> = [(0, 9000, "Go {jumble(picks).replace("\n", " ")} on")]
+  expect styles_of(saved(opened(rows, width))) == styles_of(rows)
 }

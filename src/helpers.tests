@@ -56,3 +56,24 @@ pub fn untagged(text: Str) -> Text {
   shown = tags_and_characters(text).filter(each => not is_tag(each)).join("")
   shown.lines().map(line => line.words().filter(word => not word.is_blank()).join(" ")).join("\n")
 }
+
+// Each character that isn't a space, after the tags that are in force for it, as in "<i><b>x". A
+// closing tag ends the latest of its kind, and a caption's end ends them all.
+pub fn styles_of(rows: [Row]) -> List<Text> {
+  var styled = List<Text>()
+  for row in rows {
+    var open = List<Text>()
+    for each in tags_and_characters(row.2.replace("\n", " ")) {
+      if not is_tag(each) {
+        if not each.is_blank() { styled.push(open.join("") + each) }
+      } else if each.starts_with("</") {
+        kind = each[2].lower_ascii()
+        if open.find_last_where(tag => tag[1].lower_ascii() == kind) is some(at) { open.remove(at) }
+      } else if each.starts_with("<") {
+        open.push(each)
+      }
+    }
+  }
+
+  styled
+}

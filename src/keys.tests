@@ -3,7 +3,7 @@ import system { FakeDisk }
 import extra/term_ui as ui
 import ./advice
 import ./editor { Editor }
-import ./helpers { Row, caption_of, rows_of }
+import ./helpers { Row, caption_of, rows_of, styles_of, untagged }
 import ./limits { Limits }
 import ./report
 import ./srt
@@ -16,6 +16,9 @@ with Fs, Disk, FileInfo, FileControl = FakeDisk.new()
 table Press  | keys: Str                          | changes_words: Bool {
   word       | "tide, "                           | true
   sentence   | " Et voilà. On we go"              | true
+  italics    | "<i>so "                           | true
+  upright    | "</i>"                             | true
+  font       | ` <font  color="a b">`             | true
   erase      | "\x05\x15"                         | true
   paste      | "\x1b[200~sea\r\n\tlevel\x1b[201~" | true
   erase_word | "\x17"                             | true
@@ -50,7 +53,7 @@ fn crowded() -> App {
       00:00:00,400 --> 00:00:00,402
       Four five
       00:00:00,402 --> 00:00:02,000
-      Six seven
+      <u>Six seven
       00:00:02,200 --> 00:00:02,500
       Eight nine ten.
       """,
@@ -79,6 +82,7 @@ table Phrase | text: Str {
   two_lines  | "One two, three four."
   too_wide   | "on électromagnétisme"
   number     | "7"
+  tagged     | `{\an8}<i>The <b>moon pulls </b> on the <font size=2>sea, and</font> it rises.`
   long       | "The moon pulls on the sea, and so it rises. Then it falls, and we go down to the shore again."
 }
 
@@ -113,7 +117,7 @@ fn press(edit app: App, keys: Str) -> Text {
   session.render((edit provider) => with ui.View = edit provider { view.show(edit app) }).text()
 }
 
-fn said(shown: Track) -> Text { rows_of(shown).map(row => row.2).join(" ") }
+fn said(shown: Track) -> Text { rows_of(shown).map(row => untagged(row.2)).join(" ") }
 
 fn said_after_a_letter(take editor: Editor) -> Text {
   editor.enter(:key(:char('x'), :plain))
@@ -121,7 +125,7 @@ fn said_after_a_letter(take editor: Editor) -> Text {
 }
 
 // These tests measure for themselves, so no text here has a combining accent.
-fn length(row: Row) -> Int { row.2.char_count() }
+fn length(row: Row) -> Int { untagged(row.2).char_count() }
 
 fn numbers_too_fast(rows: [Row], limit: Int) -> List<Int> {
   var found = List<Int>()
@@ -197,7 +201,9 @@ fn expect_rules_kept(was: Editor, now: Editor, pressed: Press) {
   rows = rows_of(after)
   for at in 1..rows.size { expect rows[at - 1].1 <= rows[at].0 }
 
-  if not pressed.changes_words { expect said(after) == said(before) }
+  if not pressed.changes_words {
+    expect said(after) == said(before) and styles_of(rows) == styles_of(rows_of(before))
+  }
 
   // A command is exactly one step to undo.
   if pressed is :split | :lock | :borrow and after != before {
@@ -231,7 +237,7 @@ fn expect_rules_kept(was: Editor, now: Editor, pressed: Press) {
       expect_shared_time(before, after, from, to)
     }
     :word | :sentence | :paste | :erase | :erase_word | :backspace | :delete | :join_back
-        | :join_next => {
+        | :join_next | :italics | :upright | :font => {
       (from, to) = now.passage_range()
       if after != before and was.current() is not none and now.current() is not none {
         expect_shared_time(before, after, from, to + before.size() - after.size())
