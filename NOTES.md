@@ -1,7 +1,10 @@
 # Notes
 
 ## Open questions
-None.
+- **Should codes that switch a style be understood?** A code is never looked into, so `{\i1}` and
+  `{\i0}` aren't closed and opened again as `<i>` is. A `{\i1}` that starts a caption starts every
+  part, as any code does, even one that comes after its `{\i0}`. A player that knows these codes then
+  shows other words in italics, despite rule 9.
 
 ## Rules that must always hold
 1. Two captions are never on the screen at once, whatever I edit.
@@ -14,6 +17,8 @@ None.
    that fails doesn't damage the file.
 7. After a save, every caption that's still too fast is listed, and no other is called too fast.
 8. A file with tags gets the same times, lines and list of fast captions as that file without them.
+9. Splitting, joining and breaking lines never damage a tag, and never change which words are italic,
+   bold, underlined or in a font.
 
 Rules 6 and 7 have one accepted exception. SubRip has no escapes, so a line with `-->` and two colons
 is taken for times. `At 1:30 --> 2:45pm` is saved with `→`, but its speed is still counted with `-->`.
@@ -38,7 +43,12 @@ Someone else's file with such a line is refused.
   break as one space. An accent that follows a space is a character of its own.
 - A tag ends at its first `>`, and can't have a `<` inside it. A line break inside one in the file
   becomes a space. A caption that has only tags is blank.
-- A tag that has spaces around it goes with the next word, unless it's a closing one.
+- A tag that has spaces around it goes with the next word, unless it's a closing one. Enter cuts
+  at the space between two words, whichever side of their tags the cursor is on.
+- A closing tag ends the latest open tag of its kind, and does nothing if there's none. One that the
+  editor adds has its opening tag's case. The last part of a split leaves open what the caption did.
+- Every code before a caption's first word counts as starting it, even after `<i>`. A part that
+  already starts with those codes doesn't get them twice.
 - A join is refused if it would turn words into a tag, as with `{\a` and `b}`. So is a file in which
   two such captions start together.
 - Exactly the limit isn't too fast. The speed on the screen is rounded up to a tenth.

@@ -23,6 +23,7 @@ pub const text_end = Size.largest()
 pub table Refusal   | message: Str {
   nothing_to_split  | "To split a caption, put the cursor between two of its words."
   inside_word       | "To split inside a word, type a space there first."
+  inside_tag        | "A caption can't be split inside a tag."
   no_time_to_split  | "This caption has too little time to share."
   no_caption        | "This caption has no text."
   locked_join       | "A locked caption can't be joined, since that would change its times."
@@ -101,22 +102,28 @@ pub fn Editor.place(self) -> Place {
     return Place { at: min(@passage.from, @track.size() - 1), offset: 0 }
   }
 
-  offset = tags.flowing_offset(@passage.input.text(), @passage.input.before_cursor.size)
-  place_among(@passage.parts, Place { at: @passage.from, offset })
+  text = @passage.input.text()
+  offset = tags.flowing_offset(text, @passage.input.before_cursor.size)
+  place_among(tags.flowing(text), @passage.parts, Place { at: @passage.from, offset })
 }
 
-// Where a place in a caption is, once that caption has become `parts`.
-fn place_among(parts: [Wording], whole: Place) -> Place {
+// Where a place in a caption is, once its text has become `parts`.
+fn place_among(text: Str, parts: [Wording], whole: Place) -> Place {
   require parts.size >= 1
   claim whole.at <= result.at < whole.at + parts.size
 
+  var bounds: List<Size> = [0]
+  for at, part in parts { bounds.push(bounds[at] + part.word_count()) }
+
+  excerpts = tags.split(text, bounds)
   var index = 0, offset = whole.offset
-  while index < parts.size - 1 and offset > parts[index].text.size {
-    offset -= parts[index].text.size + 1
+  while index < parts.size - 1 and offset > excerpts[index].body.size {
+    offset -= excerpts[index].body.size + 1
     index += 1
   }
 
-  Place { at: whole.at + index, offset: min(offset, parts[index].text.size) }
+  here = excerpts[index]
+  Place { at: whole.at + index, offset: here.opening.size + min(offset, here.body.size) }
 }
 
 // The caption that has the cursor, or none if its text has been erased.
@@ -169,8 +176,9 @@ fn Editor.commit_in_place(edit self, take changed: Track, place: Place) {
   @commit(changed, place)
   (before, after) = (@passage.input.before_cursor, @passage.input.after_cursor)
   lacks_space_before = was.before_cursor.ends_with(" ") and after.is_empty()
-  lacks_space_after =
-    was.after_cursor.starts_with(" ") and (before.is_empty() or before.ends_with(" "))
+  lacks_space_after = was.after_cursor.starts_with(" ")
+    and not after.starts_with(" ")
+    and (tags.removed(before).is_empty() or before.ends_with(" "))
   if not (lacks_space_before or lacks_space_after) { return }
 
   @passage.input = tui.Editor.with_text("{before} {after}", [])
@@ -290,11 +298,14 @@ fn Editor.join(edit self, first: Size) {
 // Starts a new caption at the cursor.
 pub fn Editor.split(edit self) {
   spec was = old @passage
-  spec left = words_in(was.input.before_cursor)
-  spec right = words_in(was.input.after_cursor)
-  claim fails :nothing_to_split == (left.size == 0 or right.size == 0)
+  spec shown_before = tags.removed(was.input.before_cursor)
+  spec shown_after = tags.removed(was.input.after_cursor)
+  spec left = words_in(shown_before)
+  spec right = words_in(shown_after)
+  claim fails :inside_tag == (shown_before + shown_after != tags.removed(was.input.text()))
+  claim fails :nothing_to_split == (not (fails :inside_tag) and (left.size == 0 or right.size == 0))
   claim if fails :inside_word {
-    not (was.input.before_cursor.ends_with(" ") or was.input.after_cursor.starts_with(" "))
+    not (shown_before.ends_with(" ") or shown_after.starts_with(" "))
   }
 
   claim if fails :no_time_to_split {
@@ -316,17 +327,21 @@ pub fn Editor.split(edit self) {
 
   claim @track.words() == (old @track).words()
 
-  before = Wording.of(@passage.input.before_cursor) else fail Refusal.nothing_to_split
-  after = Wording.of(@passage.input.after_cursor) else fail Refusal.nothing_to_split
-  if not (@passage.input.before_cursor.ends_with(" ")
-      or @passage.input.after_cursor.starts_with(" ")) {
-    fail Refusal.inside_word
-  }
+  // The halves of a tag would show as text.
+  (before, after) =
+    (tags.removed(@passage.input.before_cursor), tags.removed(@passage.input.after_cursor))
+  if before + after != tags.removed(@passage.input.text()) { fail Refusal.inside_tag }
 
-  first_parts = breaks.parts(before, @limits.width)
+  first = Wording.of(@passage.input.before_cursor) else fail Refusal.nothing_to_split
+  if Wording.of(@passage.input.after_cursor) is none { fail Refusal.nothing_to_split }
+  if not (before.ends_with(" ") or after.starts_with(" ")) { fail Refusal.inside_word }
+
+  said = Wording.of(@passage.input.text()) else panic("it has words on both sides")
+  halves = said.split([0, first.word_count(), said.word_count()])
+  first_parts = breaks.parts(halves[0], @limits.width)
   (from, to) = (@passage.from, @passage.to)
   var changed = copy @passage.original.track.value
-  parts = first_parts + breaks.parts(after, @limits.width)
+  parts = first_parts + breaks.parts(halves[1], @limits.width)
   prove words_of(parts) == left + right
   proof wording.time_to_share(parts, changed.time_spanned(from, to))
   if not changed.rewrite(from, to, parts) { fail Refusal.no_time_to_split }
@@ -403,8 +418,9 @@ pub fn Editor.borrow(edit self) {
 
   // A caption that was too brief to split may now have the time.
   prove changed.wordings() == was.wordings()
-  parts = rewrite_to_fit(edit changed, at, at + 1, @track.captions[at].wording, @limits.width)
-  @commit_in_place(changed, place_among(parts, @place()))
+  said = @track.captions[at].wording
+  parts = rewrite_to_fit(edit changed, at, at + 1, said, @limits.width)
+  @commit_in_place(changed, place_among(said.text, parts, @place()))
 }
 
 // Applies a letter, a paste or one of a text field's usual keys to the passage.

@@ -237,7 +237,61 @@ test "a join closes what the first caption left open" {
 
 test "Enter at a space inside a tag leaves the tag whole" {
   var app = opened_at_bar("Look <font| color=red>up</font>")
-  expect app.editor.split() fails _
+  expect app.editor.split() fails :inside_tag
+}
+
+test "Enter cuts at the space between two words, whichever side of their tags the cursor is" {
+  var app = opened_at_bar(
+    each("<i>Look|</i> <b>up</b>", "<i>Look</i>| <b>up</b>", "<i>Look</i> <b>|up</b>")
+  )
+  app.editor.split()
+  expect saved(app) == [(1000, 3000, "<i>Look</i>"), (3000, 4000, "<b>up</b>")]
+}
+
+test "every code before the first word starts each part, and a later code stays where it is" {
+  var app = opened_at_bar(`{\an8}<FONT size=2>{\fs9}Look {\k1}up| at`)
+  app.editor.split()
+  expect saved(app).map(row => row.2)
+    == [`{\an8}<FONT size=2>{\fs9}Look {\k1}up</FONT>`, `{\an8}{\fs9}<FONT size=2>at`]
+}
+
+test "splitting again after a join adds no tags" {
+  var app = opened_at_bar(`{\an8}<i>Look| up</i>`)
+  app.editor.split()
+  once = app.editor.track
+  app.editor.delete_left()
+  app.editor.split()
+  expect app.editor.track == once
+}
+
+fn is_cursor_in_tag(editor: Editor) -> Bool {
+  input = editor.input()
+  tags_in(input.before_cursor) + tags_in(input.after_cursor) != tags_in(input.text())
+}
+
+fn words_shown(editor: Editor) -> Text {
+  rows_of(editor.track).map(row => untagged(row.2)).join(" ")
+}
+
+test "after a split as she types and then Ctrl-L, a letter goes just where it would have" {
+  text = `{\an8}<i>One <font  size=2>twö three. Four</font> five </i> six seven`
+  var app = opened([(0, 9000, "Go")], width: 10)
+  app.editor.enter(:key(:char('u'), :ctrl))
+  app.editor.enter(:paste(text))
+  for _ in 0..each(0..=text.char_count()) { app.editor.move_left() }
+  app.editor.enter(:paste(each("", " ")))
+
+  var unlocked = copy app.editor
+  is_in_tag = is_cursor_in_tag(unlocked)
+  app.editor.toggle_lock()
+  app.editor.enter(:paste("x"))
+  unlocked.enter(:paste("x"))
+  expect words_shown(app.editor) == words_shown(unlocked)
+
+  // A letter inside a tag spoils it, and what's left is then closed or not by the part it's in.
+  if not is_in_tag {
+    expect styles_of(rows_of(app.editor.track)) == styles_of(rows_of(unlocked.track))
+  }
 }
 
 type Step = split(caption: u8, offset: u8) | join(caption: u8) | borrow(caption: u8)
@@ -252,9 +306,13 @@ fn split_both(edit tagged: Editor, edit plain: Editor, place: Place) {
   tagged.go_to(place)
   input = tagged.input()
   (before, after) = (copy input.before_cursor, copy input.after_cursor)
-  is_in_tag = tags_in(before) + tags_in(after) != tags_in(before + after)
-  if is_in_tag or not (shown_in(before).ends_with(" ") or shown_in(after).starts_with(" ")) {
-    expect tagged.split() fails _
+  if is_cursor_in_tag(tagged) {
+    expect tagged.split() fails :inside_tag
+    return
+  }
+
+  if not (shown_in(before).ends_with(" ") or shown_in(after).starts_with(" ")) {
+    expect tagged.split() fails :inside_word | :nothing_to_split
     return
   }
 

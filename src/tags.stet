@@ -2,6 +2,8 @@
 // {\an8}. Anything else is text, including a tag that's only half typed.
 
 const angle_brackets = ascii_set("<>")
+const before_name = ascii_set("</")
+const after_name = ascii_set("> \t\x0c")
 const tag_starts = ascii_set(`<{`)
 
 // Returns the size of the tag that the text starts with, or none if it doesn't start with one.
@@ -90,4 +92,67 @@ pub fn word_starts(text: Str) -> List<Size> {
 
   if not has_word { _ = starts.pop() }
   starts + [at]
+}
+
+// The "font" of <font size=2> or </font>, in the case that it was written in.
+fn name_of(tag: Str) -> Str { tag.trim_start_chars(before_name).cut_in(after_name).0 }
+
+// Brings the tags that are open up to date with this text. A closing tag ends the latest of its
+// kind.
+fn follow(edit open: List<Text>, text: Str) {
+  for span in spans(text) {
+    tag = text[span.from..span.to]
+    if tag.starts_with("</") {
+      latest = open.find_last_where(each => name_of(each).bytes.equals_no_case_ascii(name_of(tag)))
+      if latest is some(at) { open.remove(at) }
+    } else if tag.starts_with("<") {
+      open.push(tag)
+    }
+  }
+}
+
+fn closing_forms(open: [Text]) -> Text { open.reversed().map(tag => "</{name_of(tag)}>").join("") }
+
+// Returns the text with any tags that it leaves open closed, innermost first.
+pub fn closed(text: Str) -> Text {
+  var open = List<Text>()
+  follow(edit open, text)
+  text + closing_forms(open)
+}
+
+// The codes that come before the first word.
+fn leading_codes(text: Str) -> Text {
+  var codes = "", at = 0
+  for tag in spans(text) {
+    if not text[at..tag.from].is_blank() { break }
+    if text[tag.from] == '{' { codes.add(text[tag.from..tag.to]) }
+    at = tag.to
+  }
+
+  codes
+}
+
+// A stretch of a text, and the tags that go around it so that it looks as it did there.
+pub data Excerpt { opening: Text, body: Text, closing: Text }
+
+// Cuts a flowing text into an excerpt for the words from each of the bounds up to the next.
+pub fn split(text: Str, bounds: [Size]) -> List<Excerpt> {
+  require bounds.size >= 2
+  claim result.size == bounds.size - 1
+
+  starts = word_starts(text)
+  codes = leading_codes(text)
+  var excerpts = List<Excerpt>(), open = List<Text>()
+  for at in 0..bounds.size - 1 {
+    body = text[starts[bounds[at]]..starts[bounds[at + 1]] - 1]
+
+    // A part that was joined on has its codes already, and they'd pile up with each split.
+    has_codes = at == 0 or (open.is_empty() and body.starts_with(codes))
+    opening = (if has_codes { "" } else { codes }) + open.join("")
+    follow(edit open, body)
+    closing = if at + 2 < bounds.size { closing_forms(open) } else { "" }
+    excerpts.push(Excerpt { opening, body, closing })
+  }
+
+  excerpts
 }

@@ -56,6 +56,12 @@ pub spec fn Wording.words(self) -> List<List<u8>> { @plain.parts(' ') }
 
 pub spec fn words_of(parts: [Wording]) -> List<List<u8>> { parts.flat_map(part => part.words()) }
 
+pub fn Wording.word_count(self) -> Size {
+  claim result == @words().size
+
+  @plain.split(' ').list().size
+}
+
 // A no-break space stays inside its word.
 fn words_among(plain: Str) -> List<Str> {
   claim result == words_in(plain)
@@ -95,18 +101,18 @@ pub fn Wording.break_before(self, word: Size) -> List<Wording> {
   [written_as(top, words[..word]), written_as(@text[start..], words[word..])]
 }
 
-// Returns a part for the words from each of the bounds up to the next.
+// Returns a part for the words from each of the bounds up to the next. Each has the tags
+// that keep its words in their style.
 pub fn Wording.split(self, bounds: [Size]) -> List<Wording> {
   proved require are_bounds(bounds, @words().size)
   claim result.size == bounds.size - 1 and words_of(result) == @words()
   claim every at, part in result { part.words() == @words()[bounds[at]..bounds[at + 1]] }
 
   words = @plain.split(' ').list()
-  starts = tags.word_starts(@text)
   var parts = List<Wording>()
-  for at in 0..bounds.size - 1 {
-    (from, to) = (bounds[at], bounds[at + 1])
-    parts.push(written_as(@text[starts[from]..starts[to] - 1], words[from..to]))
+  for at, excerpt in tags.split(@text, bounds) {
+    text = excerpt.opening + excerpt.body + excerpt.closing
+    parts.push(written_as(text, words[bounds[at]..bounds[at + 1]]))
   }
 
   parts
@@ -120,14 +126,17 @@ pub spec fn are_bounds(bounds: [Size], count: Int) -> Bool {
     and every at in 1..bounds.size { bounds[at - 1] < bounds[at] <= count }
 }
 
-// Returns them as one text, or none if that would change their words. It can if one has the start
-// of a tag, and a later one the end.
+// Returns them as one text, in which no tag runs on from one into the next. Returns none if that
+// would change their words, as it does if one has half of a tag and a later one has the rest.
 pub fn joined(parts: [Wording]) -> Wording? {
   require parts.size >= 1
   claim if result is some(whole) { whole.words() == words_of(parts) }
 
   if parts is [only] { return only }
-  whole = try Wording.of(parts.map(part => part.text).join(" "))
+  last = parts.size - 1
+  whole = try Wording.of(
+    (parts[..last].map(part => tags.closed(part.text)) + [parts[last].text]).join(" ")
+  )
   if whole.plain == parts.map(part => part.plain).join(" ") { whole } else { none }
 }
 
