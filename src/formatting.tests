@@ -374,3 +374,11 @@ test "whatever is half typed, opening keeps every character and its style" (
   rows: List<Row> = [(0, 9000, "Go {jumble(picks).replace("\n", " ")} on")]
   expect styles_of(saved(opened(rows, width))) == styles_of(rows)
 }
+
+test "colons and arrows inside tags don't make a line pass for times" {
+  text = each(`<font style="color:red;size:2">Left --> right</font>`, `{\a-->b}From 1:30 to 2:45`)
+  var app = opened([(0, 9000, "Go")])
+  app.editor.enter(:key(:char('u'), :ctrl))
+  app.editor.enter(:paste(text))
+  expect saved(app) == [(0, 9000, text)]
+}
