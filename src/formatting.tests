@@ -382,3 +382,15 @@ test "colons and arrows inside tags don't make a line pass for times" {
   app.editor.enter(:paste(text))
   expect saved(app) == [(0, 9000, text)]
 }
+
+const time_scraps = ["-->", "1:2", " ", "--", ">", "<i>", `{\a:b}`, `{\-->}`, "<font a:b -->"]
+
+test "a save changes no tag, and changes arrows only where the words would pass for times" (
+  picks: Scraps,
+) {
+  text = "Go" + picks.first_items(8).map(pick => time_scraps[Int(pick) % time_scraps.size]).join("")
+  result = srt.parse(srt.format([Cue { start: 0, end: 1, text }]))[0].text
+  expect tags_in(result) == tags_in(text)
+  if shown_in(text).count(":") < 2 or not shown_in(text).contains("-->") { expect result == text }
+  expect result.replace("→", "-->") == text
+}
