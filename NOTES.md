@@ -21,8 +21,8 @@
    bold, underlined or in a font.
 
 Rules 6 and 7 have one accepted exception. SubRip has no escapes, so a line with `-->` and two colons
-is taken for times. `At 1:30 --> 2:45pm` is saved with `→`, but its speed is still counted with `-->`.
-Someone else's file with such a line is refused.
+outside its tags is taken for times. `At 1:30 --> 2:45pm` is saved with `→`, but its speed is still
+counted with `-->`. Someone else's file with such a line is refused.
 
 ## Other rules
 - Files are SubRip in UTF-8.

@@ -1,4 +1,5 @@
 // The SubRip (.srt) format.
+import ./tags
 import ./timecode { Time }
 
 // A caption as a file gives it. It may be blank, take no time or overlap others.
@@ -56,7 +57,12 @@ fn is_cue_number(lines: [Str], at: Size, position: Int, last_had_number: Bool) -
 // Files that were joined end to end have a byte-order mark where each begins.
 fn bare(line: Str) -> Str { line.trim_prefix("\u{feff}").trim() }
 
-fn looks_like_times(line: Str) -> Bool { line.contains("-->") and line.count(":") >= 2 }
+// Whether it has an arrow and two colons outside its tags.
+fn looks_like_times(line: Str) -> Bool {
+  line.contains("-->") and tags.removed(line).count(":") >= 2 and with_arrows_changed(line) != line
+}
+
+fn with_arrows_changed(line: Str) -> Text { tags.replace_outside(line, "-->", "→") }
 
 const time_bytes = ascii_set("0123456789:,.")
 
@@ -99,7 +105,7 @@ pub fn format(cues: [Cue]) -> Text {
 
     // The format has no escapes, and a line that looks like times would start a new cue.
     for line in cue.text.split('\n') {
-      text.add(if looks_like_times(line) { "{line.replace("-->", "→")}\n" } else { "{line}\n" })
+      text.add(if looks_like_times(line) { "{with_arrows_changed(line)}\n" } else { "{line}\n" })
     }
 
     text.add("\n")

@@ -48,6 +48,17 @@ pub fn removed(text: Str) -> Text {
   shown + text[at..]
 }
 
+// Like `replace`, but leaves the tags as they are.
+pub fn replace_outside(text: Str, part: Str, by: Str) -> Text {
+  var changed = "", at = 0
+  for tag in spans(text) {
+    changed.add(text[at..tag.from].replace(part, by) + text[tag.from..tag.to])
+    at = tag.to
+  }
+
+  changed + text[at..].replace(part, by)
+}
+
 // The pieces between the whitespace that's outside tags, apart from blank ones.
 fn chunks(text: Str) -> List<Str> {
   var found = List<Str>(), start = 0, at = 0
