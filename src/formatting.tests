@@ -2,30 +2,14 @@
 import system { FakeDisk }
 import ./app { App }
 import ./editor { Editor, Place, text_end }
+import ./files { opened, saved }
 import ./helpers { Row, is_tag, rows_of, styles_of, tags_and_characters, tags_in, untagged }
-import ./limits { Limits }
 import ./report
 import ./srt { Cue }
 import ./storage
 import ./wording { Wording }
 
 with Fs, Disk, FileInfo, FileControl = FakeDisk.new()
-
-fn opened(rows: [Row], width: Int = 42) -> App {
-  Fs.write_file("a.srt", srt.format(rows.map(((start, end, text)) => Cue { start, end, text })))
-  App.open("a.srt", Limits { width })
-}
-
-// Returns what a save writes, once it has checked that opening and saving that changes nothing.
-fn saved(take app: App) -> List<Row> {
-  app.save(overwrites: true)
-  written = Fs.files["a.srt"].utf8_lossy()
-  var reopened = App.open("a.srt", app.editor.limits)
-  expect reopened.editor.track == app.editor.track
-  reopened.save()
-  expect Fs.files["a.srt"] == written
-  srt.parse(written).map(cue => (Int(cue.start), Int(cue.end), cue.text))
-}
 
 fn listed(app: App) -> List<Text> { report.lines(app.editor.track, 17)[1..].map(line => line) }
 
