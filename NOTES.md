@@ -37,8 +37,9 @@ counted with `-->`. Someone else's file with such a line is refused.
   later than the next starts, and gives a millisecond to one that has none. The status line says so.
 - A line break prefers the end of a sentence, then other punctuation, then a place before an English
   conjunction, weighed against even lines. A word is never cut.
-- The file's own line breaks aren't kept: each becomes a space. Text without spaces isn't catered for,
-  so it's never broken for the user, and it gains a space at a line break or a join.
+- A new speaker starts a line, as README.md says. The file's other line breaks aren't kept: each
+  becomes a space. Text without spaces isn't catered for, so it's never broken for the user, and it
+  gains a space at a line break or a join.
 - Reading speed and line width count the characters that a person sees, with spaces, and the line
   break as one space. An accent that follows a space is a character of its own.
 - A tag ends at its first `>`, and can't have a `<` inside it. A line break inside one in the file

@@ -30,6 +30,29 @@ Locks are saved beside the captions, in FILE.locks. If the terminal closes, unsa
 a file such as FILE.unsaved-1.srt, which is named when you next open FILE. NOTES.md has the smaller
 rules.
 
+## Tags
+A tag is `<i>`, `<b>`, `<u>`, `<font>` with any attributes, or the closing form of one, in either
+case. So is a code from `{\` to the next `}`, such as `{\an8}`. Anything else is text, including
+`<laughs>` and a tag that's only half typed.
+
+Tags are in the text that you edit, and are saved as written. They count for nothing in speed, width
+or timing, and the lines and the list on the screen leave them out. Enter inside one is refused. A
+split closes the tags that are open and opens them again in the next part, and a code that starts the
+caption starts every part. A join closes any tag that the first caption left open.
+
+## Speakers
+A word that starts with a hyphen marks a new speaker if the word before it ends a sentence. A new
+speaker starts a line, and a caption that then needs more than two lines is split. The limits:
+
+- A sentence ends in `.`, `?`, `!`, `…`, `。`, `？` or `！`, perhaps with closing quotes after it.
+  `Dr.`, `Mr.`, `Mrs.`, `Ms.`, `Prof.`, `e.g.` and `i.e.` don't end one, but other abbreviations do.
+- After anything else, such as `- Well,`, `- [laughs]` or `- I was--`, the next speaker isn't noticed,
+  and may share the line.
+- Only the keyboard's hyphen counts, and not `–`, `—` or a name. Any word that starts with it does,
+  so `-5` or `--` after a sentence starts a line too.
+- If a part would get under a millisecond, the caption stays whole and is marked too wide. Of three
+  or more speakers, some then share a line.
+
 ## What's proved
 These hold for any captions. They're about commands that finish, and don't rule out a panic.
 

@@ -42,6 +42,49 @@ fn seam_between(word: Str, next: Str) -> Seam {
   }
 }
 
+// Whether `word` has a hyphen, and follows the end of a sentence. Any hyphen will do, though a line
+// wouldn't otherwise be broken before "--".
+fn marks_speaker(before: Str, word: Str) -> Bool {
+  word.starts_with("-") and seam_between(before, "-") is :after_sentence
+}
+
+pub spec fn is_new_speaker(words: [[u8]], at: Int) -> Bool {
+  0 < at < words.size
+    and is_text(words[at - 1])
+    and is_text(words[at])
+    and marks_speaker(words[at - 1], words[at])
+}
+
+spec fn is_text(word: [u8]) -> Bool { is_utf8(word) and word.size <= 1 << 48 }
+
+pub spec fn has_one_speaker(words: [[u8]]) -> Bool {
+  every at in 1..words.size { not is_new_speaker(words, at) }
+}
+
+pub spec fn has_two_speakers_at_most(words: [[u8]]) -> Bool {
+  every later in 1..words.size {
+    every earlier in 1..later {
+      not (is_new_speaker(words, earlier) and is_new_speaker(words, later))
+    }
+  }
+}
+
+pub spec fn fits_on_a_line(words: [[u8]], width: Int) -> Bool {
+  length_of(words) <= width and has_one_speaker(words)
+}
+
+fn is_one_line(said: Wording, width: Width) -> Bool {
+  claim result == fits_on_a_line(said.words(), width)
+
+  if said.length > width { return false }
+  words = said.plain.split(' ').list()
+  for at in 1..words.size {
+    if marks_speaker(words[at - 1], words[at]) { return false }
+  }
+
+  true
+}
+
 // A text's words. `offsets[i]` is how many characters come before word i, with one more entry as if
 // another word followed the last.
 type Words { items: List<Str>, offsets: List<Int> }
@@ -69,7 +112,31 @@ fn Words.length(self, from: Size, to: Size) -> Int {
   @offsets[to] - @offsets[from] - 1
 }
 
-fn Words.cost_before(self, at: Size) -> Int { seam_between(@items[at - 1], @items[at]).cost }
+fn Words.starts_speaker(self, at: Size) -> Bool {
+  claim result == is_new_speaker(@items, at)
+
+  marks_speaker(@items[at - 1], @items[at])
+}
+
+fn Words.cost_before(self, at: Size) -> Int {
+  if @starts_speaker(at) {
+    Seam.after_sentence.cost
+  } else {
+    seam_between(@items[at - 1], @items[at]).cost
+  }
+}
+
+// Whether the words in from..to can share a line.
+fn Words.fit(self, from: Size, to: Size, width: Width) -> Bool {
+  require from < to <= @items.size
+  claim result == fits_on_a_line(@items[from..to], width)
+
+  for at in from + 1..to {
+    if @starts_speaker(at) { return false }
+  }
+
+  @length(from, to) <= width
+}
 
 // Returns the word that should start the second line, or none if there's only one word.
 fn Words.best_break(self, width: Width) -> Size? {
@@ -80,12 +147,14 @@ fn Words.best_break(self, width: Width) -> Size? {
     }
   }
 
+  claim if result is some(best) { is_new_speaker(@items, best) or has_one_speaker(@items) }
+
   count = @items.size
   candidates = List.filled_by(count - 1, before => before + 1)
   best = try candidates.min_by(at => {
     (top, bottom) = (@length(0, at), @length(at, count))
     overflow = max(top - width, 0) + max(bottom - width, 0)
-    (overflow, @cost_before(at) + (top - bottom).abs())
+    (not @starts_speaker(at), overflow, @cost_before(at) + (top - bottom).abs())
   })
 
   prove every at in 1..count {
@@ -98,24 +167,29 @@ fn Words.best_break(self, width: Width) -> Size? {
 }
 
 pub spec fn fits_on_two_lines(words: [[u8]], at: Int, width: Int) -> Bool {
-  0 < at < words.size and length_of(words[..at]) <= width and length_of(words[at..]) <= width
+  0 < at < words.size and fits_on_a_line(words[..at], width) and fits_on_a_line(words[at..], width)
 }
 
 // Whether the words fit on one line, or some break between them makes two lines that fit.
 pub spec fn can_fit(words: [[u8]], width: Int) -> Bool {
-  length_of(words) <= width or any at in 1..words.size { fits_on_two_lines(words, at, width) }
+  fits_on_a_line(words, width) or any at in 1..words.size { fits_on_two_lines(words, at, width) }
 }
 
-// Returns the text as one line if that fits, and otherwise as two. If no break makes both fit, it
-// takes the one that sticks out least.
+// Returns the text as one line if that fits, and otherwise as two. The second starts with a new
+// speaker if there is one. If no break makes both fit, it takes the one that sticks out least.
 pub fn lines(said: Wording, width: Width) -> List<Wording> {
   claim 1 <= result.size <= 2
   claim result.map(line => line.text).join(" ") == said.text
   claim words_of(result) == said.words()
-  claim if said.length <= width { result.size == 1 }
-  claim can_fit(said.words(), width) == every line in result { line.length <= width }
+  claim if fits_on_a_line(said.words(), width) { result.size == 1 }
+  claim can_fit(said.words(), width) == every line in result { fits_on_a_line(line.words(), width) }
 
-  if said.length <= width { return [said] }
+  // Two speakers never share a line, even if one of them is too wide for it.
+  claim if has_two_speakers_at_most(said.words()) {
+    every line in result { has_one_speaker(line.words()) }
+  }
+
+  if is_one_line(said, width) { return [said] }
   best = Words(said).best_break(width) else return [said]
   said.break_before(best)
 }
@@ -123,23 +197,26 @@ pub fn lines(said: Wording, width: Width) -> List<Wording> {
 pub fn fits(said: Wording, width: Width) -> Bool {
   claim result == can_fit(said.words(), width)
 
-  if said.length <= width { return true }
+  if is_one_line(said, width) { return true }
   words = Words(said)
   best = words.best_break(width) else return false
-  words.length(0, best) <= width and words.length(best, words.items.size) <= width
+  words.fit(0, best, width) and words.fit(best, words.items.size, width)
 }
 
 // Whether the words in from..to fit on a line, or are a single word.
 spec fn Words.is_line(self, from: Int, to: Int, width: Int) -> Bool {
-  0 <= from < to <= @items.size and (to == from + 1 or length_of(@items[from..to]) <= width)
+  0 <= from < to <= @items.size
+    and (to == from + 1 or length_of(@items[from..to]) <= width)
+    and every at in from + 1..to { not is_new_speaker(@items, at) }
 }
 
 pub spec fn fits_unless_a_word_is_too_wide(words: [[u8]], width: Int) -> Bool {
-  can_fit(words, width) or any word in words { characters_in(word) > width }
+  has_two_speakers_at_most(words)
+    and (can_fit(words, width) or any word in words { characters_in(word) > width })
 }
 
-// For each word, the word after the fullest line that starts with it. A word that's too wide gets a
-// line to itself. There's one more entry, for the end of the text.
+// For each word, the word after the fullest line that starts with it. A new speaker ends a line,
+// and a word that's too wide gets one to itself. There's one more entry, for the end of the text.
 fn Words.line_ends(self, width: Width) -> List<Size> {
   claim result.size == @items.size + 1 and result[@items.size] == @items.size
   claim every from in 0..@items.size { @is_line(from, result[from], width) }
@@ -151,7 +228,7 @@ fn Words.line_ends(self, width: Width) -> List<Size> {
     invariant end <= count and (end <= from or @is_line(from, end, width))
 
     end = max(end, from + 1)
-    while end < count and @length(from, end + 1) <= width { end += 1 }
+    while end < count and @length(from, end + 1) <= width and not @starts_speaker(end) { end += 1 }
 
     ends.push(end)
   }

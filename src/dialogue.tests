@@ -1,6 +1,7 @@
 // Opens, edits and saves captions that have more than one speaker.
 import system { FakeDisk }
 import ./app { App }
+import ./breaks
 import ./files { opened, saved }
 import ./helpers { Row, rows_of, untagged }
 
@@ -97,4 +98,16 @@ test "each speaker starts a line, and a caption is broken or split only when it 
       expect rows.size == 1
     }
   }
+}
+
+test "a speaker who's too long for a line splits the caption, though another break would fit" {
+  long = "- It is the moon, and a little of it is the sun."
+  expect saved(opened([(0, 5400, "- Why? {long}")])).map(row => row.2)
+    == ["- Why?\n- It is the moon,", "and a little of it is the sun."]
+}
+
+test "three speakers with no time to share stay whole, and one of them starts the second line" {
+  app = opened([(0, 1, "- Ready? - Yes. - Then off we go, all of us.")])
+  expect saved(app) == [(0, 1, "- Ready? - Yes.\n- Then off we go, all of us.")]
+  expect not breaks.fits(app.editor.track.captions[0].wording, 42)
 }

@@ -16,6 +16,7 @@ with Fs, Disk, FileInfo, FileControl = FakeDisk.new()
 table Press  | keys: Str                          | changes_words: Bool {
   word       | "tide, "                           | true
   sentence   | " Et voilà. On we go"              | true
+  speaker    | "? - No"                           | true
   italics    | "<i>so "                           | true
   upright    | "</i>"                             | true
   font       | ` <font  color="a b">`             | true
@@ -237,7 +238,7 @@ fn expect_rules_kept(was: Editor, now: Editor, pressed: Press) {
       expect_shared_time(before, after, from, to)
     }
     :word | :sentence | :paste | :erase | :erase_word | :backspace | :delete | :join_back
-        | :join_next | :italics | :upright | :font => {
+        | :join_next | :speaker | :italics | :upright | :font => {
       (from, to) = now.passage_range()
       if after != before and was.current() is not none and now.current() is not none {
         expect_shared_time(before, after, from, to + before.size() - after.size())
