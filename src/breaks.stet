@@ -3,7 +3,7 @@
 part proofs/breaks
 
 import unicode
-import ./wording { Wording, are_words, characters_in, length_of, words_of }
+import ./wording { Wording, are_words, characters_in, is_text, length_of, words_of }
 
 // The most characters that a line should have.
 pub type Width = Int where it >= 1
@@ -55,8 +55,6 @@ pub spec fn is_new_speaker(words: [[u8]], at: Int) -> Bool {
     and marks_speaker(words[at - 1], words[at])
 }
 
-spec fn is_text(word: [u8]) -> Bool { is_utf8(word) and word.size <= 1 << 48 }
-
 pub spec fn has_one_speaker(words: [[u8]]) -> Bool {
   every at in 1..words.size { not is_new_speaker(words, at) }
 }
@@ -77,7 +75,7 @@ fn is_one_line(said: Wording, width: Width) -> Bool {
   claim result == fits_on_a_line(said.words(), width)
 
   if said.length > width { return false }
-  words = said.plain.split(' ').list()
+  words = said.word_list()
   for at in 1..words.size {
     if marks_speaker(words[at - 1], words[at]) { return false }
   }
@@ -95,7 +93,7 @@ type Words { items: List<Str>, offsets: List<Int> }
 fn Words.new(said: Wording) -> Words {
   claim result.items == said.words()
 
-  items = said.plain.split(' ').list()
+  items = said.word_list()
   var offsets: List<Int> = [0]
   for at, word in items {
     invariant offsets.size == at + 1
@@ -159,6 +157,12 @@ fn Words.best_break(self, width: Width) -> Size? {
 
   prove every at in 1..count {
     if fits_on_two_lines(@items, at, width) { fits_on_two_lines(@items, best, width) }
+  } by {
+    prove candidates[at - 1] == at
+  }
+
+  prove every at in 1..count {
+    if is_new_speaker(@items, at) { is_new_speaker(@items, best) }
   } by {
     prove candidates[at - 1] == at
   }

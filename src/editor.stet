@@ -39,7 +39,10 @@ type Version { track: Frozen<Track>, place: Place }
 type Passage { original: Version, from: Size, to: Size, input: tui.Editor, parts: List<Wording> }
   claim @from < @to <= @original.track.size() and @original.track.may_rewrite(@from, @to)
 
-spec fn Passage.typed(self) -> List<List<u8>> { words_in(tags.removed(@input.text())) }
+spec fn Passage.typed(self) -> List<List<u8>> {
+  text = @input.before_cursor + @input.after_cursor
+  if wording.is_text(text) { words_in(tags.removed(text)) } else { [] }
+}
 
 // Whether `shown` is the original track with just what's been typed in place of from..to.
 spec fn Passage.is_shown_by(self, shown: Track) -> Bool {
@@ -113,7 +116,7 @@ fn place_among(text: Str, parts: [Wording], whole: Place) -> Place {
   claim whole.at <= result.at < whole.at + parts.size
 
   var bounds: List<Size> = [0]
-  for at, part in parts { bounds.push(bounds[at] + part.word_count()) }
+  for at, part in parts { bounds.push(bounds[at] + part.word_list().size) }
 
   excerpts = tags.split(text, bounds)
   var index = 0, offset = whole.offset
@@ -181,7 +184,9 @@ fn Editor.commit_in_place(edit self, take changed: Track, place: Place) {
     and (tags.removed(before).is_empty() or before.ends_with(" "))
   if not (lacks_space_before or lacks_space_after) { return }
 
-  @passage.input = tui.Editor.with_text("{before} {after}", [])
+  spaced = "{before} {after}"
+  if Wording.of(spaced)?.plain != @passage.parts[0].plain { panic("a spare space changes no word") }
+  @passage.input = tui.Editor.with_text(spaced, [])
   @passage.input.set_cursor(if lacks_space_before { before.size + 1 } else { before.size })
 }
 
@@ -269,10 +274,9 @@ fn Editor.join(edit self, first: Size) {
   require first + 1 < @track.size()
   spec was = old @track.value
   spec pair = [was.captions[first].wording, was.captions[first + 1].wording]
-  claim fails
-    == (was.captions[first].is_locked
-      or was.captions[first + 1].is_locked
-      or wording.joined(pair) is none)
+  spec is_locked = was.captions[first].is_locked or was.captions[first + 1].is_locked
+  claim fails :locked_join == is_locked
+  claim if not is_locked and every each in pair { tags.lacks_brackets(each.text) } { succeeds }
   claim if fails { @track.value == was } else { @track.is_rewrite_of(was, first, first + 2) }
   claim @track.words() == was.words()
 
@@ -288,6 +292,8 @@ fn Editor.join(edit self, first: Size) {
   @passage.to += 1
   @passage.input = tui.Editor.with_text(whole.text, [])
   @passage.input.set_cursor(whole.text.size - later.text.size)
+  proof wording.text_has_its_words(whole)
+  prove words_of(pair) == both
   prove @passage.typed() == both
   @track = @passage.reflow(@limits.width)
   prove @passage.original.track.value == was and @passage.from == first and @passage.to == first + 2
@@ -337,7 +343,7 @@ pub fn Editor.split(edit self) {
   if not (before.ends_with(" ") or after.starts_with(" ")) { fail Refusal.inside_word }
 
   said = Wording.of(@passage.input.text()) else panic("it has words on both sides")
-  halves = said.split([0, first.word_count(), said.word_count()])
+  halves = said.split([0, first.word_list().size, said.word_list().size])
   first_parts = breaks.parts(halves[0], @limits.width)
   (from, to) = (@passage.from, @passage.to)
   var changed = copy @passage.original.track.value

@@ -8,6 +8,8 @@ const tag_starts = ascii_set(`<{`)
 
 // Returns the size of the tag that the text starts with, or none if it doesn't start with one.
 fn tag_size(text: [u8]) -> Size? {
+  claim if result is some(size) { 0 < size <= text.size and text[size - 1] is '>' | '}' }
+
   if text.starts_with(`{\`) { return (try text.find('}')) + 1 }
 
   // Stopping at a `<` keeps a half-typed tag from swallowing the words up to the next whole one.
@@ -22,7 +24,17 @@ fn tag_size(text: [u8]) -> Size? {
 // The bytes that a tag takes up in a text.
 data Span { from: Size, to: Size }
 
+// Whether it has neither of the characters that start a tag.
+pub spec fn lacks_brackets(text: [u8]) -> Bool { not text.has('<') and not text.has('{') }
+
 fn spans(text: [u8]) -> List<Span> {
+  claim if lacks_brackets(text) { result.is_empty() }
+  claim every tag in result {
+    tag.from < tag.to <= text.size and text[tag.from] < 128 and text[tag.to - 1] < 128
+  }
+
+  claim every at in 1..result.size { result[at - 1].to <= result[at].from }
+
   var found = List<Span>(), at = 0
   while text[at..].find_in(tag_starts) is some(skipped) {
     at += skipped
@@ -39,6 +51,10 @@ fn spans(text: [u8]) -> List<Span> {
 
 // Returns the text with its tags taken out.
 pub fn removed(text: Str) -> Text {
+  claim never panics
+  claim terminates
+  claim if lacks_brackets(text) { result == text }
+
   var shown = "", at = 0
   for tag in spans(text) {
     shown.add(text[at..tag.from])
@@ -126,6 +142,8 @@ fn closing_forms(open: [Text]) -> Text { open.reversed().map(tag => "</{name_of(
 
 // Returns the text with any tags that it leaves open closed, innermost first.
 pub fn closed(text: Str) -> Text {
+  claim if lacks_brackets(text) { result == text }
+
   var open = List<Text>()
   follow(edit open, text)
   text + closing_forms(open)

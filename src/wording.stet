@@ -38,10 +38,13 @@ pub spec fn are_words(items: [[u8]]) -> Bool {
 // The characters in these words, and one for each space between them.
 pub spec fn length_of(words: [[u8]]) -> Int { words.sum(word => characters_in(word) + 1) - 1 }
 
+// Whether code could be given these bytes as a Str.
+pub spec fn is_text(bytes: [u8]) -> Bool { is_utf8(bytes) and bytes.size <= 1 << 48 }
+
 pub spec fn characters_in(word: [u8]) -> Int {
   claim 0 <= result <= word.size
 
-  if is_utf8(word) and word.size <= 1 << 48 { unicode.grapheme_count(word) } else { 0 }
+  if is_text(word) { unicode.grapheme_count(word) } else { 0 }
 }
 
 // Counts a word at a time, or else a stray accent would merge with the space before it, and a
@@ -56,10 +59,10 @@ pub spec fn Wording.words(self) -> List<List<u8>> { @plain.parts(' ') }
 
 pub spec fn words_of(parts: [Wording]) -> List<List<u8>> { parts.flat_map(part => part.words()) }
 
-pub fn Wording.word_count(self) -> Size {
-  claim result == @words().size
+pub fn Wording.word_list(self) -> List<Str> {
+  claim result == @words()
 
-  @plain.split(' ').list().size
+  @plain.split(' ').list()
 }
 
 // A no-break space stays inside its word.
@@ -95,7 +98,7 @@ pub fn Wording.break_before(self, word: Size) -> List<Wording> {
   claim result.size == 2 and result[0].text + " " + result[1].text == @text
   claim result[0].words() == @words()[..word] and result[1].words() == @words()[word..]
 
-  words = @plain.split(' ').list()
+  words = @word_list()
   start = tags.word_starts(@text)[word]
   top = @text[..start].strip_suffix(" ") else panic("a space comes before each word")
   [written_as(top, words[..word]), written_as(@text[start..], words[word..])]
@@ -108,7 +111,7 @@ pub fn Wording.split(self, bounds: [Size]) -> List<Wording> {
   claim result.size == bounds.size - 1 and words_of(result) == @words()
   claim every at, part in result { part.words() == @words()[bounds[at]..bounds[at + 1]] }
 
-  words = @plain.split(' ').list()
+  words = @word_list()
   var parts = List<Wording>()
   for at, excerpt in tags.split(@text, bounds) {
     text = excerpt.opening + excerpt.body + excerpt.closing
@@ -131,13 +134,26 @@ pub spec fn are_bounds(bounds: [Size], count: Int) -> Bool {
 pub fn joined(parts: [Wording]) -> Wording? {
   require parts.size >= 1
   claim if result is some(whole) { whole.words() == words_of(parts) }
+  claim if every part in parts { tags.lacks_brackets(part.text) } { result is not none }
 
   if parts is [only] { return only }
-  last = parts.size - 1
-  whole = try Wording.of(
-    (parts[..last].map(part => tags.closed(part.text)) + [parts[last].text]).join(" ")
-  )
-  if whole.plain == parts.map(part => part.plain).join(" ") { whole } else { none }
+  var text = "", words = List<Str>()
+  for at, part in parts {
+    invariant words == words_of(parts[..at])
+    invariant if every each in parts { tags.lacks_brackets(each.text) } {
+      tags.lacks_brackets(text) and words_in(text) == words
+    }
+
+    spec before = text
+    proof text_has_its_words(part)
+    proof space_parts_words(before, part.text)
+    text.add(" ")
+    text.add(if at + 1 < parts.size { tags.closed(part.text) } else { part.text })
+    words.append(part.word_list())
+  }
+
+  whole = try Wording.of(text)
+  if whole.word_list() == words { whole } else { none }
 }
 
 expect Wording.of("  two\nshort \t lines ")?.text == "two short lines"
