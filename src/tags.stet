@@ -130,8 +130,10 @@ fn follow(edit open: List<Text>, text: Str) {
   for span in spans(text) {
     tag = text[span.from..span.to]
     if tag.starts_with("</") {
-      latest = open.find_last_where(each => name_of(each).bytes.equals_no_case_ascii(name_of(tag)))
-      if latest is some(at) { open.remove(at) }
+      initial = tag[2].lower_ascii()  // No two kinds have the same one.
+      if open.find_last_where(each => each[1].lower_ascii() == initial) is some(at) {
+        open.remove(at)
+      }
     } else if tag.starts_with("<") {
       open.push(tag)
     }
@@ -178,9 +180,10 @@ pub fn split(text: Str, bounds: [Size]) -> List<Excerpt> {
     // A part that was joined on has its codes already, and they'd pile up with each split.
     has_codes = at == 0 or (open.is_empty() and body.starts_with(codes))
     opening = (if has_codes { "" } else { codes }) + open.join("")
-    follow(edit open, body)
-    closing = if at + 2 < bounds.size { closing_forms(open) } else { "" }
-    excerpts.push(Excerpt { opening, body, closing })
+
+    // The last one ends as the text did.
+    if at + 2 < bounds.size { follow(edit open, body) } else { open.clear() }
+    excerpts.push(Excerpt { opening, body, closing: closing_forms(open) })
   }
 
   excerpts
