@@ -12,6 +12,8 @@ import time
 
 COUNT = 119_999
 TEXT = "The moon pulls on the water, and the sea rises."
+COLORED = " ".join(f'<font color="#E5E5E5">{word}</font>' for word in TEXT.split())
+DIALOGUE = "- Is it the moon? - Yes."
 
 
 def stamp(ms):
@@ -23,8 +25,14 @@ def milliseconds(text):
     return ((hours * 60 + minutes) * 60 + seconds) * 1000 + ms
 
 
-# The first caption is a whole transcript, and every tenth of the others is too fast.
-texts = [" ".join([TEXT] * 200)] + [TEXT] * (COUNT - 1)
+def untagged(text):
+    return re.sub("<[^>]*>", "", text)
+
+
+# The first caption is a whole transcript in italics, and every tenth of the others is too fast.
+texts = ["<i>" + " ".join([TEXT] * 200) + "</i>"] + [TEXT] * (COUNT - 1)
+for at in range(7, COUNT - 1, 7):
+    texts[at] = COLORED if at % 2 == 0 else DIALOGUE
 with open("long.srt", "w") as file:
     for at, text in enumerate(texts):
         end = at * 3000 + (2000 if at % 10 == 0 else 2900)
@@ -74,12 +82,16 @@ for block in open("long.srt").read().strip().split("\n\n"):
     number, times, *lines = block.split("\n")
     start, end = map(milliseconds, times.split(" --> "))
     assert last_end <= start < end, block
-    assert 1 <= len(lines) <= 2 and all(len(line) <= 42 for line in lines), block
-    words.append(" ".join(lines))
-    if len(words[-1]) * 1000 > 17 * (end - start):
+    assert 1 <= len(lines) <= 2 and all(len(untagged(line)) <= 42 for line in lines), block
+    assert not any("? -" in line for line in lines), block
+    text = " ".join(lines)
+    if start < 2000:
+        assert text.startswith("<i>") and text.endswith("</i>"), block
+    words.append(text)
+    if len(untagged(text)) * 1000 > 17 * (end - start):
         too_fast.append(number)
     last_end = end
 
-assert " ".join(words) == " ".join(texts) + " Bye now."
+assert " ".join(words).replace("</i> <i>", " ") == " ".join(texts) + " Bye now."
 assert number not in too_fast, "the last caption didn't borrow"
 assert re.findall(r"^ *(\d+)  \d\d:", printed, re.MULTILINE) == too_fast
