@@ -54,7 +54,8 @@ speaker starts a line, and a caption that then needs more than two lines is spli
   or more speakers, some then share a line.
 
 ## What's proved
-These hold for any captions. They're about commands that finish, and don't rule out a panic.
+These hold for any captions. They're about commands that finish, and don't rule out a panic. Words
+and characters here are those outside tags.
 
 - **No overlaps.** The captions in the editor are always in order, and no two overlap.
 - **Times.** Typing, a split or a join keeps the outer start and end, and leaves the other captions
@@ -63,12 +64,15 @@ These hold for any captions. They're about commands that finish, and don't rule 
 - **Words.** The captions being edited have just the words in the text field, in order. If it's
   emptied they're removed, unless there are no others. Breaking lines, splits, joins and borrowing
   keep every word, in order.
-- **Lines.** A caption has one or two lines, and they fit if any break between its words would. A
-  text that fits isn't split automatically. Each part of one that doesn't will fit, unless it has a
-  word that's wider than a line. Typed text is split like that whenever it has a millisecond for
-  each character.
-- **Locks.** Borrowing never changes a locked caption. A join is refused exactly when one of the two
-  is locked. The parts of a locked caption are locked, and locking changes nothing else.
+- **Lines.** A line fits if it's within the width and has one speaker. A caption has one or two
+  lines, and they fit if any break between its words would. A text that fits isn't split
+  automatically. Each part of one that doesn't will fit, unless it has a word that's wider than a
+  line. Typed text is split like that whenever it has a millisecond for each character.
+- **Speakers.** No part of an automatic split has more than two speakers, and in a caption that has
+  two, each has a line. Which words mark a speaker is only tested.
+- **Locks.** Borrowing never changes a locked caption. A join is refused if one of the two is
+  locked, and otherwise never unless one has a `<` or a `{`. The parts of a locked caption are
+  locked, and locking changes nothing else.
 - **Borrowing.** It takes just the time that's offered, even if the caption is then split, and every
   other caption keeps its text and its duration. It takes what's needed, or else all there is,
   starting with the time after. Neighbors move only when there's no silence beside the caption, and
@@ -76,18 +80,20 @@ These hold for any captions. They're about commands that finish, and don't rule 
 - **Too fast.** The captions that are found are exactly those whose characters a second are over the
   limit, each once and in order. A save opens the list exactly when there are some.
 - **Refusals.** A split, join, borrow, lock, undo or redo that's refused changes nothing.
-- **Saving.** Each caption that's handed to the SubRip writer has its times and its words, on at most
-  two lines. Files are only replaced or removed whole, and work counts as saved only if the save
-  succeeded. That every caption reaches the file, and that a save asks before it replaces someone
-  else's changes, are only tested.
+- **Saving.** Each caption that's handed to the SubRip writer has its times and its text, tags and
+  all, on at most two lines. Files are only replaced or removed whole, and work counts as saved only
+  if the save succeeded. That every caption reaches the file, and that a save asks before it replaces
+  someone else's changes, are only tested.
 
 ## Where the proofs stop, and tests take over
 - **Keys and the screen:** that each key asks for the right change, what the text field does with
   it, which part the cursor is in, undo, and what the screen, the offer and the list show. Random
-  keys are pressed on generated files, with rules 1 to 5 of NOTES.md checked as they go. Rules 6
-  and 7 are then checked against the saved file.
-- **Characters:** the proofs take the `unicode` library's count for each word as given. Tags such as
-  `<i>` count too.
+  keys are pressed on generated files, with rules 1 to 5 and 9 of NOTES.md checked as they go.
+  Rules 6 and 7 are then checked against the saved file.
+- **Characters:** the proofs take the `unicode` library's count for each word as given.
+- **Tags:** what counts as one, that each is kept as written, and closing and opening them at a split
+  or a join. Generated files are opened, split, joined and saved with their tags and without, and the
+  two have to agree, with every word still in its style.
 - **Which break is best,** among those that fit.
 - **Files:** reading and writing SubRip, repairing a rough file, and saving and restoring locks.
   These are tested on generated files with rough layouts and damaged times, with kills, power cuts
@@ -95,4 +101,7 @@ These hold for any captions. They're about commands that finish, and don't rule 
   saved is what's opened, apart from the `-->` that NOTES.md mentions.
 
 That a caption lasts at least a millisecond, and ends by 99:59:59,999, is checked as the program runs.
-So is that the captions of a repaired file are added in order.
+So is that the captions of a repaired file are added in order. The proofs follow a caption's plain
+words. That its text, with the tags taken out, has just those words and no line break is checked each
+time a caption or a line is made. So is that a join, or a space that's put back after Ctrl-T or
+Ctrl-L, changes no word.
