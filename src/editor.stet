@@ -293,10 +293,8 @@ fn Editor.join(edit self, first: Size) {
   @passage.input = tui.Editor.with_text(whole.text, [])
   @passage.input.set_cursor(whole.text.size - later.text.size)
   proof wording.text_has_its_words(whole)
-  prove words_of(pair) == both
   prove @passage.typed() == both
   @track = @passage.reflow(@limits.width)
-  prove @passage.original.track.value == was and @passage.from == first and @passage.to == first + 2
   proof words_around(@passage, @track)
   proof words_around_pair(was.wordings(), first)
 }

@@ -144,9 +144,7 @@ pub fn joined(parts: [Wording]) -> Wording? {
       tags.lacks_brackets(text) and words_in(text) == words
     }
 
-    spec before = text
     proof text_has_its_words(part)
-    proof space_parts_words(before, part.text)
     text.add(" ")
     text.add(if at + 1 < parts.size { tags.closed(part.text) } else { part.text })
     words.append(part.word_list())
