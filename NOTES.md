@@ -1,24 +1,29 @@
 # Notes
 
 ## Open questions
-- **Should codes that switch a style be understood?** A code is never looked into, so `{\i1}` and
-  `{\i0}` aren't closed and opened again as `<i>` is. A `{\i1}` that starts a caption starts every
-  part, as any code does, even one that comes after its `{\i0}`. A player that knows these codes then
-  shows other words in italics, despite rule 9.
+- **May Retime split a caption?** It's meant to change only times. But a long caption that had too
+  few milliseconds to be split may gain enough, and opening the saved file would then split it,
+  against rule 6. So Retime splits it, as Ctrl-T does, and its offer counts the parts.
 
 ## Rules that must always hold
 1. Two captions are never on the screen at once, whatever I edit.
 2. A split keeps the caption's start and end, and gives each part time in proportion to its text.
 3. Borrowing time never moves a caption that I've locked.
-4. Borrowing time for one caption never makes another harder to read.
+4. Borrowing time for one caption with Ctrl-T never makes another harder to read.
 5. Splitting, joining and breaking lines never lose, add or reorder my words, and no caption has
    more than two lines.
 6. What I save is what I get back, to the millisecond, and saving it again changes nothing. A save
    that fails doesn't damage the file.
 7. After a save, every caption that's still too fast is listed, and no other is called too fast.
-8. A file with tags gets the same times, lines and list of fast captions as that file without them.
+8. A file with tags gets the same times, lines and list of fast captions as that file without them,
+   except that Recut leaves alone a caption that has a code.
 9. Splitting, joining and breaking lines never damage a tag, and never change which words are italic,
-   bold, underlined or in a font.
+   bold, underlined or in a font. Codes aren't read, so this doesn't cover a style that one sets.
+10. Recutting never loses, adds, reorders or restyles a word, and recutting again straight away
+    changes nothing.
+11. Retiming never makes a readable caption too fast or a fast one faster, and never moves a start or
+    an end by more than half a second.
+12. Neither changes a locked caption or makes two overlap, and each does just what its offer said.
 
 Rules 6 and 7 have one accepted exception. SubRip has no escapes, so a line with `-->` and two colons
 outside its tags is taken for times. `At 1:30 --> 2:45pm` is saved with `→`, but its speed is still
@@ -66,6 +71,13 @@ counted with `-->`. Someone else's file with such a line is refused.
 - Borrowing takes only what's needed, from the silence after and then before. Once there's none, a
   second offer slides the unlocked caption on either side into its own silence, without shortening it.
   The last caption may borrow past the recording's end, which isn't known.
+- For Recut, a letter's accents and vowel signs are part of it, and any numeral is a digit, such as
+  `²` or `〇`. A code anywhere in a caption keeps it out of a run.
+- Recut's cut inside a caption shares that caption's time between the text on its two sides, rounded
+  down. That's so even in one of a few milliseconds, where Enter would be refused or would cut again.
+- In Retime, a reserve goes by the caption's duration when it's pushed, so none loses what it has
+  gained. If a caption gains so little that splitting it would round a part to a higher speed than
+  it had, it stays whole and keeps its old duration.
 - A locked caption can't borrow, be slid or be joined. It can be reworded, erased or split, and its
   parts are then locked.
 - Locks are saved as times in FILE.locks, and lock every caption that's shown during them. A save that

@@ -40,6 +40,10 @@ or timing, and the lines and the list on the screen leave them out. Enter inside
 split closes the tags that are open and opens them again in the next part, and a code that starts the
 caption starts every part. A join closes any tag that the first caption left open.
 
+Codes are never read, so one that switches a style, such as `{\i1}` or `{\i0}`, isn't closed and
+opened again as `<i>` is. In a player that knows them, a split or a join can change which words are
+italic.
+
 ## Speakers
 A word that starts with a hyphen marks a new speaker if the word before it ends a sentence. A new
 speaker starts a line, and a caption that then needs more than two lines is split. The limits:
