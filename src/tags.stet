@@ -64,6 +64,8 @@ pub fn removed(text: Str) -> Text {
   shown + text[at..]
 }
 
+pub fn has_code(text: Str) -> Bool { spans(text).any(tag => text[tag.from] == '{') }
+
 // Like `replace`, but leaves the tags as they are.
 pub fn replace_outside(text: Str, part: Str, by: Str) -> Text {
   var changed = "", at = 0
