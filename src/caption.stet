@@ -15,6 +15,9 @@ pub fn Caption.duration(self) -> Time {
   @end - @start
 }
 
+// The fewest milliseconds in which it can be read at this speed.
+pub fn Caption.reading_time(self, limit: Speed) -> Int { (@wording.length * 1000).ceil_div(limit) }
+
 // How many more milliseconds it needs to be read at this speed.
 pub fn Caption.shortfall(self, limit: Speed) -> Int {
   claim never panics
@@ -24,7 +27,7 @@ pub fn Caption.shortfall(self, limit: Speed) -> Int {
   claim @wording.length * 1000 <= limit * (@duration() + result)
   claim result == 0 or @wording.length * 1000 > limit * (@duration() + result - 1)
 
-  max((@wording.length * 1000).ceil_div(limit) - @duration(), 0)
+  max(@reading_time(limit) - @duration(), 0)
 }
 
 pub fn Caption.is_too_fast(self, limit: Speed) -> Bool {

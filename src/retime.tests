@@ -1,0 +1,163 @@
+import ./helpers { Row, rows_of, track_of, words }
+
+// This has 34 characters, and needs 2.000 s.
+const question = "Why are there two tides every day?"
+
+fn times(shown: Track) -> List<(Int, Int)> { rows_of(shown).map(row => (row.0, row.1)) }
+
+fn with_last_locked(rows: [Row]) -> Track {
+  var built = track_of(rows)
+  built.set_locked(rows.size - 1, true)
+  built
+}
+
+test "a caption takes silence at its end and then its start, up to half a second at each" {
+  once = retime(track_of([(1000, 2200, question), (5000, 5600, question)]), 17)
+  expect times(once) == [(700, 2700), (4500, 6100)]
+  expect once.too_fast(17) == [1] and once.captions[1].speed_text() == "21.3"
+
+  // A second time counts afresh.
+  expect times(retime(once, 17)) == [(700, 2700), (4500, 6500)]
+}
+
+test "a push goes through several captions, which keep their reserves, and stops at a lock" {
+  was = with_last_locked([
+    (0, 1600, question),
+    (1600, 2700, "Good question."),
+    (2700, 3300, "Well."),
+    (3500, 6000, "Look up."),
+  ])
+  now = retime(was, 17)
+  expect times(now) == [(0, 1900), (1900, 2900), (2900, 3500), (3500, 6000)]
+  expect now.too_fast(17) == [0] and now.captions[0].speed_text() == "17.9"
+}
+
+test "a caption that's pushed keeps what it has gained" {
+  was = with_last_locked([
+    (0, 1200, "Hello."),
+    (1200, 2900, question),
+    (3100, 4800, question),
+    (4800, 6000, "Look up."),
+  ])
+  now = retime(was, 17)
+  expect times(now) == [(0, 1000), (1000, 3000), (3000, 4800), (4800, 6000)]
+  expect now.too_fast(17) == [2]
+}
+
+test "times stay within what a file can hold" {
+  was = track_of([(100, 200, question), (last_time - 200, last_time - 100, question)])
+  expect times(retime(was, 17)) == [(0, 700), (last_time - 700, last_time)]
+}
+
+table Silence | ms: Int {
+  touching    | 0
+  tiny        | 1
+  short       | 130
+  long        | 700
+}
+
+table Stay | ms: Int {
+  instant  | 1
+  brief    | 301
+  second   | 1000
+  steady   | 1290
+  nearly   | 1850
+  slow     | 3007
+}
+
+table Phrase | text: Str {
+  single     | "Go"
+  at_limit   | "seventeen letters"
+  two_lines  | "<i>One two,</i> three four."
+  asked      | question
+}
+
+data Draft { silence: Silence, stay: Stay, phrase: Phrase, lock: u8 }
+type Drafts = List<Draft> where 1 <= it.size <= 8
+type SomeSpeed = Int where 10 <= it <= 25
+
+fn drafted(drafts: Drafts, ends_file: Bool) -> Track {
+  var built = Track.new(), end = 0
+  if ends_file {
+    end = last_time - 40 - drafts.sum(draft => draft.silence.ms + draft.stay.ms)
+  }
+
+  for draft in drafts {
+    start = end + draft.silence.ms
+    end = start + draft.stay.ms
+    is_locked = draft.lock % 8 == 7
+    built.append(Caption { start, end, wording: words(draft.phrase.text), is_locked })
+  }
+
+  built
+}
+
+// The slow model gains a millisecond at a time, and follows each push to its end. `edges` has every
+// start and end, in order, and `step` is 1 to move an end later, or -1 to move a start earlier.
+fn after_a_step(was: Track, limit: Int, edges: [Int], edge: Int, step: Int) -> List<Int> {
+  var moved = copy edges, far = edge
+  moved[far] += step
+  while 0 <= far + step < moved.size and (moved[far] - moved[far + step]) * step > 0 {
+    near = far + step
+    far = near + step
+    to_read = (was.captions[near / 2].wording.length * 1000 + limit - 1) / limit
+    reserve = min(max(to_read, 1000), (edges[far] - edges[near]).abs())
+    moved[near] += step
+    if (moved[far] - moved[near]).abs() < reserve { moved[far] += step }
+  }
+
+  moved
+}
+
+fn edges_of(shown: Track) -> List<Int> { times(shown).flat_map(((start, end)) => [start, end]) }
+
+fn slow_retime(was: Track, limit: Int) -> List<Int> {
+  opened = edges_of(was)
+  var edges = copy opened
+  for may_push in [false, true] {
+    for at, each in was.captions {
+      for (edge, step) in [(2 * at + 1, 1), (2 * at, -1)] {
+        while each.wording.length * 1000 > limit * (edges[2 * at + 1] - edges[2 * at]) {
+          moved = after_a_step(was, limit, edges, edge, step)
+          var is_allowed = true
+          for other, time in moved {
+            if time == edges[other] { continue }
+            if was.captions[other / 2].is_locked
+                or not (may_push or other == edge)
+                or not (0 <= time <= 359_999_999)
+                or (time - opened[other]).abs() > 500 {
+              is_allowed = false
+            }
+          }
+
+          if not is_allowed { break }
+          edges = moved
+        }
+      }
+    }
+  }
+
+  edges
+}
+
+test "it agrees with a slow model" (drafts: Drafts, ends_file: Bool, limit: SomeSpeed) {
+  was = drafted(drafts, ends_file)
+  expect edges_of(retime(was, limit)) == slow_retime(was, limit)
+}
+
+test "no caption gets too fast, faster if it was, or far from its speech" (
+  drafts: Drafts,
+  ends_file: Bool,
+  limit: SomeSpeed,
+) {
+  was = drafted(drafts, ends_file)
+  now = retime(was, limit)
+  expect now.size() == was.size()
+  for at, before in was.captions {
+    after = now.captions[at]
+    expect after.wording == before.wording and after.is_locked == before.is_locked
+    expect (after.start - before.start).abs() <= 500 and (after.end - before.end).abs() <= 500
+    expect not after.is_too_fast(limit) or after.duration() >= before.duration()
+    if before.is_locked { expect after == before }
+  }
+}
