@@ -36,6 +36,10 @@ pub fn Caption.is_too_fast(self, limit: Speed) -> Bool {
   @shortfall(limit) > 0
 }
 
+pub fn Caption.is_faster_than(self, other: Caption) -> Bool {
+  @wording.length * other.duration() > other.wording.length * @duration()
+}
+
 // Its characters a second, as in "17.1". This rounds up, so that a caption that's too fast never
 // seems to be just at the limit.
 pub fn Caption.speed_text(self) -> Text {

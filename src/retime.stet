@@ -1,5 +1,7 @@
 // Gives more time to the captions that are too fast, from silences and from their neighbors.
+import ./breaks { Width }
 import ./caption { Caption, Speed }
+import ./limits { Limits }
 import ./timecode { Time, last_time }
 import ./track { Track }
 
@@ -78,7 +80,7 @@ fn push_neighbors(edit slots: [Slot]) {
 }
 
 // Returns the same captions with new times.
-pub fn retime(was: Track, limit: Speed) -> Track {
+fn with_new_times(was: Track, limit: Speed) -> Track {
   var slots = was.captions.map(each => Slot(each, limit))
   take_silences(edit slots)
   push_neighbors(edit slots)
@@ -89,4 +91,26 @@ pub fn retime(was: Track, limit: Speed) -> Track {
   }
 
   changed
+}
+
+// Returns the track with more time for the captions that are too fast.
+pub fn retime(was: Track, limits: Limits) -> Track {
+  var changed = Track.new()
+  for at, each in with_new_times(was, limits.speed).captions {
+    for piece in split_to_fit(was.captions[at], each, limits.width) { changed.append(piece) }
+  }
+
+  changed
+}
+
+// A caption that was too brief to split may now have the time. Opening the saved file would split
+// it, so it's split here, or what's saved wouldn't be what comes back.
+fn split_to_fit(was: Caption, now: Caption, width: Width) -> List<Caption> {
+  if now.duration() <= was.duration() { return [now] }
+  pieces = now.divide(breaks.parts(now.wording, width)) else return [now]
+  if pieces.all(piece => not piece.is_faster_than(was)) { return pieces }
+
+  // It gained so little that rounding would outweigh that, so it gives the time up.
+  start = was.start.clamp(now.start, now.end - was.duration())
+  [Caption { ..was, start, end: start + was.duration() }]
 }

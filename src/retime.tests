@@ -1,4 +1,9 @@
+import system { FakeDisk }
+import ./editor { Editor }
+import ./files { opened, saved }
 import ./helpers { Row, rows_of, track_of, words }
+
+with Fs, Disk, FileInfo, FileControl = FakeDisk.new()
 
 // This has 34 characters, and needs 2.000 s.
 const question = "Why are there two tides every day?"
@@ -12,12 +17,12 @@ fn with_last_locked(rows: [Row]) -> Track {
 }
 
 test "a caption takes silence at its end and then its start, up to half a second at each" {
-  once = retime(track_of([(1000, 2200, question), (5000, 5600, question)]), 17)
+  once = retime(track_of([(1000, 2200, question), (5000, 5600, question)]), Limits {})
   expect times(once) == [(700, 2700), (4500, 6100)]
   expect once.too_fast(17) == [1] and once.captions[1].speed_text() == "21.3"
 
   // A second time counts afresh.
-  expect times(retime(once, 17)) == [(700, 2700), (4500, 6500)]
+  expect times(retime(once, Limits {})) == [(700, 2700), (4500, 6500)]
 }
 
 test "a push goes through several captions, which keep their reserves, and stops at a lock" {
@@ -27,7 +32,7 @@ test "a push goes through several captions, which keep their reserves, and stops
     (2700, 3300, "Well."),
     (3500, 6000, "Look up."),
   ])
-  now = retime(was, 17)
+  now = retime(was, Limits {})
   expect times(now) == [(0, 1900), (1900, 2900), (2900, 3500), (3500, 6000)]
   expect now.too_fast(17) == [0] and now.captions[0].speed_text() == "17.9"
 }
@@ -39,14 +44,41 @@ test "a caption that's pushed keeps what it has gained" {
     (3100, 4800, question),
     (4800, 6000, "Look up."),
   ])
-  now = retime(was, 17)
+  now = retime(was, Limits {})
   expect times(now) == [(0, 1000), (1000, 3000), (3000, 4800), (4800, 6000)]
   expect now.too_fast(17) == [2]
 }
 
 test "times stay within what a file can hold" {
   was = track_of([(100, 200, question), (last_time - 200, last_time - 100, question)])
-  expect times(retime(was, 17)) == [(0, 700), (last_time - 700, last_time)]
+  expect times(retime(was, Limits {})) == [(0, 700), (last_time - 700, last_time)]
+}
+
+// This needs three lines, so it's split if it has the time.
+const too_long =
+  "The moon pulls on the water that is nearest to it, so it rises. Then it falls again by noon."
+
+test "a caption that was too brief to split is split once it has the time" {
+  expect rows_of(retime(opened([(1000, 1001, too_long)]).editor.track, Limits {})) == [
+    (500, 1193, "The moon pulls on the water that is nearest to it, so it rises."),
+    (1193, 1501, "Then it falls again by noon."),
+  ]
+}
+
+test "however little it gains, no part is faster, and what's saved is what comes back" {
+  (duration, room) = (each(1..=3), each(0..=6))
+  text = each(too_long, "Yes. - No. - Well, it may be so.")
+  var app = opened([(0, duration, text), (duration + room, 900, "Go")])
+  var was = copy app.editor.track.value
+  was.set_locked(was.size() - 1, true)
+  now = retime(was, Limits {})
+  if was.size() == 2 {
+    (length, parts) = (text.size, rows_of(now)[..now.size() - 1])
+    expect parts.all(part => part.2.size * duration <= length * (part.1 - part.0))
+  }
+
+  app.editor = Editor(now, Limits {})
+  _ = saved(app)
 }
 
 table Silence | ms: Int {
@@ -112,8 +144,8 @@ fn after_a_step(was: Track, limit: Int, edges: [Int], edge: Int, step: Int) -> L
 fn edges_of(shown: Track) -> List<Int> { times(shown).flat_map(((start, end)) => [start, end]) }
 
 fn slow_retime(was: Track, limit: Int) -> List<Int> {
-  opened = edges_of(was)
-  var edges = copy opened
+  at_first = edges_of(was)
+  var edges = copy at_first
   for may_push in [false, true] {
     for at, each in was.captions {
       for (edge, step) in [(2 * at + 1, 1), (2 * at, -1)] {
@@ -125,7 +157,7 @@ fn slow_retime(was: Track, limit: Int) -> List<Int> {
             if was.captions[other / 2].is_locked
                 or not (may_push or other == edge)
                 or not (0 <= time <= 359_999_999)
-                or (time - opened[other]).abs() > 500 {
+                or (time - at_first[other]).abs() > 500 {
               is_allowed = false
             }
           }
@@ -142,7 +174,7 @@ fn slow_retime(was: Track, limit: Int) -> List<Int> {
 
 test "it agrees with a slow model" (drafts: Drafts, ends_file: Bool, limit: SomeSpeed) {
   was = drafted(drafts, ends_file)
-  expect edges_of(retime(was, limit)) == slow_retime(was, limit)
+  expect edges_of(retime(was, Limits { speed: limit })) == slow_retime(was, limit)
 }
 
 test "no caption gets too fast, faster if it was, or far from its speech" (
@@ -151,7 +183,7 @@ test "no caption gets too fast, faster if it was, or far from its speech" (
   limit: SomeSpeed,
 ) {
   was = drafted(drafts, ends_file)
-  now = retime(was, limit)
+  now = retime(was, Limits { speed: limit })
   expect now.size() == was.size()
   for at, before in was.captions {
     after = now.captions[at]
