@@ -1,11 +1,16 @@
 // The state of the interface, and the commands that concern the whole file.
 import ./editor { Editor }
 import ./limits { Limits }
+import ./offers { Offer }
 import ./report
 import ./storage { CaptionFile }
 import ./track { Track }
 
-pub type Dialog = confirm_quit | confirm_overwrite(then_quits: Bool) | too_fast(selected: Size)
+pub type Dialog =
+  | confirm_quit
+  | confirm_overwrite(then_quits: Bool)
+  | too_fast(selected: Size)
+  | whole_file(offered: List<Offer>, selected: Size)
 
 pub data App {
   editor: Editor,
@@ -71,6 +76,10 @@ pub fn App.save(edit self, then_quits: Bool = false, overwrites: Bool = false) {
   @has_quit = then_quits
   @list_too_fast()
   @notice = "Saved. {@notice}"
+}
+
+pub fn App.show_offers(edit self) {
+  @dialog = :whole_file(offers.for_track(@editor.track, @editor.limits), 0)
 }
 
 pub fn App.list_too_fast(edit self) {

@@ -3,6 +3,7 @@
 import extra/term_ui as ui
 import ./app { App }
 import ./editor { Place, text_end }
+import ./offers { Offer }
 import ./report
 
 pub fn show(edit app: App) {
@@ -11,6 +12,7 @@ pub fn show(edit app: App) {
     :confirm_quit => confirm_quit(edit app)
     :confirm_overwrite(then_quits) => confirm_overwrite(edit app, then_quits)
     :too_fast(selected) => too_fast(edit app, selected)
+    :whole_file(offered, selected) => whole_file(edit app, offered, selected)
   }
 }
 
@@ -48,6 +50,25 @@ fn too_fast(edit app: App, selected: Size) {
 
     if ui.is_pressed(:enter, help: "go to the caption") {
       app.editor.go_to(Place { at: found[chosen], offset: text_end })
+      app.dialog = none
+    }
+
+    if ui.is_pressed(:escape, help: "close") { app.dialog = none }
+    if ui.is_pressed(:char('q'), mods: :ctrl, help: "quit") { app.ask_to_quit() }
+    ui.key_help()
+  })
+}
+
+fn whole_file(edit app: App, offered: [Offer], selected: Size) {
+  ui.dialog("whole file", "Change the whole file", gap: 1, () => {
+    chosen = ui.list("offers", offered.size, selected, height: :fit, row => {
+      ui.label(offered[row].name.pad_end(8) + offered[row].outcome)
+    })
+
+    app.dialog = :whole_file(offered, chosen)
+
+    if ui.is_pressed(:enter, help: "apply") {
+      app.editor.revise(offered[chosen].track)
       app.dialog = none
     }
 

@@ -427,6 +427,35 @@ pub fn Editor.borrow(edit self) {
   @commit_in_place(changed, place_among(said.text, parts, @place()))
 }
 
+// Takes a track that has the same words, as a step of its own to undo unless nothing has changed.
+pub fn Editor.revise(edit self, changed: Track) {
+  claim @track.value == changed
+
+  if changed != @track.value {
+    @commit_in_place(changed, same_word(@track, @place(), changed))
+  }
+}
+
+// Where a place is, once the track has been cut or timed differently.
+fn same_word(was: Track, place: Place, now: Track) -> Place {
+  text = was.captions[place.at].wording.text
+  starts = tags.word_starts(text)
+  old_word = starts[1..].count(start => start <= place.offset)
+  var word = was.captions[..place.at].sum(each => each.wording.word_list().size) + old_word
+  var at = 0
+  while word >= now.captions[at].wording.word_list().size {
+    word -= now.captions[at].wording.word_list().size
+    at += 1
+  }
+
+  new_text = now.captions[at].wording.text
+  if new_text == text and word == old_word { return Place { at, offset: place.offset } }
+
+  // The tags around the word may have changed, so a cursor among those goes to the word's edge.
+  (before, after) = (tags.word_span(text, old_word), tags.word_span(new_text, word))
+  Place { at, offset: after.from + place.offset.clamp(before.from, before.to) - before.from }
+}
+
 // Applies a letter, a paste or one of a text field's usual keys to the passage.
 pub fn Editor.enter(edit self, event: tui.Event) {
   before = @passage.input.text()

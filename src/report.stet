@@ -9,6 +9,13 @@ pub fn heading(count: Size, limit: Speed) -> Text {
   "{count.with_noun("caption is", "captions are")} still too fast (over {limit} cps):"
 }
 
+// How many captions there are, and how many of them are too fast.
+pub fn tally(counted: Track, limit: Speed) -> Text {
+  too_fast = counted.too_fast(limit).size
+  count = if too_fast == 0 { "none" } else { "{too_fast}" }
+  "{counted.size().with_noun("caption", "captions")}, {count} too fast"
+}
+
 // The text came from someone else's file, so it mustn't be able to control the terminal.
 pub fn entry(listed: Track, at: Size) -> Text {
   shown = listed.captions[at]

@@ -1,5 +1,6 @@
 // Formatting in a caption's text: <i>, <b>, <u>, <font …>, their closing forms, and codes such as
 // {\an8}. Anything else is text, including a tag that's only half typed.
+import unicode
 
 const angle_brackets = ascii_set("<>")
 const before_name = ascii_set("</")
@@ -21,8 +22,8 @@ fn tag_size(text: [u8]) -> Size? {
   if is_known and rest[end] == '>' { end + 2 } else { none }
 }
 
-// The bytes that a tag takes up in a text.
-data Span { from: Size, to: Size }
+// The bytes that a tag or a word takes up in a text.
+pub data Span { from: Size, to: Size }
 
 // Whether it has neither of the characters that start a tag.
 pub spec fn lacks_brackets(text: [u8]) -> Bool { not text.has('<') and not text.has('{') }
@@ -121,6 +122,22 @@ pub fn word_starts(text: Str) -> List<Size> {
 
   if not has_word { _ = starts.pop() }
   starts + [at]
+}
+
+// Where a word of a flowing text is, without the tags around it.
+pub fn word_span(text: Str, word: Size) -> Span {
+  var masked = ""
+  for tag in spans(text) {
+    masked.add(text[masked.size..tag.from] + " ".repeat(tag.to - tag.from))
+  }
+
+  masked.add(text[masked.size..])
+
+  starts = word_starts(text)
+  padded = masked[starts[word]..starts[word + 1] - 1]
+  (lead, rest) = unicode.split_prefix_where(padded, char => "{char}".is_blank())
+  from = starts[word] + lead.size
+  Span { from, to: from + unicode.trim_where(rest, char => "{char}".is_blank()).size }
 }
 
 // The "font" of <font size=2> or </font>, in the case that it was written in.

@@ -6,6 +6,7 @@ import ./advice
 import ./dialogs
 import ./editor { Editor }
 import ./keys
+import ./report
 import ./timeline
 
 const input_rows = 2
@@ -19,6 +20,7 @@ const key_hints: List<List<(Text, Text)>> = [
   ],
   [
     ("^T", "borrow time"),
+    ("^G", "recut"),
     ("^L", "lock"),
     ("^Z", "undo"),
     ("^Y", "redo"),
@@ -81,12 +83,9 @@ fn hint_line(hints: [(Text, Text)]) {
 
 fn title_bar(app: App) {
   speed = app.editor.limits.speed
-  too_fast = app.editor.track.too_fast(speed).size
-  total = app.editor.track.size().with_noun("caption", "captions")
-  count = if too_fast == 0 { "none" } else { "{too_fast}" }
   state = if app.has_unsaved_changes() { "unsaved · " } else { "" }
   ui.row(gap: 1, padding: (1, 0), style: Style { reverse: true }, () => {
     ui.label(app.file.name(), width: :fill)
-    ui.label("{state}{total}, {count} too fast (over {speed} cps)")
+    ui.label("{state}{report.tally(app.editor.track, speed)} (over {speed} cps)")
   })
 }

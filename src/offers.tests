@@ -1,0 +1,118 @@
+// Uses the box that Ctrl-G opens.
+import system { FakeDisk }
+import extra/term_ui as ui
+import extra/tui
+import ./app { App }
+import ./editor { Place }
+import ./files { opened }
+import ./helpers { Row, rows_of }
+import ./view
+
+with Fs, Disk, FileInfo, FileControl = FakeDisk.new()
+
+const lecture: List<Row> = [
+  (1000, 3000, "Today we look at the tides, and at why"),
+  (3000, 5400, "there are two a day. Most people will"),
+  (5600, 8000, "tell you that it's the moon."),
+]
+
+const recut_keys = "\x07\r"
+const retime_keys = "\x07\x1b[B\r"
+
+fn frame_after(edit app: App, keys: Str) -> tui.Frame {
+  var session = ui.Session.new((80, 24))
+  session.send_keys(keys)
+  session.render((edit provider) => with ui.View = edit provider { view.show(edit app) })
+}
+
+fn screen_after(edit app: App, keys: Str) -> Text { frame_after(edit app, keys).text() }
+
+// Opens the captions, with the cursor where one has a bar.
+fn opened_at_bar(rows: [Row]) -> App {
+  var app = opened(rows.map(((start, end, text)) => (start, end, text.replace("|", ""))))
+  for at, row in rows {
+    if row.2.find('|') is some(offset) { app.editor.go_to(Place { at, offset }) }
+  }
+
+  app
+}
+
+fn text_with_bar(app: App) -> Text {
+  "{app.editor.input().before_cursor}|{app.editor.input().after_cursor}"
+}
+
+test "the box says what each offer would give, and Escape leaves nothing unsaved" {
+  var app = opened(lecture)
+  hints = screen_after(edit app, "")
+  expect hints.contains("^G recut") and hints.contains("^Q quit")
+  shown = screen_after(edit app, "\x07")
+  expect shown.contains("Recut   2 captions, 1 too fast")
+  expect shown.contains("Retime  3 captions, none too fast")
+  expect not screen_after(edit app, "x\x1b").contains("Retime")
+  expect app.dialog is none and not app.has_unsaved_changes()
+}
+
+test "Up and Down choose an offer" {
+  var app = opened(lecture)
+  for (keys, name) in [("\x07", "Recut"), ("\x1b[B", "Retime"), ("\x1b[A", "Recut")] {
+    expect ui.highlighted_text(frame_after(edit app, keys)).contains(name)
+  }
+}
+
+test "Recut leaves the cursor in its word, and is one step to undo and redo" {
+  var app = opened(lecture)
+  app.editor.go_to(Place { at: 1, offset: "there are two a day. Most peo".size })
+  expect screen_after(edit app, recut_keys).contains("unsaved · 2 captions, 1 too fast")
+  expect text_with_bar(app) == "Most peo|ple will tell you that it's the moon."
+  expect screen_after(edit app, "\x07").contains("Recut   would change nothing")
+
+  // Applying that adds no step.
+  two = app.editor.track
+  _ = screen_after(edit app, "\r\x1a")
+  expect rows_of(app.editor.track) == lecture and not app.has_unsaved_changes()
+  _ = screen_after(edit app, "\x19")
+  expect app.editor.track == two
+}
+
+test "an offer that changes nothing leaves what there is to redo" {
+  var app = opened([(0, 2000, "Go")])
+  _ = screen_after(edit app, " on\x1a{each(recut_keys, retime_keys)}\x19")
+  expect rows_of(app.editor.track) == [(0, 2000, "Go on")]
+}
+
+test "Retime counts what's been typed, and typing goes on just where it was" {
+  var app = opened([(1000, 1500, "Go")])
+  expect screen_after(edit app, " down to the {retime_keys}").contains("1 caption, none too fast")
+  _ = screen_after(edit app, "sea")
+  expect rows_of(app.editor.track) == [(1000, 1824, "Go down to the sea")]
+  _ = screen_after(edit app, "\x1a\x1a")
+  expect rows_of(app.editor.track) == [(1000, 1500, "Go down to the")]
+}
+
+test "the cursor stays at its word when the tags around that change" {
+  (first, expected) = each(
+    ("<i>there are two a day. |i people</i> will", "<i>|i people</i> will tell you so."),
+    ("<i>there are two a day.| i people</i> will", "<i>there are two a day.|</i>"),
+    ("<i>there are two a day. i people will|", "<i>i people will|</i> tell you so."),
+    ("there are two a day. <|b>i will", "<b>|i will</b> tell you so."),
+    ("there are two a day. Most wi|ll <i>\u{200b}", "wi|ll <i>\u{200b}</i> tell you so."),
+  )
+  var app = opened_at_bar([lecture[0], (3000, 5400, first), (5600, 8000, "tell you so.")])
+  _ = screen_after(edit app, recut_keys)
+  expect text_with_bar(app).ends_with(expected)
+}
+
+test "in a caption whose text is unchanged, the cursor doesn't move at all" {
+  text = each("|<i>Yes.</i>", "<i|>Yes.</i>", "<i>Yes.</i>|")
+  var app = opened_at_bar(lecture + [(9000, 9100, text)])
+  _ = screen_after(edit app, each(recut_keys, retime_keys))
+  expect text_with_bar(app) == text and app.has_unsaved_changes()
+}
+
+test "an erased caption stays erased, and its time counts as silence" {
+  var app = opened([(0, 1000, "It is"), (1000, 1400, "um"), (1400, 2000, "so.")])
+  _ = screen_after(edit app, "\x1b[B\x15{recut_keys}")
+  expect rows_of(app.editor.track) == [(0, 2000, "It is so.")]
+  _ = screen_after(edit app, "\x1a")
+  expect rows_of(app.editor.track) == [(0, 1000, "It is"), (1400, 2000, "so.")]
+}
