@@ -3,8 +3,9 @@ import system { FakeDisk }
 import extra/term_ui as ui
 import ./advice
 import ./editor { Editor }
-import ./helpers { Row, caption_of, rows_of, styles_of, untagged }
+import ./helpers { Row, caption_of, is_tag, rows_of, styles_of, tags_and_characters, untagged }
 import ./limits { Limits }
+import ./offers
 import ./report
 import ./srt
 import ./timecode
@@ -38,6 +39,8 @@ table Press  | keys: Str                          | changes_words: Bool {
   next_fast  | "\t"                               | false
   lock       | "\x0c"                             | false
   borrow     | "\x14"                             | false
+  recut      | "\x07\r"                           | false
+  retime     | "\x07\x1b[B\r"                     | false
 }
 
 // Each key redraws the screen and reflows all that's been typed, so long runs are slow.
@@ -197,6 +200,37 @@ fn expect_fair_loan(before: Track, after: Track, at: Int, offer: Str) {
   expect offer == "^T {action}: {longer.speed_text()} cps."
 }
 
+// How many characters of the whole file come before the cursor, apart from tags and spaces.
+fn shown_before_cursor(editor: Editor) -> Int {
+  (rows, place) = (rows_of(editor.track), editor.place())
+  var count = styles_of(rows[..place.at]).size, offset = 0
+  for each in tags_and_characters(rows[place.at].2) {
+    offset += each.size
+    if offset <= place.offset and not is_tag(each) and not each.is_blank() { count += 1 }
+  }
+
+  count
+}
+
+// Rule 12, that the cursor stays put, and that a second Recut would change nothing.
+fn expect_offer_kept(was: Editor, now: Editor, pressed: Press) {
+  (before, after) = (was.track, now.track)
+  expect after.captions.filter(each => each.is_locked)
+    == before.captions.filter(each => each.is_locked)
+  expect shown_before_cursor(now) == shown_before_cursor(was)
+
+  offer = offers.for_track(before, was.limits)[if pressed is :recut { 0 } else { 1 }]
+  if after == before {
+    expect offer.outcome == "would change nothing"
+  } else {
+    count = numbers_too_fast(rows_of(after), was.limits.speed).size
+    expect offer.outcome.starts_with("{after.size()} caption")
+    expect offer.outcome.ends_with(if count == 0 { " none too fast" } else { " {count} too fast" })
+  }
+
+  if pressed is :recut { expect offers.for_track(after, was.limits)[0].track == after }
+}
+
 fn expect_rules_kept(was: Editor, now: Editor, pressed: Press) {
   (before, after) = (was.track, now.track)
   rows = rows_of(after)
@@ -207,14 +241,16 @@ fn expect_rules_kept(was: Editor, now: Editor, pressed: Press) {
   }
 
   // A command is exactly one step to undo.
-  if pressed is :split | :lock | :borrow and after != before {
+  if pressed is :split | :lock | :borrow | :recut | :retime and after != before {
     var undone = copy now
     undone.undo()
     expect undone.track == before
   }
 
   // A command about times doesn't change what the next letter does to the words.
-  if pressed is :lock | :borrow { expect said_after_a_letter(now) == said_after_a_letter(was) }
+  if pressed is :lock | :borrow | :retime {
+    expect said_after_a_letter(now) == said_after_a_letter(was)
+  }
 
   match pressed {
     :undo | :redo => if after != before {
@@ -233,6 +269,7 @@ fn expect_rules_kept(was: Editor, now: Editor, pressed: Press) {
       expect (after != before) == offer.starts_with("^T")
       if after != before { expect_fair_loan(before, after, was.place().at, offer) }
     }
+    :recut | :retime => expect_offer_kept(was, now, pressed)
     :split => if after != before {
       (from, to) = was.passage_range()
       expect_shared_time(before, after, from, to)
