@@ -1,28 +1,13 @@
 #!/usr/bin/env python3
 """Edits and saves 100 hours of captions, which is as long as a SubRip file can be."""
-import fcntl
-import os
-import pty
 import re
-import select
-import struct
-import subprocess
-import termios
-import time
+
+from driver import editing, milliseconds, stamp
 
 COUNT = 119_999
 TEXT = "The moon pulls on the water, and the sea rises."
 COLORED = " ".join(f'<font color="#E5E5E5">{word}</font>' for word in TEXT.split())
 DIALOGUE = "- Is it the moon? - Yes."
-
-
-def stamp(ms):
-    return f"{ms // 3600000:02}:{ms // 60000 % 60:02}:{ms // 1000 % 60:02},{ms % 1000:03}"
-
-
-def milliseconds(text):
-    hours, minutes, seconds, ms = map(int, re.split("[:,]", text))
-    return ((hours * 60 + minutes) * 60 + seconds) * 1000 + ms
 
 
 def untagged(text):
@@ -38,44 +23,9 @@ with open("long.srt", "w") as file:
         end = at * 3000 + (2000 if at % 10 == 0 else 2900)
         file.write(f"{at + 1}\n{stamp(at * 3000)} --> {stamp(end)}\n{text}\n\n")
 
-terminal, program_side = pty.openpty()
-fcntl.ioctl(terminal, termios.TIOCSWINSZ, struct.pack("4H", 24, 80, 0, 0))
-program = subprocess.Popen(
-    [os.environ["PROGRAM"], "long.srt"],
-    stdin=program_side,
-    stdout=program_side,
-    stderr=program_side,
-    start_new_session=True,
-    preexec_fn=lambda: fcntl.ioctl(0, termios.TIOCSCTTY, 0),
-)
-os.close(program_side)
-
-
-def press(keys, expected):
-    """Returns what's written up to `expected`, or if that's None, until the program ends."""
-    began, output = time.monotonic(), b""
-    os.write(terminal, keys)
-    while expected is None or expected not in output:
-        assert select.select([terminal], [], [], 60)[0], f"no answer to {keys}"
-        try:
-            chunk = os.read(terminal, 1 << 16)
-        except OSError:  # Linux reports a closed terminal as an error.
-            chunk = b""
-        if not chunk:
-            assert expected is None, output[-2000:]
-            break
-        output += chunk
-    print(f"{keys}: {time.monotonic() - began:.2f} s")
-    return output
-
-
-try:
-    press(b"", b"quit")
+with editing("long.srt") as press:
     press(b"\x1b[1;5F Bye now.\x14\x13", b"Saved.")  # Ctrl-End, type, borrow and save.
     printed = press(b"\x11", None).decode()
-    assert program.wait(10) == 0
-finally:
-    program.kill()
 
 words, too_fast, last_end = [], [], 0
 for block in open("long.srt").read().strip().split("\n\n"):

@@ -1,0 +1,72 @@
+#!/usr/bin/env python3
+"""Recuts and retimes 100,000 captions, in the shapes that could take quadratic time."""
+import random
+import re
+import time
+
+from driver import editing, milliseconds, stamp
+
+COUNT = 100_000
+QUESTION = "Why are there two tides every day?"  # This needs 2.000 s.
+RECUT, RETIME = b"\r", b"\x1b[B\r"
+
+
+def line_of_times(row):
+    return f"{stamp(row[0])} --> {stamp(row[1])}\n"
+
+
+def after(offer, rows, locked=()):
+    """Applies an offer with the cursor in the last caption, and returns what's then saved."""
+    with open("whole.srt", "w") as file:
+        file.writelines(f"{line_of_times(row)}{row[2]}\n\n" for row in rows)
+    with open("whole.srt.locks", "w") as file:
+        file.writelines(line_of_times(row) for row in locked)
+
+    with editing("whole.srt") as press:
+        began = time.monotonic()
+        press(b"\x1b[1;5F\x07", b"Retime")
+        press(b"\x1b[B\x1b[A" * 100 + offer, b"unsaved")
+
+        # This takes about a second, and the limit leaves room for a slow machine.
+        assert time.monotonic() - began < 20
+        press(b"\x13", b"Saved.")
+        press(b"\x11", None)
+
+    saved = []
+    for block in open("whole.srt").read().strip().split("\n\n"):
+        _, times, *lines = block.split("\n")
+        saved.append((*map(milliseconds, times.split(" --> ")), " ".join(lines)))
+    assert all(first[0] < first[1] <= second[0] for first, second in zip(saved, saved[1:]))
+    return saved
+
+
+def words(rows):
+    return [word for row in rows for word in re.sub("<[^>]*>", "", row[2]).split()]
+
+
+# They're all in one run, and each has tags, one of which it leaves open.
+random.seed(1)
+PHRASES = ["the moon pulls", "and it rises. Then", "on the water, so", "we look at tides"]
+rows = [
+    (at * 2000, at * 2000 + 1900, '<i><font color="#E5E5E5">{}</font> {}'.format(*pair))
+    for at in range(COUNT)
+    for pair in [random.choices(PHRASES, k=2)]
+]
+saved = after(RECUT, rows)
+assert words(saved) == words(rows) and len(saved) < COUNT * 2 // 3
+assert (saved[0][0], saved[-1][1]) == (rows[0][0], rows[-1][1])
+
+# They all touch and are a millisecond too fast, and the last is locked. The only silence is before
+# the first, so each of the first 500 pushes all those before it, and no other can gain.
+rows = [(1000 + at * 1999, 1000 + (at + 1) * 1999, QUESTION) for at in range(COUNT)]
+saved = after(RETIME, rows, locked=rows[-1:])
+assert saved[:500] == [(500 + at * 2000, 2500 + at * 2000, QUESTION) for at in range(500)]
+assert saved[500:] == rows[500:]
+
+# With no lock, the last takes its millisecond from the silence after it, and can be pushed 499 more.
+# So each of the first 499 pushes all those after it.
+rows = [(at * 1999, (at + 1) * 1999, QUESTION) for at in range(COUNT)]
+saved = after(RETIME, rows)
+assert saved[:499] == [(at * 2000, (at + 1) * 2000, QUESTION) for at in range(499)]
+assert saved[499:-1] == [(start + 499, end + 499, text) for start, end, text in rows[499:-1]]
+assert saved[-1] == (rows[-1][0] + 499, rows[-1][1] + 500, QUESTION)
