@@ -8,10 +8,15 @@ const after_name = ascii_set("> \t\x0c")
 const tag_starts = ascii_set(`<{`)
 
 // Returns the size of the tag that the text starts with, or none if it doesn't start with one.
-fn tag_size(text: [u8]) -> Size? {
+// `may_have_brace` is cleared once there's no `}` left, so that a scan doesn't look for one again.
+fn tag_size(text: [u8], edit may_have_brace: Bool) -> Size? {
   claim if result is some(size) { 0 < size <= text.size and text[size - 1] is '>' | '}' }
 
-  if text.starts_with(`{\`) { return (try text.find('}')) + 1 }
+  if text.starts_with(`{\`) {
+    if may_have_brace and text.find('}') is some(brace) { return brace + 1 }
+    may_have_brace = false
+    return none
+  }
 
   // Stopping at a `<` keeps a half-typed tag from swallowing the words up to the next whole one.
   rest = try text.strip_prefix("<")
@@ -36,10 +41,10 @@ fn spans(text: [u8]) -> List<Span> {
 
   claim every at in 1..result.size { result[at - 1].to <= result[at].from }
 
-  var found = List<Span>(), at = 0
+  var found = List<Span>(), at = 0, may_have_brace = true
   while text[at..].find_in(tag_starts) is some(skipped) {
     at += skipped
-    if tag_size(text[at..]) is some(size) {
+    if tag_size(text[at..], edit may_have_brace) is some(size) {
       found.push(Span { from: at, to: at + size })
       at += size
     } else {
@@ -80,14 +85,18 @@ pub fn replace_outside(text: Str, part: Str, by: Str) -> Text {
 
 // The pieces between the whitespace that's outside tags, apart from blank ones.
 fn chunks(text: Str) -> List<Str> {
-  var found = List<Str>(), start = 0, at = 0
+  var found = List<Str>(), start = 0, at = 0, may_have_brace = true
   while at < text.size {
     if text[at].is_space() {
       found.push(text[start..at])
       start = at + 1
     }
 
-    at += if tag_starts.has(text[at]) { tag_size(text.bytes[at..]) else 1 } else { 1 }
+    at += if tag_starts.has(text[at]) {
+      tag_size(text.bytes[at..], edit may_have_brace) else 1
+    } else {
+      1
+    }
   }
 
   found.push(text[start..])

@@ -56,6 +56,10 @@ saved = after(RECUT, rows)
 assert words(saved) == words(rows) and len(saved) < COUNT * 2 // 3
 assert (saved[0][0], saved[-1][1]) == (rows[0][0], rows[-1][1])
 
+# Each has half a code, which nothing in the run ends.
+rows = [(start, end, text + " {\\a") for start, end, text in rows]
+assert words(after(RECUT, rows)) == words(rows)
+
 # They all touch and are a millisecond too fast, and the last is locked. The only silence is before
 # the first, so each of the first 500 pushes all those before it, and no other can gain.
 rows = [(1000 + at * 1999, 1000 + (at + 1) * 1999, QUESTION) for at in range(COUNT)]
