@@ -5,7 +5,7 @@ import ./caption { Caption }
 import ./tags
 import ./timecode { Time }
 import ./track { Track }
-import ./wording { Wording }
+import ./wording { Wording, words_of }
 
 // A silence of this many milliseconds ends a run.
 const pause = 500
@@ -15,15 +15,31 @@ const longest_stay = 7000
 
 // Returns the track with each run of two or more captions joined, and cut as any long text is.
 pub fn recut(was: Track, width: Width) -> Track {
+  claim result.words() == was.words() and result.locked() == was.locked()
+
   var changed = Track.new(), from = 0
-  for to in 1..=was.size() {
-    if to < was.size() and runs_on(was.captions[to - 1], was.captions[to]) { continue }
+  while from < was.size() {
+    invariant from <= was.size() and changed.words() == words_of(was.wordings()[..from])
+    invariant changed.locked() == was.captions[..from].filter(each => each.is_locked)
+
+    to = end_of_run(was, from)
     run = was.captions[from..to]
-    for each in recut_run(run, width) else run.map(kept => kept.value) { changed.append(each) }
+    changed.extend(recut_run(run, width) else run)
     from = to
   }
 
   changed
+}
+
+// Returns the position just after the run that starts at `from`.
+fn end_of_run(was: Track, from: Size) -> Size {
+  require from < was.size()
+  claim from < result <= was.size()
+  claim result == from + 1 or every each in was.captions[from..result] { not each.is_locked }
+
+  var to = from + 1
+  while to < was.size() and runs_on(was.captions[to - 1], was.captions[to]) { to += 1 }
+  to
 }
 
 // Whether two neighbors are in the same run.
@@ -48,20 +64,52 @@ fn may_be_recut(shown: Caption) -> Bool {
 }
 
 // Returns none if the run is to stay as it was.
-fn recut_run(run: [Frozen<Caption>], width: Width) -> List<Caption>? {
+fn recut_run(run: [Frozen<Caption>], width: Width) -> List<Frozen<Caption>>? {
+  claim if result is some(pieces) {
+    run.size >= 2
+      and words_of(pieces.map(each => each.wording)) == words_of(run.map(each => each.wording))
+      and pieces[0].start == run[0].start
+      and pieces[pieces.size - 1].end == run[run.size - 1].end
+      and every piece in pieces {
+        not piece.is_locked and breaks.fits_unless_a_word_is_too_wide(piece.wording.words(), width)
+      }
+  }
+
   if run.size < 2 { return none }
   whole = try wording.joined(run.map(each => each.wording))
-  timed_by_speech(breaks.parts(whole, width), run)
+  parts = breaks.parts(whole, width)
+  proof wording.lengths_add_up(parts)
+  proof wording.lengths_add_up(run.map(each => each.wording))
+  timed_by_speech(parts, run)
 }
 
 // Gives each part the time that its words had in the run. Returns none if one would get no time.
-fn timed_by_speech(parts: [Wording], run: [Frozen<Caption>]) -> List<Caption>? {
+fn timed_by_speech(parts: [Wording], run: [Frozen<Caption>]) -> List<Frozen<Caption>>? {
+  proved require parts.size >= 1 and run.size >= 1
+  proved require parts.sum(part => part.length + 1) == run.sum(each => each.wording.length + 1)
+  claim if result is some(pieces) {
+    pieces.map(each => each.wording) == parts
+      and pieces[0].start == run[0].start
+      and pieces[pieces.size - 1].end == run[run.size - 1].end
+      and every piece in pieces { not piece.is_locked }
+  }
+
   // The latest cut comes after the first `said` characters of `run[at]`. The 1s are the spaces
   // between captions, and the first has none before it.
-  var pieces = List<Caption>(), start = run[0].start, at = 0, said = -1
-  for part in parts {
+  var pieces = List<Frozen<Caption>>(), start = run[0].start, at = 0, said = -1
+  for index, part in parts {
+    invariant at < run.size and pieces.map(each => each.wording) == parts[..index]
+    invariant run[..at].sum(each => each.wording.length + 1) + said + 1
+      == parts[..index].sum(each => each.length + 1)
+    invariant (pieces.first()?.start else start) == run[0].start
+    invariant index < parts.size or pieces[index - 1].end == run[run.size - 1].end
+
     said += 1 + part.length
     while said > run[at].wording.length {
+      invariant at < run.size
+        and run[..at].sum(each => each.wording.length + 1) + said + 1
+          == parts[..index + 1].sum(each => each.length + 1)
+
       said -= run[at].wording.length + 1
       at += 1
     }
@@ -69,7 +117,7 @@ fn timed_by_speech(parts: [Wording], run: [Frozen<Caption>]) -> List<Caption>? {
     is_old_cut = said == run[at].wording.length
     end = if is_old_cut { run[at].end } else { time_of_cut(run[at], said) }
     if end <= start { return none }
-    pieces.push(Caption { start, end, wording: part })
+    pieces.push(Frozen.of(Caption { start, end, wording: part }))
     start = if is_old_cut and at + 1 < run.size { run[at + 1].start } else { end }
   }
 

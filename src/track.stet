@@ -19,6 +19,8 @@ pub spec fn Track.wordings(self) -> List<Wording> { @captions.map(each => each.w
 // Every word of every caption, in order.
 pub spec fn Track.words(self) -> List<List<u8>> { words_of(@wordings()) }
 
+pub spec fn Track.locked(self) -> List<Frozen<Caption>> { @captions.filter(each => each.is_locked) }
+
 pub fn Track.append(edit self, take added: Caption) {
   require @captions.is_empty() or @captions[@captions.size - 1].end <= added.start
   claim @captions.size == (old @captions).size + 1
@@ -26,6 +28,12 @@ pub fn Track.append(edit self, take added: Caption) {
   claim @captions[@captions.size - 1].value == old added
 
   @captions.push(Frozen.of(added))
+}
+
+pub fn Track.extend(edit self, added: [Frozen<Caption>]) {
+  claim @captions == old @captions + added
+
+  for each in added { @append(each.value) }
 }
 
 pub fn Track.silence_before(self, at: Size) -> Time {

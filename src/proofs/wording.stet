@@ -45,7 +45,7 @@ pub proof fn time_to_share(parts: [Wording], duration: Int) {
   lengths_add_up(parts)
 }
 
-proof fn lengths_add_up(parts: [Wording]) {
+pub proof fn lengths_add_up(parts: [Wording]) {
   claim parts.sum(part => part.length) + parts.size == length_of(words_of(parts)) + 1
   decreases parts.size
 
