@@ -98,7 +98,6 @@ fn timed_by_speech(parts: [Wording], run: [Frozen<Caption>]) -> List<Frozen<Capt
   // between captions, and the first has none before it.
   var pieces = List<Frozen<Caption>>(), start = run[0].start, at = 0, said = -1
   for index, part in parts {
-    invariant at < run.size and pieces.map(each => each.wording) == parts[..index]
     invariant run[..at].sum(each => each.wording.length + 1) + said + 1
       == parts[..index].sum(each => each.length + 1)
     invariant (pieces.first()?.start else start) == run[0].start

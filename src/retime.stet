@@ -92,7 +92,6 @@ fn push_neighbors(edit slots: [Slot]) {
 
   var latest_ends = List<Time>.filled(slots.size, last_time)
   for at in reverse 1..slots.size {
-    invariant latest_ends.size == slots.size
     invariant every each in 0..slots.size { slots[each].end <= latest_ends[each] }
     invariant every later in at..slots.size {
       latest_ends[later - 1] == slots[later].latest_start(latest_ends[later])
@@ -103,8 +102,6 @@ fn push_neighbors(edit slots: [Slot]) {
 
   var earliest_starts: List<Time> = [0]
   for at in 0..slots.size {
-    invariant are_same_captions(slots, old slots) and earliest_starts.size == at + 1
-    invariant every later in at..slots.size { slots[later] == (old slots)[later] }
     invariant at == 0 or earliest_starts[at] <= slots[at - 1].end <= latest_ends[at - 1]
     invariant earliest_starts[0] == 0 and every done in 0..at {
       earliest_starts[done] <= slots[done].start
@@ -116,10 +113,7 @@ fn push_neighbors(edit slots: [Slot]) {
     earliest_starts.push(slots[at].earliest_end(earliest_starts[at]))
   }
 
-  spec grown = slots
   for at in reverse 1..slots.size {
-    invariant are_same_captions(slots, grown)
-    invariant every earlier in 0..at - 1 { slots[earlier] == grown[earlier] }
     invariant every each in 0..slots.size { earliest_starts[each] <= slots[each].start }
     invariant every later in at..slots.size { slots[later - 1].end <= slots[later].start }
 
@@ -175,7 +169,6 @@ pub fn retime(was: Track, limits: Limits) -> Track {
   var changed = Track.new()
   for at, each in timed.captions {
     invariant changed.words() == words_of(was.wordings()[..at])
-    invariant changed.locked() == was.captions[..at].filter(done => done.is_locked)
     invariant if all_fit { changed.captions == timed.captions[..at] }
 
     pieces = split_to_fit(was.captions[at], each, limits.width).map(piece => Frozen.of(piece))
@@ -185,8 +178,6 @@ pub fn retime(was: Track, limits: Limits) -> Track {
       == if was.captions[at].is_locked { [was.captions[at]] } else { [] }
     changed.extend(pieces)
     prove changed.wordings() == before.wordings() + pieces.map(piece => piece.wording)
-    proof wording.words_add_up(before.wordings(), pieces.map(piece => piece.wording))
-    proof wording.words_add_up(was.wordings()[..at], [was.captions[at].wording])
   }
 
   changed
