@@ -4,6 +4,7 @@ import ./app { App }
 import ./editor { Editor, Place, text_end }
 import ./files { opened, saved }
 import ./helpers { Row, is_tag, rows_of, styles_of, tags_and_characters, tags_in, untagged }
+import ./recut
 import ./report
 import ./srt { Cue }
 import ./storage
@@ -377,4 +378,27 @@ test "a save changes no tag, and changes arrows only where the words would pass 
   expect tags_in(result) == tags_in(text)
   if shown_in(text).count(":") < 2 or not shown_in(text).contains("-->") { expect result == text }
   expect result.replace("→", "-->") == text
+}
+
+type Jumbles = List<Scraps> where 2 <= it.size <= 4
+
+test "whatever is half typed, Recut keeps every character and its style, and is then done" (
+  jumbles: Jumbles,
+  width: SmallWidth,
+  cursor: u8,
+) {
+  // A code would keep its caption out of the run.
+  texts =
+    jumbles.map(picks => jumble(picks.first_items(16)).replace(`{\an8}`, "").replace("\n", " "))
+  var app = opened(
+    List.filled_by(texts.size, at => (at * 3000, at * 3000 + 2900, "Go {texts[at]} on")),
+    width,
+  )
+  text = app.editor.input().text()
+  app.editor.go_to(Place { at: 0, offset: text.first_bytes(Int(cursor) % text.size).size })
+
+  was = app.editor.track
+  app.editor.revise(recut.recut(was, width))
+  expect recut.recut(app.editor.track, width) == app.editor.track.value
+  expect styles_of(saved(app)) == styles_of(rows_of(was))
 }
