@@ -71,6 +71,9 @@ counted with `-->`. Someone else's file with such a line is refused.
 - Borrowing takes only what's needed, from the silence after and then before. Once there's none, a
   second offer slides the unlocked caption on either side into its own silence, without shortening it.
   The last caption may borrow past the recording's end, which isn't known.
+- The offers count what's been typed. Applying one while a caption's text is erased removes that
+  caption, as leaving it does. A cursor among the tags around a word goes to the word's edge, if its
+  caption's text changes.
 - For Recut, a letter's accents and vowel signs are part of it, and any numeral is a digit, such as
   `²` or `〇`. A code anywhere in a caption keeps it out of a run.
 - Recut's cut inside a caption shares that caption's time between the text on its two sides, rounded

@@ -247,8 +247,9 @@ fn expect_rules_kept(was: Editor, now: Editor, pressed: Press) {
     expect undone.track == before
   }
 
-  // A command about times doesn't change what the next letter does to the words.
-  if pressed is :lock | :borrow | :retime {
+  // A command about times doesn't change what the next letter does to the words. But Retime may
+  // give away an erased caption's time, so it leaves that caption as Up or Down would.
+  if pressed is :lock | :borrow or (pressed is :retime and was.current() is not none) {
     expect said_after_a_letter(now) == said_after_a_letter(was)
   }
 

@@ -116,3 +116,10 @@ test "an erased caption stays erased, and its time counts as silence" {
   _ = screen_after(edit app, "\x1a")
   expect rows_of(app.editor.track) == [(0, 1000, "It is"), (1400, 2000, "so.")]
 }
+
+test "Retime may take an erased caption's time, and the cursor is then at the next caption" {
+  var app = opened([(0, 1000, "Why are there two tides?"), (1000, 1400, "um"), (1400, 2000, "So.")])
+  _ = screen_after(edit app, "\x1b[B\x15{retime_keys}")
+  expect rows_of(app.editor.track) == [(0, 1412, "Why are there two tides?"), (1412, 2012, "So.")]
+  expect text_with_bar(app) == "|So."
+}
