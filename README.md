@@ -2,7 +2,8 @@
 
 A full-screen terminal editor for making a rough SubRip (.srt) file readable. You reword captions as
 flowing text. It breaks their lines near punctuation, splits any that outgrow two lines, shows which
-pass too quickly, and offers to borrow time for those from the silences nearby.
+pass too quickly, and offers to borrow time for those from the silences nearby. It can also recut
+and retime the whole file at once.
 
     stet build
     cp examples/tides.srt tmp/tides.srt
@@ -20,6 +21,7 @@ laid out for 80 columns or more.
 | Enter | Split at the cursor, between two words |
 | Backspace at the start, Delete at the end | Join to the caption on that side |
 | Ctrl-T | Borrow the time that's offered below the text |
+| Ctrl-G | Recut or retime the whole file. Up and Down choose, Enter applies and Escape closes |
 | Ctrl-L | Lock or unlock the caption's times |
 | Ctrl-Z, Ctrl-Y | Undo, redo |
 | Ctrl-R | List the captions that are too fast |
@@ -29,6 +31,23 @@ laid out for 80 columns or more.
 Locks are saved beside the captions, in FILE.locks. If the terminal closes, unsaved work goes to
 a file such as FILE.unsaved-1.srt, which is named when you next open FILE. NOTES.md has the smaller
 rules.
+
+## Recut and Retime
+Each of Ctrl-G's offers says how many captions there would be and how many too fast, or that it would
+change nothing. Applying one is a step to undo, and the cursor stays at its word.
+
+**Recut** mends captions that end mid-phrase. Two neighbors are in the same run if the first ends in
+a letter or digit, the second starts with one, the silence between them is under 0.5 s, and neither
+is locked, lasts over 7 s or has a code. Each run is joined, and cut as any long text is. It keeps its
+outer times, a cut where there was one keeps its times, and a new cut falls where Enter would have put
+it. A run stays as it was if a new caption would get no time, or the join would be refused.
+
+**Retime** gives each unlocked caption that's too fast what it needs, or all that it can, at its end
+and then its start. A first pass takes only the silence beside each. A second also pushes the captions
+on that side, however many. One that's pushed may get shorter, but keeps the time needed to read it,
+or 1 s if that's more, or all that it has if it has less. No start or end moves more than 0.5 s, and
+retiming again counts afresh. Only times change, unless a long caption that was too brief to split
+gains the time, and is then split.
 
 ## Tags
 A tag is `<i>`, `<b>`, `<u>`, `<font>` with any attributes, or the closing form of one, in either
@@ -77,10 +96,17 @@ and characters here are those outside tags.
 - **Locks.** Borrowing never changes a locked caption. A join is refused if one of the two is
   locked, and otherwise never unless one has a `<` or a `{`. The parts of a locked caption are
   locked, and locking changes nothing else.
-- **Borrowing.** It takes just the time that's offered, even if the caption is then split, and every
+- **Borrowing with Ctrl-T.** It takes just the time that's offered, even if the caption is then split, and every
   other caption keeps its text and its duration. It takes what's needed, or else all there is,
   starting with the time after. Neighbors move only when there's no silence beside the caption, and
   each by exactly what the caption gains on that side.
+- **Recut.** It keeps every word, in order, and every locked caption. A run that's cut again keeps its
+  outer start and end, and its new captions fit as the parts of any split do. Which captions make a
+  run, the times of its cuts, and that a second Recut changes nothing, are only tested.
+- **Retime.** It keeps every word, in order, and every locked caption. If all the captions fit, it
+  changes only times, moves no start or end by more than 0.5 s, and leaves each caption readable or
+  with at least the time that it had. No part of one that it splits is faster than the whole was. How
+  much each caption gains, and that a pushed one keeps its 1 s, are only tested.
 - **Too fast.** The captions that are found are exactly those whose characters a second are over the
   limit, each once and in order. A save opens the list exactly when there are some.
 - **Refusals.** A split, join, borrow, lock, undo or redo that's refused changes nothing.
@@ -91,9 +117,11 @@ and characters here are those outside tags.
 
 ## Where the proofs stop, and tests take over
 - **Keys and the screen:** that each key asks for the right change, what the text field does with
-  it, which part the cursor is in, undo, and what the screen, the offer and the list show. Random
-  keys are pressed on generated files, with rules 1 to 5 and 9 of NOTES.md checked as they go.
-  Rules 6 and 7 are then checked against the saved file.
+  it, which part the cursor is in, undo, and what the screen, the offers and the list show. Random
+  keys are pressed on generated files, with rules 1 to 5, 9, 10 and 12 of NOTES.md checked as they
+  go. Rules 6 and 7 are then checked against the saved file.
+- **Recut and Retime:** each is compared with a slow model on generated files, and run on 100,000
+  captions.
 - **Characters:** the proofs take the `unicode` library's count for each word as given.
 - **Tags:** what counts as one, that each is kept as written, and closing and opening them at a split
   or a join. Generated files are opened, split, joined and saved with their tags and without, and the
@@ -105,7 +133,7 @@ and characters here are those outside tags.
   saved is what's opened, apart from the `-->` that NOTES.md mentions.
 
 That a caption lasts at least a millisecond, and ends by 99:59:59,999, is checked as the program runs.
-So is that the captions of a repaired file are added in order. The proofs follow a caption's plain
+So is that the captions of a repaired, recut or retimed file are added in order. The proofs follow a caption's plain
 words. That its text, with the tags taken out, has just those words and no line break is checked each
 time a caption or a line is made. So is that a join, or a space that's put back after Ctrl-T or
 Ctrl-L, changes no word.
