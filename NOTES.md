@@ -1,9 +1,9 @@
 # Notes
 
 ## Open questions
-- **May Retime split a caption?** It's meant to change only times. But a long caption that had too
-  few milliseconds to be split may gain enough, and opening the saved file would then split it,
-  against rule 6. So Retime splits it, as Ctrl-T does, and its offer counts the parts.
+- **What should Replace do about tags?** Its ticket doesn't mention them. To keep rule 8, Find looks
+  only at the words that a viewer reads, so a tag can't be found or replaced. To keep rule 13, the
+  whole replacement is refused if it would turn words into a tag, as `laughs` to `i` does in `<laughs>`.
 
 ## Rules that must always hold
 1. Two captions are never on the screen at once, whatever I edit.
@@ -24,6 +24,8 @@
 11. Retiming never makes a readable caption too fast or a fast one faster, and never moves a start or
     an end by more than half a second.
 12. Neither changes a locked caption or makes two overlap, and each does just what its offer said.
+13. Replacing changes no word outside a match, and no caption that has none.
+14. After a replacement, one Ctrl-Z brings back every caption exactly as it was.
 
 Rules 6 and 7 have one accepted exception. SubRip has no escapes, so a line with `-->` and two colons
 outside its tags is taken for times. `At 1:30 --> 2:45pm` is saved with `→`, but its speed is still
@@ -74,13 +76,21 @@ counted with `-->`. Someone else's file with such a line is refused.
 - The offers count what's been typed. Applying one while a caption's text is erased removes that
   caption, as leaving it does. A cursor among the tags around a word goes to the word's edge, if its
   caption's text changes.
-- For Recut, a letter's accents and vowel signs are part of it, and any numeral is a digit, such as
-  `²` or `〇`. A code anywhere in a caption keeps it out of a run.
+- For Recut and Replace, a letter's accents and vowel signs are part of it, and any numeral is a digit,
+  such as `²` or `〇`. A code anywhere in a caption keeps it out of a run.
 - Recut's cut inside a caption shares that caption's time between the text on its two sides, rounded
   down. That's so even in one of a few milliseconds, where Enter would be refused or would cut again.
 - In Retime, a reserve goes by the caption's duration when it's pushed, so none loses what it has
   gained. If a caption gains so little that splitting it would round a part to a higher speed than
   it had, it stays whole and keeps its old duration.
+- A match may have tags inside it, which are kept and come after what's put in. So that has the style
+  of the match's first character. Tags in Replace count as if they'd been typed there, and those around
+  an erased match stay, even if they're then around nothing.
+- Replacing words with themselves counts the matches and changes nothing. A refusal closes the box too.
+- Replace counts what's been typed. If it changes anything while a caption's text is erased, that
+  caption is removed, as leaving it does.
+- If Replace changes the cursor's caption, the cursor goes to the end of the word that's as far through
+  the new text. If it removes that caption, the cursor goes to the start of the next, or else to the end.
 - A locked caption can't borrow, be slid or be joined. It can be reworded, erased or split, and its
   parts are then locked.
 - Locks are saved as times in FILE.locks, and lock every caption that's shown during them. A save that
