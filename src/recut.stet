@@ -1,11 +1,10 @@
 // Joins the captions that were cut mid-phrase, and cuts them again in better places.
-import unicode
 import ./breaks { Width }
 import ./caption { Caption }
 import ./tags
 import ./timecode { Time }
 import ./track { Track }
-import ./wording { Wording, words_of }
+import ./wording { Wording, is_in_letter_or_digit, words_of }
 
 // A silence of this many milliseconds ends a run.
 const pause = 500
@@ -44,19 +43,12 @@ fn end_of_run(was: Track, from: Size) -> Size {
 
 // Whether two neighbors are in the same run.
 fn runs_on(first: Caption, second: Caption) -> Bool {
-  // The last character that a person sees may be a letter with marks after it.
   said = first.wording.plain
-  starts_with_letter_or_digit(said[unicode.grapheme_start(said, said.size - 1)..])
-    and starts_with_letter_or_digit(second.wording.plain)
+  is_in_letter_or_digit(said, said.size - 1)
+    and is_in_letter_or_digit(second.wording.plain, 0)
     and second.start - first.end < pause
     and may_be_recut(first)
     and may_be_recut(second)
-}
-
-fn starts_with_letter_or_digit(text: Str) -> Bool {
-  text.chars.first() is some(char)
-    and (unicode.is_letter(char)
-      or unicode.category(char) is :decimal_number | :letter_number | :other_number)
 }
 
 fn may_be_recut(shown: Caption) -> Bool {

@@ -55,6 +55,14 @@ fn count_characters(words: [Str]) -> Int {
   words.sum(word => unicode.grapheme_count(word) + 1) - 1
 }
 
+// Whether the byte at this offset belongs to a letter or a digit, or to the marks that follow one.
+pub fn is_in_letter_or_digit(text: Str, at: Int) -> Bool {
+  0 <= at < text.size
+    and text[unicode.grapheme_start(text, at)..].chars.first() is some(char)
+    and (unicode.is_letter(char)
+      or unicode.category(char) is :decimal_number | :letter_number | :other_number)
+}
+
 pub spec fn Wording.words(self) -> List<List<u8>> { @plain.parts(' ') }
 
 pub spec fn words_of(parts: [Wording]) -> List<List<u8>> { parts.flat_map(part => part.words()) }
@@ -66,7 +74,7 @@ pub fn Wording.word_list(self) -> List<Str> {
 }
 
 // A no-break space stays inside its word.
-fn words_among(plain: Str) -> List<Str> {
+pub fn words_among(plain: Str) -> List<Str> {
   claim result == words_in(plain)
 
   plain.words().filter(word => not word.is_blank())
