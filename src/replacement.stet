@@ -1,6 +1,9 @@
 // Replaces a word or a phrase throughout the file.
+import ./breaks { Width }
+import ./caption { Caption }
 import ./tags { Span }
-import ./wording { is_in_letter_or_digit, words_among }
+import ./track { Track }
+import ./wording { Wording, is_in_letter_or_digit, words_among }
 
 // Neither has spare spaces. `find` is only compared with a caption's plain words, while `by` goes
 // into its text, and so may have tags.
@@ -35,4 +38,82 @@ fn Replacement.search(self, plain: Str) -> (List<Span>, Text) {
   }
 
   (matches, reading + plain[copied..])
+}
+
+// Returns the caption's text with the matches replaced. It keeps every tag, since one that's inside
+// a match may style the words outside it.
+fn Replacement.put_into(self, said: Wording, matches: [Span]) -> Text {
+  (text, offsets) = (said.text, tags.plain_offsets(said.text))
+  var changed = "", copied = 0
+  for each in matches {
+    (from, to) = (offsets[each.from], offsets[each.to - 1] + 1)
+    changed.add(text[copied..from] + @by)
+    copied = to
+
+    // An erased word takes a space with it, or <i>um so</i> would be left starting with one.
+    if @by.is_empty() and is_between_spaces(said.plain, each) {
+      if text[to..].starts_with(" ") {
+        copied += 1
+      } else if changed.ends_with(" ") {
+        _ = changed.pop()
+      }
+    }
+
+    changed.add(tags.only(text[from..to]))
+  }
+
+  changed + text[copied..]
+}
+
+fn is_between_spaces(plain: Str, span: Span) -> Bool {
+  (span.from == 0 or plain[span.from - 1] == ' ')
+    and (span.to == plain.size or plain[span.to] == ' ')
+}
+
+// Returns what typing this text in a caption's place would make of it.
+fn retyped(was: Caption, text: Str, width: Width) -> List<Frozen<Caption>> {
+  said = Wording.of(text) else return []
+  pieces = was.divide(breaks.parts(said, width)) else [Caption { ..was, wording: said }]
+  pieces.map(piece => Frozen.of(piece))
+}
+
+// Why nothing was replaced. `makes_tag` has a caption's position.
+pub type Refusal = nothing_left | makes_tag(at: Size)
+
+pub fn Refusal.message(self) -> Text {
+  match self {
+    :nothing_left => "Not replaced, since that would leave no captions."
+    :makes_tag(at) => "Not replaced, since words in caption {at + 1} would turn into a tag."
+  }
+}
+
+// `captions` counts those that had a match, as they were before.
+pub data Tally { matches: Size = 0, captions: Size = 0 }
+
+pub fn Tally.message(self) -> Text {
+  if @matches == 0 { return "No match." }
+  matches = @matches.with_noun("match", "matches")
+  "Replaced {matches} in {@captions.with_noun("caption", "captions")}."
+}
+
+// Returns the track with every match replaced.
+pub fn Replacement.apply(self, was: Track, width: Width) -> (Track, Tally) {
+  var changed = Track.new(), tally = Tally {}
+  for at, each in was.captions {
+    (matches, reading) = @search(each.wording.plain)
+    tally.matches += matches.size
+    if not matches.is_empty() { tally.captions += 1 }
+
+    // Putting the same words back could still move the tags among them.
+    if matches.is_empty() or @by == @find {
+      changed.extend([each])
+    } else {
+      text = @put_into(each.wording, matches)
+      if words_among(tags.removed(text)) != words_among(reading) { fail Refusal.makes_tag(at) }
+      changed.extend(retyped(each, text, width))
+    }
+  }
+
+  if changed.size() == 0 { fail Refusal.nothing_left }
+  (changed, tally)
 }

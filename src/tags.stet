@@ -70,6 +70,30 @@ pub fn removed(text: Str) -> Text {
   shown + text[at..]
 }
 
+// Returns the text's tags, and nothing else.
+pub fn only(text: Str) -> Text { spans(text).map(tag => text[tag.from..tag.to]).join("") }
+
+// Where each byte of the plain words is in a flowing text, with one more entry as if a space
+// followed the last.
+pub fn plain_offsets(text: Str) -> List<Size> {
+  var shown = List<Size>(), at = 0
+  for tag in spans(text) {
+    for offset in at..tag.from { shown.push(offset) }
+    at = tag.to
+  }
+
+  for offset in at..=text.size { shown.push(offset) }
+
+  // Tags can leave spare spaces, or blanks that aren't words.
+  var offsets = List<Size>(), start = 0
+  for chunk in removed(text).split(' ') {
+    if not chunk.is_blank() { offsets.extend(shown[start..=start + chunk.size]) }
+    start += chunk.size + 1
+  }
+
+  offsets
+}
+
 pub fn has_code(text: Str) -> Bool { spans(text).any(tag => text[tag.from] == '{') }
 
 // Like `replace`, but leaves the tags as they are.
