@@ -2,6 +2,7 @@
 import ./editor { Editor }
 import ./limits { Limits }
 import ./offers { Offer }
+import ./replacement { Replacement }
 import ./report
 import ./storage { CaptionFile }
 import ./track { Track }
@@ -11,6 +12,7 @@ pub type Dialog =
   | confirm_overwrite(then_quits: Bool)
   | too_fast(selected: Size)
   | whole_file(offered: List<Offer>, selected: Size)
+  | replace(find: Text, by: Text)
 
 pub data App {
   editor: Editor,
@@ -80,6 +82,13 @@ pub fn App.save(edit self, then_quits: Bool = false, overwrites: Bool = false) {
 
 pub fn App.show_offers(edit self) {
   @dialog = :whole_file(offers.for_track(@editor.track, @editor.limits), 0)
+}
+
+// The box stays open if there's nothing to find.
+pub fn App.replace_all(edit self, find: Str, by: Str) {
+  wanted = Replacement.of(find, by) else return
+  @dialog = none
+  @notice = @editor.replace_all(wanted).message() catch refusal { refusal.message() }
 }
 
 pub fn App.list_too_fast(edit self) {

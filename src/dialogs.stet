@@ -13,6 +13,7 @@ pub fn show(edit app: App) {
     :confirm_overwrite(then_quits) => confirm_overwrite(edit app, then_quits)
     :too_fast(selected) => too_fast(edit app, selected)
     :whole_file(offered, selected) => whole_file(edit app, offered, selected)
+    :replace(find, by) => find_and_replace(edit app, find, by)
   }
 }
 
@@ -76,4 +77,30 @@ fn whole_file(edit app: App, offered: [Offer], selected: Size) {
     if ui.is_pressed(:char('q'), mods: :ctrl, help: "quit") { app.ask_to_quit() }
     ui.key_help()
   })
+}
+
+fn find_and_replace(edit app: App, take find: Text, take by: Text) {
+  ui.dialog("replace", "Replace throughout the file", width: :fixed(64), gap: 1, () => {
+    is_find_entered = field("Find", edit find)
+    is_by_entered = field("Replace", edit by)
+    app.dialog = :replace(find, by)
+
+    if is_find_entered or is_by_entered { app.replace_all(find, by) }
+    if ui.is_pressed(:escape) { app.dialog = none }
+    if ui.is_pressed(:char('q'), mods: :ctrl) { app.ask_to_quit() }
+
+    // `key_help` wouldn't list the keys that the fields take.
+    ui.label("tab switch  enter replace  escape close  ctrl+q quit", style: ui.theme().muted)
+  })
+}
+
+// Returns true when Enter is pressed in it.
+fn field(name: Str, edit value: Text) -> Bool {
+  var is_entered = false
+  ui.row(() => {
+    ui.label(name, width: :fixed(9))
+    is_entered = ui.text_input(name, edit value)
+  })
+
+  is_entered
 }

@@ -9,6 +9,7 @@ import extra/tui
 import ./breaks
 import ./caption { Caption }
 import ./limits { Limits }
+import ./replacement { Replacement, Tally }
 import ./tags
 import ./track { Track, shares_fairly }
 import ./wording { Wording, length_of, words_in, words_of }
@@ -441,19 +442,60 @@ fn same_word(was: Track, place: Place, now: Track) -> Place {
   text = was.captions[place.at].wording.text
   starts = tags.word_starts(text)
   old_word = starts[1..].count(start => start <= place.offset)
-  var word = was.captions[..place.at].sum(each => each.wording.word_list().size) + old_word
-  var at = 0
-  while word >= now.captions[at].wording.word_list().size {
-    word -= now.captions[at].wording.word_list().size
-    at += 1
-  }
-
+  earlier = was.captions[..place.at].sum(each => each.wording.word_list().size)
+  (at, word) = find_word(now, 0, earlier + old_word)
   new_text = now.captions[at].wording.text
   if new_text == text and word == old_word { return Place { at, offset: place.offset } }
 
   // The tags around the word may have changed, so a cursor among those goes to the word's edge.
   (before, after) = (tags.word_span(text, old_word), tags.word_span(new_text, word))
   Place { at, offset: after.from + place.offset.clamp(before.from, before.to) - before.from }
+}
+
+// Skips this many words from the start of the caption at `from`. Returns the position of the next
+// word's caption, and the word's position in that.
+fn find_word(shown: Track, from: Size, skipped: Size) -> (Size, Size) {
+  var at = from, word = skipped
+  while word >= shown.captions[at].wording.word_list().size {
+    word -= shown.captions[at].wording.word_list().size
+    at += 1
+  }
+
+  (at, word)
+}
+
+// Replaces throughout the file, as a step of its own to undo unless nothing changes.
+pub fn Editor.replace_all(edit self, wanted: Replacement) -> Tally {
+  (changed, tally) = wanted.apply(@track, @limits.width)
+  if changed == @track.value { return tally }
+
+  // Whatever the cursor's caption has become is within the time that it had.
+  place = @place()
+  here = @track.captions[place.at]
+  from = changed.captions.partition_point(each => each.start < here.start)
+  to = changed.captions.partition_point(each => each.start < here.end)
+  if changed.captions[from..to] == [here] {
+    @commit_in_place(changed, Place { ..place, at: from })
+  } else if from < to {
+    @commit(changed, as_far_through(here.wording.text, place.offset, changed, from, to))
+  } else if from < changed.size() {
+    @commit(changed, Place { at: from, offset: 0 })
+  } else {
+    @commit(changed, Place { at: from - 1, offset: text_end })
+  }
+
+  tally
+}
+
+// The end of the word that's as far through the captions in from..to as the offset is through the
+// text. An offset at its start stays at the start.
+fn as_far_through(text: Str, offset: Size, now: Track, from: Size, to: Size) -> Place {
+  if offset == 0 { return Place { at: from, offset: 0 } }
+  starts = tags.word_starts(text)
+  begun = starts.count(start => start < offset)
+  count = now.captions[from..to].sum(each => each.wording.word_list().size)
+  (at, word) = find_word(now, from, (begun * count).ceil_div(starts.size - 1) - 1)
+  Place { at, offset: tags.word_span(now.captions[at].wording.text, word).to }
 }
 
 // Applies a letter, a paste or one of a text field's usual keys to the passage.

@@ -15,6 +15,7 @@ fn run_command(edit app: App, event: tui.Event) {
     :key(:char('s'), :ctrl) => app.save()
     :key(:char('r'), :ctrl) => app.list_too_fast()
     :key(:char('g'), :ctrl) => app.show_offers()
+    :key(:char('x'), :ctrl) => app.dialog = :replace("", "")
     :key(:char('z') | :char('_'), :ctrl) => app.editor.undo()
     :key(:char('y'), :ctrl) => app.editor.redo()
     :key(:char('t'), :ctrl) => app.editor.borrow()

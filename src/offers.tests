@@ -1,12 +1,10 @@
 // Uses the box that Ctrl-G opens.
 import system { FakeDisk }
 import extra/term_ui as ui
-import extra/tui
-import ./app { App }
 import ./editor { Place }
 import ./files { opened }
 import ./helpers { Row, rows_of }
-import ./view
+import ./screen { frame_after, opened_at_bar, screen_after, text_with_bar }
 
 with Fs, Disk, FileInfo, FileControl = FakeDisk.new()
 
@@ -18,28 +16,6 @@ const lecture: List<Row> = [
 
 const recut_keys = "\x07\r"
 const retime_keys = "\x07\x1b[B\r"
-
-fn frame_after(edit app: App, keys: Str) -> tui.Frame {
-  var session = ui.Session.new((80, 24))
-  session.send_keys(keys)
-  session.render((edit provider) => with ui.View = edit provider { view.show(edit app) })
-}
-
-fn screen_after(edit app: App, keys: Str) -> Text { frame_after(edit app, keys).text() }
-
-// Opens the captions, with the cursor where one has a bar.
-fn opened_at_bar(rows: [Row]) -> App {
-  var app = opened(rows.map(((start, end, text)) => (start, end, text.replace("|", ""))))
-  for at, row in rows {
-    if row.2.find('|') is some(offset) { app.editor.go_to(Place { at, offset }) }
-  }
-
-  app
-}
-
-fn text_with_bar(app: App) -> Text {
-  "{app.editor.input().before_cursor}|{app.editor.input().after_cursor}"
-}
 
 test "the box says what each offer would give, and Escape leaves nothing unsaved" {
   var app = opened(lecture)

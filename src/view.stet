@@ -16,7 +16,8 @@ const key_hints: List<List<(Text, Text)>> = [
     ("↑↓", "move"),
     ("Tab", "next too fast"),
     ("Enter", "split"),
-    ("Backspace/Del", "at an end: join"),
+    ("Bksp/Del", "at an end: join"),
+    ("^X", "replace"),
   ],
   [
     ("^T", "borrow time"),
