@@ -402,3 +402,26 @@ test "whatever is half typed, Recut keeps every character and its style, and is 
   expect recut.recut(app.editor.track, width) == app.editor.track.value
   expect styles_of(saved(app)) == styles_of(rows_of(was))
 }
+
+test "whatever is half typed, erasing a word keeps every other character and its style" (
+  jumbles: Jumbles,
+  width: SmallWidth,
+  cursor: u8,
+  hides_tags: Bool,
+) {
+  var text = jumbles.map(picks => jumble(picks.first_items(12)).replace("\n", " ")).join("#")
+  if hides_tags { text = text.replace("</", "<#/") }
+  var app = opened([(0, 9000, "# Go {text} on")], width)
+  first = app.editor.input().text()
+  app.editor.go_to(Place { at: 0, offset: first.first_bytes(Int(cursor) % first.size).size })
+
+  was = rows_of(app.editor.track)
+  app.replace_all("#", "")
+  if app.notice.starts_with("Not replaced") {
+    expect was.any(row => untagged(row.2).contains("<") or untagged(row.2).contains("\{"))
+    expect rows_of(app.editor.track) == was
+  }
+
+  expect styles_of(saved(app)).filter(each => not each.ends_with("#"))
+    == styles_of(was).filter(each => not each.ends_with("#"))
+}

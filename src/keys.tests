@@ -26,6 +26,8 @@ table Press  | keys: Str                          | changes_words: Bool {
   erase_word | "\x17"                             | true
   backspace  | "\x7f"                             | true
   delete     | "\x1b[3~"                          | true
+  drop_go    | "\x18Go\r"                         | true
+  swap_two   | "\x18two,\t<b>two, or two,</b>\r"  | true
   undo       | "\x1a"                             | true
   redo       | "\x19"                             | true
   split      | "\r"                               | false
@@ -231,6 +233,25 @@ fn expect_offer_kept(was: Editor, now: Editor, pressed: Press) {
   if pressed is :recut { expect offers.for_track(after, was.limits)[0].track == after }
 }
 
+// Rule 13, and that the cursor stays put if its caption has no match.
+fn expect_rest_kept(was: Editor, now: Editor, find: Str, by: Str) {
+  (before, after) = (was.track, now.track)
+  for at, each in before.captions {
+    if untagged(each.wording.text).contains(find) { continue }
+    expect after.captions.has(each)
+    if was.current() == at {
+      expect after.captions[now.place().at] == each and now.place().offset == was.place().offset
+    }
+  }
+
+  // With the letters of both fields left out, all the others are there, in order.
+  others = [before, after].map(shown => {
+    said(shown).char_list().filter(char => not "{find} {by}".contains("{char}"))
+  })
+
+  expect others[0] == others[1]
+}
+
 fn expect_rules_kept(was: Editor, now: Editor, pressed: Press) {
   (before, after) = (was.track, now.track)
   rows = rows_of(after)
@@ -241,7 +262,8 @@ fn expect_rules_kept(was: Editor, now: Editor, pressed: Press) {
   }
 
   // A command is exactly one step to undo.
-  if pressed is :split | :lock | :borrow | :recut | :retime and after != before {
+  if pressed is :split | :lock | :borrow | :recut | :retime | :drop_go | :swap_two
+      and after != before {
     var undone = copy now
     undone.undo()
     expect undone.track == before
@@ -271,6 +293,8 @@ fn expect_rules_kept(was: Editor, now: Editor, pressed: Press) {
       if after != before { expect_fair_loan(before, after, was.place().at, offer) }
     }
     :recut | :retime => expect_offer_kept(was, now, pressed)
+    :drop_go => expect_rest_kept(was, now, "Go", "")
+    :swap_two => expect_rest_kept(was, now, "two,", "two, or two,")
     :split => if after != before {
       (from, to) = was.passage_range()
       expect_shared_time(before, after, from, to)
