@@ -1,5 +1,5 @@
 #!/usr/bin/env python3
-"""Recuts and retimes 100,000 captions, in the shapes that could take quadratic time."""
+"""Recuts, retimes and replaces in 100,000 captions, in the shapes that could take quadratic time."""
 import random
 import re
 import time
@@ -8,15 +8,24 @@ from driver import editing, milliseconds, stamp
 
 COUNT = 100_000
 QUESTION = "Why are there two tides every day?"  # This needs 2.000 s.
-RECUT, RETIME = b"\r", b"\x1b[B\r"
+
+# Each command is the keys to press, and what to wait for after them.
+RECUT, RETIME = (
+    [(b"\x07", b"Retime"), (b"\x1b[B\x1b[A" * 100 + choice, b"unsaved")]
+    for choice in [b"\r", b"\x1b[B\r"]
+)
+
+
+def replacing(find, by):
+    return [(f"\x18{find}\t{by}\r".encode(), b"Replaced")]
 
 
 def line_of_times(row):
     return f"{stamp(row[0])} --> {stamp(row[1])}\n"
 
 
-def after(offer, rows, locked=()):
-    """Applies an offer with the cursor in the last caption, and returns what's then saved."""
+def after(command, rows, locked=()):
+    """Runs a command with the cursor in the last caption, and returns what's then saved."""
     with open("whole.srt", "w") as file:
         file.writelines(f"{line_of_times(row)}{row[2]}\n\n" for row in rows)
     with open("whole.srt.locks", "w") as file:
@@ -24,8 +33,9 @@ def after(offer, rows, locked=()):
 
     with editing("whole.srt") as press:
         began = time.monotonic()
-        press(b"\x1b[1;5F\x07", b"Retime")
-        press(b"\x1b[B\x1b[A" * 100 + offer, b"unsaved")
+        press(b"\x1b[1;5F", b"")
+        for keys, expected in command:
+            press(keys, expected)
 
         # This takes about a second, and the limit leaves room for a slow machine.
         assert time.monotonic() - began < 20
@@ -74,3 +84,19 @@ saved = after(RETIME, rows)
 assert saved[:499] == [(at * 2000, (at + 1) * 2000, QUESTION) for at in range(499)]
 assert saved[499:-1] == [(start + 499, end + 499, text) for start, end, text in rows[499:-1]]
 assert saved[-1] == (rows[-1][0] + 499, rows[-1][1] + 500, QUESTION)
+
+# Every caption has a match. Erasing removes half of them, and a long phrase splits the others.
+TEXTS = ["um,", "<i>So, um, today we look at the tides,</i> and at <b>why</b> there are two."]
+rows = [(at * 3000, at * 3000 + 2900, TEXTS[at % 2]) for at in range(COUNT)]
+saved = after(replacing("um,", ""), rows)
+assert saved == [(start, end, text.replace("um, ", "")) for start, end, text in rows[1::2]]
+
+PHRASE = "as I was just saying to you all,"
+saved = after(replacing("um,", PHRASE), rows, locked=rows[::3])
+assert words(saved) == words([(start, end, text.replace("um,", PHRASE)) for start, end, text in rows])
+assert len(saved) == COUNT * 3 // 2
+
+# One caption has all the matches, since it's too brief to be split. Each key redraws all of its
+# text, so this one is smaller.
+saved = after(replacing("um", "so"), [(0, 1, "<i>um</i> hum " * 20_000)])
+assert saved == [(0, 1, " ".join(["<i>so</i> hum"] * 20_000))]
