@@ -152,6 +152,14 @@ fn Editor.has_typed(self) -> Bool {
   @track != @passage.original.track or @passage.parts.is_empty()
 }
 
+// Whether the next undo brings back this track.
+spec fn Editor.undoes_to(self, was: Track) -> Bool {
+  @track == @passage.original.track
+    and not @passage.parts.is_empty()
+    and @past.size > 0
+    and @past[@past.size - 1].track.value == was
+}
+
 fn Editor.remember(edit self, take version: Version) {
   @past.push(version)
   @undone.clear()
@@ -165,6 +173,7 @@ fn Editor.restore(edit self, take version: Version) {
 // Takes the result of a command as a step of its own to undo.
 fn Editor.commit(edit self, take changed: Track, place: Place) {
   claim @track.value == old changed and @passage.from == place.at
+  claim @undoes_to(old @track)
 
   @go_to(@place())
   @remember(@passage.original)
@@ -174,7 +183,7 @@ fn Editor.commit(edit self, take changed: Track, place: Place) {
 // Commits a change that leaves the words alone, so that typing can go on as if it hadn't happened.
 // A caption's text has no spare spaces, so this puts back one that was typed beside the cursor.
 fn Editor.commit_in_place(edit self, take changed: Track, place: Place) {
-  claim @track.value == old changed
+  claim @track.value == old changed and @undoes_to(old @track)
 
   was = @passage.input
   @commit(changed, place)
@@ -192,6 +201,10 @@ fn Editor.commit_in_place(edit self, take changed: Track, place: Place) {
 }
 
 pub fn Editor.undo(edit self) {
+  claim if (old @past).last() is some(step) and (old self).undoes_to(step.track) {
+    succeeds and @track == step.track
+  }
+
   if @past.is_empty() and not @has_typed() { fail Refusal.nothing_to_undo }
   @go_to(@place())
   version = @past.pop() else panic("any typing is now a step")
@@ -466,6 +479,17 @@ fn find_word(shown: Track, from: Size, skipped: Size) -> (Size, Size) {
 
 // Replaces throughout the file, as a step of its own to undo unless nothing changes.
 pub fn Editor.replace_all(edit self, wanted: Replacement) -> Tally {
+  spec was = old @track.value
+  claim if succeeds {
+    @track.words() == was.captions.flat_map(each => wanted.words_for(each.wording))
+  }
+
+  claim every each in was.captions {
+    wanted.has_match(each.wording.plain) or @track.captions.has(each)
+  }
+
+  claim if @track.value == was { identical(self, old self) } else { @undoes_to(was) }
+
   (changed, tally) = wanted.apply(@track, @limits.width)
   if changed == @track.value { return tally }
 

@@ -2,8 +2,8 @@
 import ./breaks { Width }
 import ./caption { Caption }
 import ./tags { Span }
-import ./track { Track }
-import ./wording { Wording, is_in_letter_or_digit, words_among }
+import ./track { Track, shares_fairly }
+import ./wording { Wording, is_in_letter_or_digit, length_of, words_among, words_in, words_of }
 
 // Neither has spare spaces. `find` is only compared with a caption's plain words, while `by` goes
 // into its text, and so may have tags.
@@ -16,7 +16,43 @@ pub fn Replacement.of(find: Str, by: Str) -> Replacement? {
   Replacement { find: sought, by: words_among(by).join(" ") }
 }
 
+// Whether Find is at this offset, with no letter or digit on either side.
+spec fn Replacement.is_match(self, plain: Str, at: Int) -> Bool {
+  0 <= at <= plain.size - @find.size
+    and plain.bytes[at..at + @find.size] == @find
+    and not is_in_letter_or_digit(plain, at - 1)
+    and not is_in_letter_or_digit(plain, at + @find.size)
+}
+
+pub spec fn Replacement.has_match(self, plain: Str) -> Bool {
+  any at in 0..plain.size { @is_match(plain, at) }
+}
+
+// What the words from this offset on become, taking the matches from left to right.
+spec fn Replacement.reading_from(self, plain: Str, at: Int) -> [u8] {
+  decreases plain.size - at
+
+  if not (0 <= at < plain.size) { return [] }
+  if @is_match(plain, at) {
+    return tags.removed(@by).bytes + @reading_from(plain, at + @find.size)
+  }
+
+  [plain[at]] + @reading_from(plain, at + 1)
+}
+
+// The words that a caption should end up with.
+pub spec fn Replacement.words_for(self, said: Wording) -> List<List<u8>> {
+  if @has_match(said.plain) and @by != @find {
+    words_in(@reading_from(said.plain, 0))
+  } else {
+    said.words()
+  }
+}
+
 fn Replacement.matches_at(self, plain: Str, at: Size) -> Bool {
+  require at < plain.size
+  claim result == @is_match(plain, at)
+
   plain.bytes[at..].starts_with(@find)
     and not is_in_letter_or_digit(plain, at - 1)
     and not is_in_letter_or_digit(plain, at + @find.size)
@@ -24,9 +60,21 @@ fn Replacement.matches_at(self, plain: Str, at: Size) -> Bool {
 
 // Returns where the matches are in a caption's plain words, and what a viewer should read instead.
 fn Replacement.search(self, plain: Str) -> (List<Span>, Text) {
+  claim result.0.is_empty() == not @has_match(plain)
+  claim result.1 == @reading_from(plain, 0)
+
   shown = tags.removed(@by)
   var matches = List<Span>(), reading = "", copied = 0, at = 0
   while at < plain.size {
+    invariant 0 <= copied <= at <= plain.size
+    invariant reading.bytes + plain.bytes[copied..at] + @reading_from(plain, at)
+      == @reading_from(plain, 0)
+    invariant if matches.is_empty() {
+      every done in 0..at { not @is_match(plain, done) }
+    } else {
+      @has_match(plain)
+    }
+
     if @matches_at(plain, at) {
       matches.push(Span { from: at, to: at + @find.size })
       reading.add(plain[copied..at] + shown)
@@ -72,8 +120,24 @@ fn is_between_spaces(plain: Str, span: Span) -> Bool {
 
 // Returns what typing this text in a caption's place would make of it.
 fn retyped(was: Caption, text: Str, width: Width) -> List<Frozen<Caption>> {
+  spec typed = words_in(tags.removed(text))
+  claim words_of(result.map(piece => piece.wording)) == typed
+  claim result.is_empty() == (typed.size == 0)
+  claim result.is_empty()
+    or (result[0].start == was.start
+      and result[result.size - 1].end == was.end
+      and shares_fairly(result))
+  claim every piece in result { piece.is_locked == was.is_locked }
+  claim if was.duration() >= length_of(typed) {
+    every piece in result {
+      breaks.fits_unless_a_word_is_too_wide(piece.wording.words(), width)
+    }
+  }
+
   said = Wording.of(text) else return []
-  pieces = was.divide(breaks.parts(said, width)) else [Caption { ..was, wording: said }]
+  parts = breaks.parts(said, width)
+  proof wording.time_to_share(parts, was.duration())
+  pieces = was.divide(parts) else [Caption { ..was, wording: said }]
   pieces.map(piece => Frozen.of(piece))
 }
 
@@ -98,8 +162,28 @@ pub fn Tally.message(self) -> Text {
 
 // Returns the track with every match replaced.
 pub fn Replacement.apply(self, was: Track, width: Width) -> (Track, Tally) {
+  spec expected = was.captions.flat_map(each => @words_for(each.wording))
+  claim if succeeds { result.0.words() == expected and result.0.size() > 0 }
+  claim if fails :nothing_left { expected.size == 0 }
+  claim if succeeds {
+    result.1.captions == was.captions.count(each => @has_match(each.wording.plain))
+  }
+
+  // A caption with no match keeps its text, tags, times and lock.
+  claim if succeeds {
+    every each in was.captions {
+      @has_match(each.wording.plain) or result.0.captions.has(each)
+    }
+  }
+
   var changed = Track.new(), tally = Tally {}
   for at, each in was.captions {
+    invariant changed.words() == was.captions[..at].flat_map(done => @words_for(done.wording))
+    invariant tally.captions == was.captions[..at].count(done => @has_match(done.wording.plain))
+    invariant every done in was.captions[..at] {
+      @has_match(done.wording.plain) or changed.captions.has(done)
+    }
+
     (matches, reading) = @search(each.wording.plain)
     tally.matches += matches.size
     if not matches.is_empty() { tally.captions += 1 }
