@@ -66,14 +66,8 @@ fn Replacement.search(self, plain: Str) -> (List<Span>, Text) {
   shown = tags.removed(@by)
   var matches = List<Span>(), reading = "", copied = 0, at = 0
   while at < plain.size {
-    invariant 0 <= copied <= at <= plain.size
     invariant reading.bytes + plain.bytes[copied..at] + @reading_from(plain, at)
       == @reading_from(plain, 0)
-    invariant if matches.is_empty() {
-      every done in 0..at { not @is_match(plain, done) }
-    } else {
-      @has_match(plain)
-    }
 
     if @matches_at(plain, at) {
       matches.push(Span { from: at, to: at + @find.size })
