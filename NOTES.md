@@ -90,7 +90,8 @@ counted with `-->`. Someone else's file with such a line is refused.
 - Replace counts what's been typed. If it changes anything while a caption's text is erased, that
   caption is removed, as leaving it does.
 - If Replace changes the cursor's caption, the cursor goes to the end of the word that's as far through
-  the new text. If it removes that caption, the cursor goes to the start of the next, or else to the end.
+  the new text, or stays at the start. If it removes that caption, the cursor goes to the start of the
+  next, or else to the end of the last.
 - A locked caption can't borrow, be slid or be joined. It can be reworded, erased or split, and its
   parts are then locked.
 - Locks are saved as times in FILE.locks, and lock every caption that's shown during them. A save that

@@ -3,7 +3,7 @@
 A full-screen terminal editor for making a rough SubRip (.srt) file readable. You reword captions as
 flowing text. It breaks their lines near punctuation, splits any that outgrow two lines, shows which
 pass too quickly, and offers to borrow time for those from the silences nearby. It can also recut
-and retime the whole file at once.
+and retime the whole file at once, and replace a word all through it.
 
     stet build
     cp examples/tides.srt tmp/tides.srt
@@ -22,6 +22,7 @@ laid out for 80 columns or more.
 | Backspace at the start, Delete at the end | Join to the caption on that side |
 | Ctrl-T | Borrow the time that's offered below the text |
 | Ctrl-G | Recut or retime the whole file. Up and Down choose, Enter applies and Escape closes |
+| Ctrl-X | Replace words throughout the file. Tab switches fields, Enter replaces and Escape closes |
 | Ctrl-L | Lock or unlock the caption's times |
 | Ctrl-Z, Ctrl-Y | Undo, redo |
 | Ctrl-R | List the captions that are too fast |
@@ -48,6 +49,18 @@ on that side, however many. One that's pushed may get shorter, but keeps the tim
 or 1 s if that's more, or all that it has if it has less. No start or end moves more than 0.5 s, and
 retiming again counts afresh. Only times change, unless a long caption that was too brief to split
 gains the time, and is then split.
+
+## Replace
+Find is one or more words. It matches exactly, including case, where no letter or digit comes directly
+before or after it. A match lies within one caption, where a line break counts as a space and tags
+count for nothing. Matches are taken from left to right and don't overlap, and what's put in isn't
+searched again. An empty Replace erases them. Both fields ignore spare spaces, and Enter does nothing
+while Find is blank.
+
+Each changed caption, locked or not, ends up as if you'd retyped it: broken afresh, split if it needs
+more than two lines, and removed if nothing is left. The whole replacement is refused if no caption
+would be left, or if words would turn into a tag. It's one step to undo, unless nothing changes. The
+cursor stays put if its caption is unchanged, and otherwise stays close by.
 
 ## Tags
 A tag is `<i>`, `<b>`, `<u>`, `<font>` with any attributes, or the closing form of one, in either
@@ -107,9 +120,16 @@ and characters here are those outside tags.
   changes only times, moves no start or end by more than 0.5 s, and leaves each caption readable or
   with at least the time that it had. No part of one that it splits is faster than the whole was. How
   much each caption gains, and that a pushed one keeps its 1 s, are only tested.
+- **Replace.** Unless it's refused, the file then has just the words that it had, with each match
+  replaced. That's checked for each changed caption as the program runs, and a refusal follows if it
+  fails. A caption with no match keeps its text, tags, times and lock. If anything changed, one undo
+  brings back every caption exactly, and otherwise the cursor and the steps to undo are untouched. The
+  function that retypes a caption keeps its outer times and its lock, and shares and fits its parts as
+  typing does. That each changed caption goes through it, that it isn't refused without cause, what counts as
+  a letter, where tags end up and the count of matches are only tested.
 - **Too fast.** The captions that are found are exactly those whose characters a second are over the
   limit, each once and in order. A save opens the list exactly when there are some.
-- **Refusals.** A split, join, borrow, lock, undo or redo that's refused changes nothing.
+- **Refusals.** A split, join, borrow, lock, replacement, undo or redo that's refused changes nothing.
 - **Saving.** Each caption that's handed to the SubRip writer has its times and its text, tags and
   all, on at most two lines. Files are only replaced or removed whole, and work counts as saved only
   if the save succeeded. That every caption reaches the file, and that a save asks before it replaces
@@ -117,11 +137,11 @@ and characters here are those outside tags.
 
 ## Where the proofs stop, and tests take over
 - **Keys and the screen:** that each key asks for the right change, what the text field does with
-  it, which part the cursor is in, undo, and what the screen, the offers and the list show. Random
-  keys are pressed on generated files, with rules 1 to 5, 9, 10 and 12 of NOTES.md checked as they
+  it, which part the cursor is in, other undoing, and what the screen, the offers and the list show. Random
+  keys are pressed on generated files, with rules 1 to 5, 9, 10 and 12 to 14 of NOTES.md checked as they
   go. Rules 6 and 7 are then checked against the saved file.
-- **Recut and Retime:** each is compared with a slow model on generated files, and run on 100,000
-  captions.
+- **Recut, Retime and Replace:** each is compared with a slow model on generated files, and run on
+  100,000 captions.
 - **Characters:** the proofs take the `unicode` library's count for each word as given.
 - **Tags:** what counts as one, that each is kept as written, and closing and opening them at a split
   or a join. Generated files are opened, split, joined and saved with their tags and without, and the
@@ -133,7 +153,7 @@ and characters here are those outside tags.
   saved is what's opened, apart from the `-->` that NOTES.md mentions.
 
 That a caption lasts at least a millisecond, and ends by 99:59:59,999, is checked as the program runs.
-So is that the captions of a repaired, recut or retimed file are added in order. The proofs follow a caption's plain
-words. That its text, with the tags taken out, has just those words and no line break is checked each
-time a caption or a line is made. So is that a join, or a space that's put back after Ctrl-T or
-Ctrl-L, changes no word.
+So is that the captions of a repaired file, or one that's changed as a whole, are added in order. The
+proofs follow a caption's plain words. That its text, with the tags taken out, has just those words
+and no line break is checked each time a caption or a line is made. So is that a join, or a space
+that's put back after Ctrl-T or Ctrl-L, changes no word.
