@@ -27,7 +27,7 @@ table Press  | keys: Str                          | changes_words: Bool {
   backspace  | "\x7f"                             | true
   delete     | "\x1b[3~"                          | true
   drop_go    | "\x18Go\r"                         | true
-  swap_two   | "\x18two,\t<b>two, or two,</b>\r"  | true
+  swap_two   | "\x18two,\t<b>two, or more,</b>\r" | true
   undo       | "\x1a"                             | true
   redo       | "\x19"                             | true
   split      | "\r"                               | false
@@ -226,7 +226,7 @@ fn expect_offer_kept(was: Editor, now: Editor, pressed: Press) {
     expect offer.outcome == "would change nothing"
   } else {
     count = numbers_too_fast(rows_of(after), was.limits.speed).size
-    expect offer.outcome.starts_with("{after.size()} caption")
+    expect offer.outcome.starts_with("{after.size().with_commas()} caption")
     expect offer.outcome.ends_with(if count == 0 { " none too fast" } else { " {count} too fast" })
   }
 
@@ -294,7 +294,7 @@ fn expect_rules_kept(was: Editor, now: Editor, pressed: Press) {
     }
     :recut | :retime => expect_offer_kept(was, now, pressed)
     :drop_go => expect_rest_kept(was, now, "Go", "")
-    :swap_two => expect_rest_kept(was, now, "two,", "two, or two,")
+    :swap_two => expect_rest_kept(was, now, "two,", "two, or more,")
     :split => if after != before {
       (from, to) = was.passage_range()
       expect_shared_time(before, after, from, to)

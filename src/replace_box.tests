@@ -193,3 +193,9 @@ test "an erased caption has no matches, and stays erased" {
   _ = screen_after(edit app, "\x1a")
   expect rows_of(app.editor.track) == [(1000, 2000, "um so")]
 }
+
+test "replacing again and again may double the matches each time" {
+  var app = opened([(0, 900_000, "two,")], width: 4)
+  for _ in 0..11 { _ = replace_by_keys(edit app, "two,", "two, two,") }
+  expect replace_by_keys(edit app, "two,", "one,") == "Replaced 2,048 matches in 1,024 captions."
+}
