@@ -106,34 +106,38 @@ and characters here are those outside tags.
   line. Typed text is split like that whenever it has a millisecond for each character.
 - **Speakers.** No part of an automatic split has more than two speakers, and in a caption that has
   two, each has a line. Which words mark a speaker is only tested.
-- **Locks.** Borrowing never changes a locked caption. A join is refused if one of the two is
-  locked, and otherwise never unless one has a `<` or a `{`. The parts of a locked caption are
+- **Locks.** Borrowing never changes a locked caption. A join is refused if one of the two is locked.
+  Two unlocked captions with no `<` or `{` can always be joined. The parts of a locked caption are
   locked, and locking changes nothing else.
-- **Borrowing with Ctrl-T.** It takes just the time that's offered, even if the caption is then split, and every
-  other caption keeps its text and its duration. It takes what's needed, or else all there is,
-  starting with the time after. Neighbors move only when there's no silence beside the caption, and
-  each by exactly what the caption gains on that side.
+- **Borrowing with Ctrl-T.** It takes just the time that's offered, even if the caption is then split,
+  and every other caption keeps its text and its duration. It takes what's needed, or else all there
+  is, starting with the time after. Neighbors move only when there's no silence beside the caption,
+  and each by exactly what the caption gains on that side.
 - **Recut.** It keeps every word, in order, and every locked caption. A run that's cut again keeps its
-  outer start and end, and its new captions fit as the parts of any split do. Which captions make a
-  run, the times of its cuts, and that a second Recut changes nothing, are only tested.
-- **Retime.** It keeps every word, in order, and every locked caption. If all the captions fit, it
-  changes only times, moves no start or end by more than 0.5 s, and leaves each caption readable or
-  with at least the time that it had. No part of one that it splits is faster than the whole was. How
-  much each caption gains, and that a pushed one keeps its 1 s, are only tested.
-- **Replace.** Unless it's refused, the file then has just the words that it had, with each match
-  replaced. That's checked for each changed caption as the program runs, and a refusal follows if it
-  fails. A caption with no match keeps its text, tags, times and lock. If anything changed, one undo
-  brings back every caption exactly, and otherwise the cursor and the steps to undo are untouched. The
-  function that retypes a caption keeps its outer times and its lock, and shares and fits its parts as
-  typing does. That each changed caption goes through it, that it isn't refused without cause, what counts as
-  a letter, where tags end up and the count of matches are only tested.
+  outer start and end, and its new captions fit as the parts of any split do.
+  - Only tested: which captions make a run, that the others are left alone, the times of the cuts,
+    and that a second Recut changes nothing.
+- **Retime.** It keeps every word, in order, and every locked caption. If every caption fits on two
+  lines, it changes only times, moves no start or end by more than 0.5 s, and leaves each caption
+  readable or with at least the time that it had. No part of one that it splits is faster than the
+  whole was.
+  - Only tested: those limits on time in a file where any caption is too wide, how much each caption
+    gains, and that a pushed one keeps its 1 s.
+- **Replace.** A caption with no match keeps its text, tags, times and lock. If anything changed, one
+  undo brings back every caption exactly. If nothing did, the cursor and the steps to undo are untouched.
+  - Checked on every replacement: each match is replaced, and no other word changes. If that check
+    fails, the whole replacement is refused.
+  - Only tested: that a changed caption gets the times, lines and lock that retyping would give it,
+    where its tags end up, that spare spaces in the fields are ignored, the count of matches, and that
+    a good replacement is never refused.
 - **Too fast.** The captions that are found are exactly those whose characters a second are over the
   limit, each once and in order. A save opens the list exactly when there are some.
 - **Refusals.** A split, join, borrow, lock, replacement, undo or redo that's refused changes nothing.
-- **Saving.** Each caption that's handed to the SubRip writer has its times and its text, tags and
-  all, on at most two lines. Files are only replaced or removed whole, and work counts as saved only
-  if the save succeeded. That every caption reaches the file, and that a save asks before it replaces
-  someone else's changes, are only tested.
+- **Saving.** Laying a caption out to be saved keeps its times and its text, tags and all, on at most
+  two lines. Files are only replaced or removed whole, and work counts as saved only if the save
+  succeeded.
+  - Only tested: that every caption then reaches the file, and that a save asks before it replaces
+    someone else's changes.
 
 ## Where the proofs stop, and tests take over
 - **Keys and the screen:** that each key asks for the right change, what the text field does with
@@ -142,7 +146,8 @@ and characters here are those outside tags.
   go. Rules 6 and 7 are then checked against the saved file.
 - **Recut, Retime and Replace:** each is compared with a slow model on generated files, and run on
   100,000 captions.
-- **Characters:** the proofs take the `unicode` library's count for each word as given.
+- **Characters:** the proofs take the `unicode` library's count for each word as given. What counts as
+  a letter or digit, for Recut's runs and Replace's matches, is only tested.
 - **Tags:** what counts as one, that each is kept as written, and closing and opening them at a split
   or a join. Generated files are opened, split, joined and saved with their tags and without, and the
   two have to agree, with every word still in its style.
@@ -152,8 +157,10 @@ and characters here are those outside tags.
   and a failing disk during a save, with two editors at once, and on 100 hours of captions. What's
   saved is what's opened, apart from the `-->` that NOTES.md mentions.
 
-That a caption lasts at least a millisecond, and ends by 99:59:59,999, is checked as the program runs.
-So is that the captions of a repaired file, or one that's changed as a whole, are added in order. The
-proofs follow a caption's plain words. That its text, with the tags taken out, has just those words
-and no line break is checked each time a caption or a line is made. So is that a join, or a space
-that's put back after Ctrl-T or Ctrl-L, changes no word.
+These are checked as the program runs, and not proved:
+
+- A caption lasts at least a millisecond, and ends by 99:59:59,999.
+- Opening a file, Recut, Retime and Replace put the captions in order, with no overlaps.
+- A caption's text, with its tags taken out, has just the words that the proofs are about, and no
+  line break. The same goes for each of its lines.
+- A join changes no word. Nor does putting back a space that was typed just before a command.
