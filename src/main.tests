@@ -191,6 +191,67 @@ test "whatever earlier rescues left, opening names just the work that's there" w
   })
 }
 
+const hello = "1\n00:00:01,000 --> 00:00:04,000\nHello there\n"
+
+fn open_hello(name: Str) -> HostProcess {
+  program = start_command(name, has_terminal: true)
+  press(program, "", "Hello there")
+  program
+}
+
+fn type_and_hang_up(program: HostProcess) {
+  press(program, "!", "Hello there!")
+  program.signal(:hup)
+  expect program.wait_for_exit(5s) is not none
+}
+
+fn files_that_have(text: Str) -> List<Text> {
+  var names = List<Text>()
+  scenarios.main_host().edit_disk((edit disk) => {
+    for name, bytes in disk.files {
+      if bytes.contains(text) { names.push(name) }
+    }
+  })
+
+  names
+}
+
+// A long name takes several rows.
+fn shows_name(program: HostProcess, name: Str) -> Bool {
+  screen(program).words().list().join("").contains(name)
+}
+
+test "work is rescued, and then named, though the file's name is long" with scenarios {
+  with_talk(() => {
+    (letter, count) = each(("x", 232), ("x", 245), ("x", 251), ("潮", 78), ("潮", 82))
+    name = letter.repeat(count) + ".srt"
+    scenarios.write_file(name, hello)
+    for times in 1..=2 {
+      type_and_hang_up(open_hello(name))
+      rescued = files_that_have("Hello there!")
+      expect rescued.size == times and scenarios.read_file(name) == hello
+      reopened = open_hello(name)
+      expect rescued.all(each => shows_name(reopened, each))
+    }
+  })
+}
+
+test "two long names that differ only at the end share no locks or rescued work" with scenarios {
+  with_talk(() => {
+    (first, second) = ("x".repeat(250) + "a.srt", "x".repeat(250) + "b.srt")
+    for name in [first, second] { scenarios.write_file(name, hello) }
+    program = open_hello(first)
+    press(program, "\x0c\x13", "Saved.")
+    type_and_hang_up(program)
+
+    reopened = open_hello(first)
+    expect screen(reopened).contains("locked")
+    expect files_that_have("Hello there!") is [rescued] and shows_name(reopened, rescued)
+    other = screen(open_hello(second))
+    expect not other.contains("locked") and not other.contains("Earlier work")
+  })
+}
+
 test "work that can't be rescued is printed" with scenarios {
   with_talk(() => {
     program = open("talk.srt")
