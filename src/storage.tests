@@ -187,3 +187,33 @@ test "two editors' saves ask just when the files have changed, and write all or 
     last_seen[who] = on_disk()
   }
 }
+
+// Ten rescues are enough for their number to gain a digit.
+test "a file with a name of any length keeps its own locks and its own rescued work" {
+  (letter, size) = (each("x", "潮"), each(0..255))
+  start = letter.repeat(size / letter.size) + "x".repeat(size % letter.size)
+  (name, twin) = ("talks/{start}a", "talks/{start}b")
+  for each in [name, twin] { Fs.write_file(each, to_srt(track_of(touching), 42)) }
+
+  var file = open(system.any_path(name), 42).0
+  file.save(locked_at(0, touching), 42, false)
+  rescued = List.filled_by(10, at => file.rescue(locked_at(at % 3, touching), 42))
+
+  (reopened, saved, _) = open(system.any_path(name), 42)
+  expect saved == locked_at(0, touching) and reopened.rescued_names("talks") == rescued
+  for at, each in rescued {
+    expect each.starts_with("talks/")
+    expect open(system.any_path(each), 42).1 == locked_at(at % 3, touching)
+  }
+
+  (other, untouched, _) = open(system.any_path(twin), 42)
+  expect untouched == track_of(touching) and other.rescued_names("talks").is_empty()
+
+  // The usual names are used wherever the disk allows them.
+  for usual in ["{name}.locks", "{name}.unsaved-1.srt", "{name}.unsaved-10.srt.locks"] {
+    expect Fs.files.has(usual) == (usual.size - "talks/".size <= 255)
+  }
+
+  file.save(track_of(touching), 42, false)
+  expect open(system.any_path(name), 42).1 == track_of(touching)
+}
