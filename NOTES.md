@@ -26,10 +26,15 @@
 12. Neither changes a locked caption or makes two overlap, and each does just what its offer said.
 13. Replacing changes no word outside a match, and no caption that has none.
 14. After a replacement, one Ctrl-Z brings back every caption exactly as it was.
+15. However long my file's name is, closing the terminal keeps my unsaved work, and the next opening
+    says where.
 
 Rules 6 and 7 have one accepted exception. SubRip has no escapes, so a line with `-->` and two colons
 outside its tags is taken for times. `At 1:30 --> 2:45pm` is saved with `→`, but its speed is still
 counted with `-->`. Someone else's file with such a line is refused.
+
+Rule 15 has two limits, though the work is kept. It isn't named if the name that it's kept under isn't
+UTF-8, and names that overflow the screen are cut off, as a fifth of 250 bytes is on 80 by 24.
 
 ## Other rules
 - Files are SubRip in UTF-8.
@@ -100,3 +105,5 @@ counted with `-->`. Someone else's file with such a line is refused.
   warning, unless FILE.locks is given the new name too.
 - A signal, a closed terminal or Ctrl-C in a dialog puts unsaved work in FILE.unsaved-N.srt, or prints
   it if that fails. N is the first number that's free. Opening FILE names every such file.
+- The short names in README.md are used only where the disk refuses the usual one, or where the short
+  one is there and the usual one isn't, as in a folder that came from another disk.

@@ -30,8 +30,10 @@ laid out for 80 columns or more.
 | Ctrl-Q | Quit. If you've saved, the list is printed too |
 
 Locks are saved beside the captions, in FILE.locks. If the terminal closes, unsaved work goes to
-a file such as FILE.unsaved-1.srt, which is named when you next open FILE. NOTES.md has the smaller
-rules.
+a file such as FILE.unsaved-1.srt, which is named when you next open FILE. Where such a name is too
+long for the disk, START-HASH-locks or START-HASH-unsaved-1.srt is used instead. START is up to 24
+bytes from the start of FILE's name, and HASH is the first 32 hex digits of the whole name's SHA-256.
+NOTES.md has the smaller rules.
 
 ## Recut and Retime
 Each of Ctrl-G's offers says how many captions there would be and how many too fast, or that it would

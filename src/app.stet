@@ -1,4 +1,5 @@
 // The state of the interface, and the commands that concern the whole file.
+import system { Setting }
 import ./editor { Editor }
 import ./limits { Limits }
 import ./offers { Offer }
@@ -26,15 +27,15 @@ pub data App {
   has_quit: Bool = false,
 }
 
-pub fn App.open(path: Path, limits: Limits) -> App {
-  (file, opened, repairs) = storage.open(path, limits.width)
+pub fn App.open(named: Setting, limits: Limits) -> App {
+  (file, opened, repairs) = storage.open(named, limits.width)
   editor = Editor(opened, limits)
   App { saved: editor.track, editor, file, notice: repairs.summary() }
 }
 
 // If the terminal closed, this is the user's only way to learn where her work went.
-pub fn App.mention_rescued(edit self, folder: Path) {
-  names = @file.rescued_names(folder) catch e {
+pub fn App.mention_rescued(edit self) {
+  names = @file.rescued_names() catch e {
     @notice = "Can't look for earlier work that wasn't saved: {e}. {@notice}"
     return
   }

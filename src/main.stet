@@ -61,8 +61,11 @@ fn rescue_unsaved(app: App) {
 fn main() -> u8 {
   options = cli.read<Options>("captions") catch e { return cli.report(e) }
   limits = Limits { speed: options.speed, width: options.width }
-  var app = App.open(options.file.path(), limits) catch e { return io.report(1, "captions: {e}") }
-  app.mention_rescued("{options.file.setting().parent_folder()}")
+  var app = App.open(options.file.setting(), limits) catch e {
+    return io.report(1, "captions: {e}")
+  }
+
+  app.mention_rescued()
   ending = run_on_screen(edit app) catch e {
     rescue_unsaved(app)
     return io.report(1, "captions: can't use the terminal: {e}")

@@ -195,19 +195,19 @@ test "a file with a name of any length keeps its own locks and its own rescued w
   (name, twin) = ("talks/{start}a", "talks/{start}b")
   for each in [name, twin] { Fs.write_file(each, to_srt(track_of(touching), 42)) }
 
-  var file = open(system.any_path(name), 42).0
+  var file = open(system.any_setting(name), 42).0
   file.save(locked_at(0, touching), 42, false)
   rescued = List.filled_by(10, at => file.rescue(locked_at(at % 3, touching), 42))
 
-  (reopened, saved, _) = open(system.any_path(name), 42)
-  expect saved == locked_at(0, touching) and reopened.rescued_names("talks") == rescued
+  (reopened, saved, _) = open(system.any_setting(name), 42)
+  expect saved == locked_at(0, touching) and reopened.rescued_names() == rescued
   for at, each in rescued {
     expect each.starts_with("talks/")
-    expect open(system.any_path(each), 42).1 == locked_at(at % 3, touching)
+    expect open(system.any_setting(each), 42).1 == locked_at(at % 3, touching)
   }
 
-  (other, untouched, _) = open(system.any_path(twin), 42)
-  expect untouched == track_of(touching) and other.rescued_names("talks").is_empty()
+  (other, untouched, _) = open(system.any_setting(twin), 42)
+  expect untouched == track_of(touching) and other.rescued_names().is_empty()
 
   // The usual names are used wherever the disk allows them.
   for usual in ["{name}.locks", "{name}.unsaved-1.srt", "{name}.unsaved-10.srt.locks"] {
@@ -215,5 +215,15 @@ test "a file with a name of any length keeps its own locks and its own rescued w
   }
 
   file.save(track_of(touching), 42, false)
-  expect open(system.any_path(name), 42).1 == track_of(touching)
+  expect open(system.any_setting(name), 42).1 == track_of(touching)
+}
+
+test "a short name is made as README.md says, and is still found on a disk that doesn't need it" {
+  short = "a.srt-442af7e10d15ebe6abd85b786a9e6c4f"
+  Fs.write_file("{short}-locks", "00:00:01,000 --> 00:00:02,000\n")
+  Fs.write_file("{short}-unsaved-1.srt", "")
+  expect opened_file(42).rescued_names() == ["./{short}-unsaved-1.srt"]
+  expect locked(open("a.srt", 42).1) == [true]
+  expect short_name("talks/Lecture 12: high tide, 潮.srt")
+    == "Lecture 12: high tide, -f665c9d35973dafad00d09a1ec98b4e3"
 }
