@@ -281,6 +281,8 @@ test "it says why it can't start" with scenarios {
   with_talk(() => {
     scenarios.write_file("list.txt", "\nmilk\n")
     expect_refusal("list.txt", 1, "line 2: expected times")
+    scenarios.write_file("link.srt", hello.replace("04,000", "04,000 https://example.org/tides"))
+    expect_refusal("link.srt", 1, "line 2: a caption's text has to start on the line below")
     scenarios.write_file("empty.srt", "")
     expect_refusal("empty.srt", 1, "no captions")
     expect_refusal("talk.srt --speed 0", 2, "--speed")

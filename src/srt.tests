@@ -182,3 +182,17 @@ test "a file that's cut anywhere in a caption's number or times is refused" {
     ..,
   }
 }
+
+test "a word with a colon doesn't pass for a position on the screen" {
+  extra = each("https://example.org/tides", "Anna:Hello", "X1:40 Anna:Hello")
+  expect parse("1\n00:00:01,000 --> 00:00:04,000 {extra}\nhas the slides\n") fails Malformed {
+    line_number: 2,
+    problem: :text_on_times,
+  }
+}
+
+test "positions on the screen may follow the times" {
+  extra = each("X1:40 X2:600 Y1:20 Y2:50", "align:start position:10%")
+  expect texts_in("1\n00:00:01,000 --> 00:00:04,000 {extra}\nhas the slides\n")
+    == ["has the slides"]
+}
