@@ -196,3 +196,23 @@ test "positions on the screen may follow the times" {
   expect texts_in("1\n00:00:01,000 --> 00:00:04,000 {extra}\nhas the slides\n")
     == ["has the slides"]
 }
+
+test "a word after the times is refused unless it's a position's name, a colon and a value" {
+  name = each("X1", "X2", "Y1", "Y2", "align", "line", "position", "region", "size", "vertical")
+  written = each(
+    name.lower_ascii(),
+    name.upper_ascii(),
+    "{name}s",
+    "a{name}",
+    "{name[1..]}",
+    "{name[..name.size - 1]}",
+    "{name[..1]}3",
+  )
+  ending = each("", ":", ":1", ":-10%,end", "=1")
+  text = "{first_times}{each(" ", " X1:40\t")}{written}{ending}{each("", " size:5")}\nOne\n"
+  if written.equals_no_case_ascii(name) and ending is ":1" | ":-10%,end" {
+    expect texts_in(text) == ["One"]
+  } else {
+    expect parse(text) fails Malformed { line_number: 1, problem: :text_on_times }
+  }
+}
