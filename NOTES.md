@@ -28,6 +28,7 @@
 14. After a replacement, one Ctrl-Z brings back every caption exactly as it was.
 15. However long my file's name is, closing the terminal keeps my unsaved work, and the next opening
     says where.
+16. No word on the line of the times is dropped, other than a screen position.
 
 Rules 6 and 7 have one accepted exception. SubRip has no escapes, so a line with `-->` and two colons
 outside its tags is taken for times. `At 1:30 --> 2:45pm` is saved with `→`, but its speed is still

@@ -35,6 +35,11 @@ long for the disk, START-HASH-locks or START-HASH-unsaved-1.srt is used instead.
 bytes from the start of FILE's name, and HASH is the first 32 hex digits of the whole name's SHA-256.
 NOTES.md has the smaller rules.
 
+## Rough files
+Only screen positions may follow a caption's times, and a save leaves them out. A position is `X1`,
+`X2`, `Y1`, `Y2`, `align`, `line`, `position`, `region`, `size` or `vertical`, in either case, then a
+colon and a value. A file with anything else there is refused, with its line number.
+
 ## Recut and Retime
 Each of Ctrl-G's offers says how many captions there would be and how many too fast, or that it would
 change nothing. Applying one is a step to undo, and the cursor stays at its word.

@@ -92,9 +92,14 @@ pub fn parse_times(line: Str, line_number: Int) -> Cue {
   Cue { start, end, text: "" }
 }
 
+const position_names: List<Text> = [
+  "x1", "x2", "y1", "y2", "align", "line", "position", "region", "size", "vertical",
+]
+
 // As in X1:40 or align:start.
 fn is_position(word: Str) -> Bool {
-  word[0].is_letter() and word.cut(':').1 is some(value) and not value.is_empty()
+  (name, some(value)) = word.cut(':') else return false
+  position_names.has(name.lower_ascii()) and not value.is_empty()
 }
 
 // Numbers the cues from 1. No line of their text may be blank.
