@@ -216,3 +216,25 @@ test "a word after the times is refused unless it's a position's name, a colon a
     expect parse(text) fails Malformed { line_number: 1, problem: :text_on_times }
   }
 }
+
+test "damaged times don't become words, in a file with no blank lines or no numbers" {
+  times = "00:00:01,000 --> 00:00:04,000"
+  (text, expected) = each(
+    ("1\n{times}\nHi\n2\n00:00:05 -> 00:00:08\nHo", 5),
+    ("1\n{times}\nHi\n2\n00:00:0", 5),
+    ("{times}\nHi\n\n00:00:05 -> 00:00:08\nHo", 4),
+  )
+  expect refused_line(text + each("", "\n", "\n\n")) == expected
+}
+
+fn refused_line(text: Str) -> Int? {
+  _ = parse(text) catch e { return e.line_number }
+  none
+}
+
+test "a time of day is words if a blank line ends its caption, or if it has no seconds" {
+  (line, ending) =
+    each(("10:30:15 exactly", "\n\n"), ("10:30 tomorrow", "\n\n"), ("10:30 tomorrow", "\n"))
+  text = "High tide is at\n{line}"
+  expect texts_in("1\n{first_times}\n{text}{ending}") == [text]
+}
