@@ -238,3 +238,37 @@ test "a time of day is words if a blank line ends its caption, or if it has no s
   text = "High tide is at\n{line}"
   expect texts_in("1\n{first_times}\n{text}{ending}") == [text]
 }
+
+// What may be left of a line of times after its second colon.
+const remains = ["", "0", "05 -> 00:00:08", "05,00", "61,000 00:01:02,000", "é", " and so on"]
+
+test "a line that starts as times do is refused, unless it's where a save puts text" (
+  blocks: Blocks,
+  is_numbered: Bool,
+  picks: (u8, u8),
+  clock: (u8, u8),
+  is_cut_there: Bool,
+) {
+  cues = cues_of(blocks)
+  times = times_of(cues[Int(picks.0) % cues.size])
+  (before, some(whole_rest)) =
+    rough_file(blocks, is_numbered).cut_text(times) else panic("no times")
+  rest = if is_cut_there { "" } else { whole_rest }
+  damaged = "{clock.0}:{clock.1}:{remains[picks.1 % remains.size]}"
+  text = "{before}{damaged}{rest}"
+
+  at = before.count("\n")
+  if is_where_a_save_puts_text(text.lines(), at) {
+    expect texts_in(text).any(said => said.contains(damaged))
+  } else {
+    expect refused_line(text) == at + 1
+  }
+}
+
+// The letters stand for times, a blank line and words, and the star for the line in question.
+fn is_where_a_save_puts_text(lines: [Str], at: Size) -> Bool {
+  var kinds =
+    lines.map(line => if line.contains("-->") { "T" } else if line.is_blank() { "B" } else { "W" })
+  kinds[at] = "*"
+  ["T*B", "T*WB", "TW*B"].any(shape => kinds.join("").contains(shape))
+}
