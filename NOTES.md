@@ -40,9 +40,8 @@ UTF-8, and names that overflow the screen are cut off, as a fifth of 250 bytes i
 ## Other rules
 - Files are SubRip in UTF-8.
 - A file with damaged times, words on the line of the times, a number with no times after it, or a
-  caption that ends before it starts, is refused with its line number. A line that starts with a time
-  counts as damaged times, unless it's one of a caption's one or two lines and a blank line ends them.
-  The latest time is 99:59:59,999.
+  caption that ends before it starts, is refused with its line number. README.md says what counts as
+  damaged times. The latest time is 99:59:59,999.
 - Captions needn't have numbers, or blank lines between them. Digits that could be either a caption's
   number or the last words of the one before are a number if that one had a number, or if they're the
   caption's position in the file.

@@ -40,6 +40,12 @@ Only screen positions may follow a caption's times, and a save leaves them out. 
 `X2`, `Y1`, `Y2`, `align`, `line`, `position`, `region`, `size` or `vertical`, in either case, then a
 colon and a value. A file with anything else there is refused, with its line number.
 
+So is a file with damaged times. A line is taken for times if it has `-->` and two colons, or follows a
+caption's number at the file's start or after a blank line. It's also taken for times if it starts with
+digits, a colon, digits and another colon, unless it's one of a caption's one or two lines and a blank
+line ends them. Other damage can't be told from words, so a line such as `00.00.05 -> 00.00.08` may
+join the text of the caption before, with no warning.
+
 ## Recut and Retime
 Each of Ctrl-G's offers says how many captions there would be and how many too fast, or that it would
 change nothing. Applying one is a step to undo, and the cursor stays at its word.

@@ -64,11 +64,15 @@ fn looks_like_times(line: Str) -> Bool {
 
 fn with_arrows_changed(line: Str) -> Text { tags.replace_outside(line, "-->", "→") }
 
-const time_bytes = ascii_set("0123456789:,.")
-
+// Whether it starts with digits, a colon, digits and another colon.
 fn starts_with_time(line: Str) -> Bool {
-  text = bare(line)
-  timecode.parse(text[..text.skip(0, time_bytes)]) is not none
+  (hours, some(rest)) = bare(line).cut(':') else return false
+  (minutes, some(_)) = rest.cut(':') else return false
+  is_digits(hours) and is_digits(minutes)
+}
+
+fn is_digits(text: Str) -> Bool {
+  not text.is_empty() and text.bytes.all(byte => byte.is_digit())
 }
 
 // A save writes one or two lines of text and then a blank line, so lines like that are text even if

@@ -58,7 +58,7 @@ test "text that looks like times doesn't become a caption" {
 }
 
 test "text that starts with a time is saved and opened as it was" {
-  text = each("00:00:05,000 -> 00:00:06,000", "7 00:00:05,000", "00:00:05,000")
+  text = each("00:00:05,000 -> 00:00:06,000", "7 00:00:05,000", "00:00:05,000", "7 10:30:15")
   saved = track_of([(0, 9, text), (9, 18, text)])
   var file = opened_file(42)
   file.save(saved, each(1, 42), false)
