@@ -291,3 +291,37 @@ test "it says why it can't start" with scenarios {
     expect_refusal("", 2, "FILE")
   })
 }
+
+// Suspending, like quitting, gives the screen back to the shell.
+fn has_left_the_screen(program: HostProcess) -> Bool {
+  program.terminal_output().contains("\x1b[?1049l")
+}
+
+fn open_too_fast_and_type() -> HostProcess {
+  scenarios.write_file("fast.srt", "00:00:00,000 --> 00:00:00,100\ntoo fast here\n")
+  program = start_command("fast.srt", has_terminal: true)
+  press(program, "", "too fast here")
+  press(program, "x", "herex")
+  program
+}
+
+test "Ctrl-Z does nothing in a box, and undoes once it's closed" with scenarios {
+  with_talk(() => {
+    (keys, title) = each(
+      ("\x13", "still too fast"),
+      ("\x18fast\tslow", "Replace  slow"),
+      ("\x07", "Change the whole file"),
+      ("\x11", "Save your changes?"),
+    )
+    program = open_too_fast_and_type()
+    press(program, keys, title)
+    shown = screen(program)
+    program.type_text("\x1a")
+    scenarios.wait(1s)
+    expect not has_left_the_screen(program) and screen(program) == shown
+
+    program.type_text("\x1b")
+    expect becomes_true(1s, () => not screen(program).contains(title))
+    press(program, "\x1a", "too fast here ")
+  })
+}
