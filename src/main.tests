@@ -325,3 +325,17 @@ test "Ctrl-Z does nothing in a box, and undoes once it's closed" with scenarios 
     press(program, "\x1a", "too fast here ")
   })
 }
+
+test "no Ctrl key, in any box or in none, leaves the screen unless the program ends"
+    with scenarios {
+  with_talk(() => {
+    program = open_too_fast_and_type()
+
+    // So Ctrl-S opens the box that asks before overwriting.
+    scenarios.write_file("fast.srt", "Someone else's")
+    program.type_text(each("", "\x07", "\x11", "\x12", "\x13", "\x18"))
+    program.type_bytes([u8(each(0..32))])
+    has_ended = program.wait_for_exit(1s) is not none
+    expect has_left_the_screen(program) == has_ended
+  })
+}
