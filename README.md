@@ -24,7 +24,7 @@ laid out for 80 columns or more.
 | Ctrl-G | Recut or retime the whole file. Up and Down choose, Enter applies and Escape closes |
 | Ctrl-X | Replace words throughout the file. Tab switches fields, Enter replaces and Escape closes |
 | Ctrl-L | Lock or unlock the caption's times |
-| Ctrl-Z, Ctrl-Y | Undo, redo |
+| Ctrl-Z, Ctrl-Y | Undo, redo. While a box is open, Ctrl-Z does nothing |
 | Ctrl-R | List the captions that are too fast |
 | Ctrl-S | Save over the file, and list those that are still too fast |
 | Ctrl-Q | Quit. If you've saved, the list is printed too |

@@ -8,6 +8,10 @@ import ./report
 
 pub fn show(edit app: App) {
   dialog = app.dialog else return
+
+  // If nothing took Ctrl-Z, term_ui would suspend the program.
+  ui.intercept_keys(event => event is :key(:char('z'), :ctrl))
+
   match dialog {
     :confirm_quit => confirm_quit(edit app)
     :confirm_overwrite(then_quits) => confirm_overwrite(edit app, then_quits)
