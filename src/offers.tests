@@ -99,3 +99,9 @@ test "Retime may take an erased caption's time, and the cursor is then at the ne
   expect rows_of(app.editor.track) == [(0, 1412, "Why are there two tides?"), (1412, 2012, "So.")]
   expect text_with_bar(app) == "|So."
 }
+
+test "both counts have commas, in the title bar and in an offer" {
+  var app = opened(List.filled_by(1200, at => (at * 100, at * 100 + 100, "Too fast here.")))
+  expect screen_after(edit app, "").contains("1,200 captions, 1,200 too fast")
+  expect screen_after(edit app, "\x07").contains("Retime  1,200 captions, 1,200 too fast")
+}
