@@ -227,7 +227,9 @@ fn expect_offer_kept(was: Editor, now: Editor, pressed: Press) {
   } else {
     count = numbers_too_fast(rows_of(after), was.limits.speed).size
     expect offer.outcome.starts_with("{after.size().with_commas()} caption")
-    expect offer.outcome.ends_with(if count == 0 { " none too fast" } else { " {count} too fast" })
+    expect offer.outcome.ends_with(
+      if count == 0 { " none too fast" } else { " {count.with_commas()} too fast" }
+    )
   }
 
   if pressed is :recut { expect offers.for_track(after, was.limits)[0].track == after }
@@ -344,7 +346,9 @@ fn expect_rules_hold(take app: App, presses: Presses) {
     expect_rules_kept(was, app.editor, each)
 
     count = numbers_too_fast(rows_of(app.editor.track), was.limits.speed).size
-    expect screen.contains(if count == 0 { ", none too fast" } else { ", {count} too fast" })
+    expect screen.contains(
+      if count == 0 { ", none too fast" } else { ", {count.with_commas()} too fast" }
+    )
   }
 
   expect_faithful_save(edit app)

@@ -105,3 +105,18 @@ test "both counts have commas, in the title bar and in an offer" {
   expect screen_after(edit app, "").contains("1,200 captions, 1,200 too fast")
   expect screen_after(edit app, "\x07").contains("Retime  1,200 captions, 1,200 too fast")
 }
+
+test "every large count on the screen has commas" {
+  // Each of these overlaps the next, has to be split and is too fast, and has a blank one after it.
+  rows: List<Row> = List.filled_by(2400, at => {
+    (at * 100, at * 100 + 300, if at % 2 == 0 { "- Yes. - No. - Maybe." } else { "" })
+  })
+
+  var app = opened(rows)
+  shown = screen_after(
+    edit app,
+    each("", "\x07", "\x12", "\x18No\tSo\r", "\x1b[200~{"x".repeat(1200)}\x1b[201~\x0c"),
+  )
+  digit_runs = shown.bytes.split_where(byte => not byte.is_digit())
+  expect shown.contains(",40") and digit_runs.all(digits => digits.size <= 3)
+}
