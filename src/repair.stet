@@ -48,8 +48,11 @@ fn start_of(cue: Cue) -> Time { min(cue.start, last_time - 1) }
 pub fn Repairs.summary(self) -> Text {
   var done = List<Text>()
   if @is_reordered { done.push("sorted (out of order)") }
-  if @retimed > 0 { done.push("retimed {@retimed} (overlapping or instant)") }
-  if @split > 0 { done.push("split {@split} (too long)") }
-  if @blank > 0 { done.push("dropped {@blank} (blank)") }
+  if @retimed > 0 {
+    done.push("retimed {@retimed.with_commas()} (overlapping or instant)")
+  }
+
+  if @split > 0 { done.push("split {@split.with_commas()} (too long)") }
+  if @blank > 0 { done.push("dropped {@blank.with_commas()} (blank)") }
   if done.is_empty() { "" } else { "On opening: {done.join(", ")}." }
 }

@@ -12,7 +12,7 @@ pub fn heading(count: Size, limit: Speed) -> Text {
 // How many captions there are, and how many of them are too fast.
 pub fn tally(counted: Track, limit: Speed) -> Text {
   too_fast = counted.too_fast(limit).size
-  count = if too_fast == 0 { "none" } else { "{too_fast}" }
+  count = if too_fast == 0 { "none" } else { too_fast.with_commas() }
   "{counted.size().with_noun("caption", "captions")}, {count} too fast"
 }
 
