@@ -8,6 +8,9 @@ pub type Row = (Int, Int, Text)
 
 pub fn words(text: Str) -> Wording { Wording.of(text) else panic("the text is blank") }
 
+// Tests write a no-break space as a tilde, so that it can be seen.
+pub fn unseen(text: Str) -> Text { text.replace("~", "\u{a0}") }
+
 pub fn caption_of(start: Int, end: Int, text: Str) -> Caption {
   Caption { start, end, wording: words(text) }
 }
