@@ -54,9 +54,27 @@ pub fn tags_and_characters(text: Str) -> List<Text> {
 
 pub fn tags_in(text: Str) -> List<Text> { tags_and_characters(text).filter(each => is_tag(each)) }
 
+// Returns the text with an ordinary space for each no-break one that isn't inside a word.
+pub fn with_ordinary_spaces(text: Str) -> Text {
+  pieces = tags_and_characters(text)
+  var changed = ""
+  for at, piece in pieces {
+    is_loose = piece == unseen("~")
+      and not (starts_in_word(pieces[..at].reversed()) and starts_in_word(pieces[at..]))
+    changed.add(if is_loose { " " } else { piece })
+  }
+
+  if changed == text { changed } else { with_ordinary_spaces(changed) }
+}
+
+fn starts_in_word(pieces: [Text]) -> Bool {
+  pieces.first_where(each => each != unseen("~") and not is_tag(each)) is some(next)
+    and not next[0].is_space()
+}
+
 // What a viewer reads, on the same lines.
 pub fn untagged(text: Str) -> Text {
-  shown = tags_and_characters(text).filter(each => not is_tag(each)).join("")
+  shown = tags_and_characters(with_ordinary_spaces(text)).filter(each => not is_tag(each)).join("")
   shown.lines().map(line => line.words().filter(word => not word.is_blank()).join(" ")).join("\n")
 }
 

@@ -1,8 +1,9 @@
 // Opens, edits and saves files that have no-break spaces.
+import arrays
 import system { FakeDisk }
 import ./app { App }
 import ./files { opened, saved }
-import ./helpers { unseen }
+import ./helpers { rows_of, unseen, untagged, with_ordinary_spaces }
 import ./screen { screen_after }
 
 with Fs, Disk, FileInfo, FileControl = FakeDisk.new()
@@ -44,4 +45,106 @@ test "only a no-break space inside a word is saved, whether it's read, typed or 
   expect saved_text(app) == "It rose 10~m."
   _ = screen_after(edit app, "\x1810\r")
   expect saved_text(app) == "It rose m."
+}
+
+const scraps = [
+  "~",
+  "~",
+  "~",
+  " ",
+  " ",
+  "\n",
+  "\t",
+  "10",
+  "mé",
+  ".",
+  "-",
+  "<i>",
+  "</i>",
+  `{\a~ b}`,
+  "<font",
+  ">",
+  "\u{200b}",
+  "\u{301}",
+]
+
+type Scraps = List<u8> where it.size <= 20
+type SmallWidth = Int where 1 <= it <= 42
+
+fn jumble(picks: Scraps) -> Text {
+  unseen(picks.map(pick => scraps[pick % scraps.size]).join(""))
+}
+
+fn said(app: App) -> Text {
+  rows_of(app.editor.track).map(row => untagged(row.2)).join(" ")
+}
+
+test "a file opens, is recut and is saved as if it had ordinary spaces outside its words" (
+  first: Scraps,
+  second: Scraps,
+  width: SmallWidth,
+) {
+  texts = [jumble(first), "{jumble(second)}on"]
+  [found, expected] = arrays.map([false, true], is_ordinary => {
+    [one, two] =
+      arrays.map(texts, text => if is_ordinary { with_ordinary_spaces(text) } else { text })
+    var app = opened([(0, 300, one), (300, 900, two)], width)
+    as_opened = (app.editor.track, app.notice, saved(app))
+    _ = screen_after(edit app, "\x07\r")
+    (as_opened, saved(app))
+  })
+
+  expect found == expected
+}
+
+fn typed(text: Str, steps_back: Int, width: Int) -> App {
+  var app = opened([(0, 100, "Go"), (9000, 9900, "End")], width)
+  app.editor.enter(:key(:char('u'), :ctrl))
+  app.editor.enter(:paste(text))
+  for _ in 0..steps_back { app.editor.move_left() }
+  app
+}
+
+test "commands go as they would with ordinary spaces, wherever the cursor is" (
+  picks: Scraps,
+  cursor: u8,
+  width: SmallWidth,
+) {
+  text = jumble(picks)
+  keys = each("\r", "\x0c", "\x14", "\x07\x1b[B\r")
+  [found, expected] = arrays.map([text, with_ordinary_spaces(text)], version => {
+    var app = typed(version, Int(cursor) % (text.char_count() + 1), width)
+    _ = screen_after(edit app, keys)
+    (app.editor.track, app.editor.place(), app.notice)
+  })
+
+  expect found == expected
+}
+
+test "after Ctrl-L, a letter still joins the word beyond a no-break space" {
+  text = unseen(List.filled_by(4, _ => each("~", " ", "m")).join(""))
+  var app = typed(text, each(0..=4), 42), locked = copy app
+  _ = screen_after(edit app, "x")
+  _ = screen_after(edit locked, "\x0cx")
+  expect said(locked) == said(app)
+}
+
+test "Find and Replace count a no-break space as ordinary, unless it's inside a word" {
+  gap = each("~ ", " ~", "~ ~~")
+  expect saved_after("So you know it", "\x18~you{gap}know~\t~I{gap}mean~\r") == "So I mean it"
+  expect saved_after("(um)", "\x18um\t~10~m~\r") == "(10~m)"
+  expect saved_after("10 m or 10~m", "\x1810~m\tso\r") == "10 m or so"
+}
+
+test "a no-break space that a replacement leaves outside a word is an ordinary one" (
+  picks: Scraps,
+  erases: Bool,
+) {
+  // Half a tag could have the replacement refused.
+  var app = one_caption("{jumble(picks).replace("<font", ".").replace("\u{301}", ".")} on")
+  by = if erases { "" } else { "<b>" }
+  expected = untagged(said(app).replace(".", ""))
+  app.replace_all(".", by)
+  expect said(app) == expected
+  expect saved(app).all(row => row.2 == with_ordinary_spaces(row.2))
 }
