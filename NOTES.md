@@ -29,6 +29,8 @@
 15. However long my file's name is, closing the terminal keeps my unsaved work, and the next opening
     says where.
 16. No word on the line of the times is dropped, other than a screen position.
+17. A no-break space outside a word gives the same words, lines, times and list of fast captions as an
+    ordinary space there.
 
 Rules 6 and 7 have one accepted exception. SubRip has no escapes, so a line with `-->` and two colons
 outside its tags is taken for times. `At 1:30 --> 2:45pm` is saved with `→`, but its speed is still
@@ -54,6 +56,11 @@ UTF-8, and names that overflow the screen are cut off, as a fifth of 250 bytes i
   gains a space at a line break or a join.
 - Reading speed and line width count the characters that a person sees, with spaces, and the line
   break as one space. An accent that follows a space is a character of its own.
+- Several no-break spaces in a row hold a word together as one does. One that's inside a tag stays as
+  written, and one that's inside a word is only found by another in Find. The ends of Find and Replace
+  count as the ends of a line, and the rule covers the lines of numbers and times too.
+- A no-break space that's typed outside a word holds once a letter puts it inside one. It becomes
+  ordinary for good when the cursor leaves, or at a command such as Ctrl-L unless it's beside the cursor.
 - A tag ends at its first `>`, and can't have a `<` inside it. A line break inside one in the file
   becomes a space. A caption that has only tags is blank.
 - A tag that has spaces around it goes with the next word, unless it's a closing one. Enter cuts

@@ -89,6 +89,12 @@ Codes are never read, so one that switches a style, such as `{\i1}` or `{\i0}`, 
 opened again as `<i>` is. In a player that knows them, a split or a join can change which words are
 italic.
 
+## No-break spaces
+A no-break space (U+00A0) holds a word together where, tags aside, it has that word's characters on
+both sides, as between `10` and `m`. At either end of a line, or beside an ordinary space, it counts as
+an ordinary space and is saved as one would be. That's so whether it's read, typed, pasted or left by a
+replacement, and in Find and Replace.
+
 ## Speakers
 A word that starts with a hyphen marks a new speaker if the word before it ends a sentence. A new
 speaker starts a line, and a caption that then needs more than two lines is split. The limits:

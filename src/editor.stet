@@ -10,9 +10,10 @@ import ./breaks
 import ./caption { Caption }
 import ./limits { Limits }
 import ./replacement { Replacement, Tally }
+import ./spaces
 import ./tags
 import ./track { Track, shares_fairly }
-import ./wording { Wording, length_of, words_in, words_of }
+import ./wording { Wording, length_of, words_among, words_in, words_of }
 
 // Where the cursor is: a caption's position, and a number of bytes into its text.
 pub data Place { at: Size, offset: Size }
@@ -42,7 +43,7 @@ type Passage { original: Version, from: Size, to: Size, input: tui.Editor, parts
 
 spec fn Passage.typed(self) -> List<List<u8>> {
   text = @input.before_cursor + @input.after_cursor
-  if wording.is_text(text) { words_in(tags.removed(text)) } else { [] }
+  if wording.is_text(text) { words_in(spaces.shown(text)) } else { [] }
 }
 
 // Whether `shown` is the original track with just what's been typed in place of from..to.
@@ -106,9 +107,16 @@ pub fn Editor.place(self) -> Place {
     return Place { at: min(@passage.from, @track.size() - 1), offset: 0 }
   }
 
-  text = @passage.input.text()
-  offset = tags.flowing_offset(text, @passage.input.before_cursor.size)
+  (before, after) = around_cursor(@passage.input)
+  text = before + after
+  offset = tags.flowing_offset(text, before.size)
   place_among(tags.flowing(text), @passage.parts, Place { at: @passage.from, offset })
+}
+
+// The input keeps a loose no-break space as it was typed, since the next letter may put it inside a
+// word. Commands go by this settled text instead.
+fn around_cursor(input: tui.Editor) -> (Text, Text) {
+  spaces.settled_halves(input.before_cursor, input.after_cursor)
 }
 
 // Where a place in a caption is, once its text has become `parts`.
@@ -181,15 +189,21 @@ fn Editor.commit(edit self, take changed: Track, place: Place) {
 }
 
 // Commits a change that leaves the words alone, so that typing can go on as if it hadn't happened.
-// A caption's text has no spare spaces, so this puts back one that was typed beside the cursor.
 fn Editor.commit_in_place(edit self, take changed: Track, place: Place) {
   claim @track.value == old changed and @undoes_to(old @track)
 
   was = @passage.input
   @commit(changed, place)
+  @restore_space(was)
+  @restore_no_breaks(was)
+}
+
+// A caption's text has no spare spaces, so this puts back one that was typed beside the cursor.
+fn Editor.restore_space(edit self, was: tui.Editor) {
+  (was_before, was_after) = around_cursor(was)
   (before, after) = (@passage.input.before_cursor, @passage.input.after_cursor)
-  lacks_space_before = was.before_cursor.ends_with(" ") and after.is_empty()
-  lacks_space_after = was.after_cursor.starts_with(" ")
+  lacks_space_before = was_before.ends_with(" ") and after.is_empty()
+  lacks_space_after = was_after.starts_with(" ")
     and not after.starts_with(" ")
     and (tags.removed(before).is_empty() or before.ends_with(" "))
   if not (lacks_space_before or lacks_space_after) { return }
@@ -198,6 +212,23 @@ fn Editor.commit_in_place(edit self, take changed: Track, place: Place) {
   if Wording.of(spaced)?.plain != @passage.parts[0].plain { panic("a spare space changes no word") }
   @passage.input = tui.Editor.with_text(spaced, [])
   @passage.input.set_cursor(if lacks_space_before { before.size + 1 } else { before.size })
+}
+
+// Loose no-break spaces have become ordinary. This puts back those beside the cursor, if they'd
+// still be loose, so that the next letter joins the word beyond them.
+fn Editor.restore_no_breaks(edit self, was: tui.Editor) {
+  (start, gap_before) = spaces.split_trailing(@passage.input.before_cursor)
+  (gap_after, end) = spaces.split_leading(@passage.input.after_cursor)
+  before = start + as_typed(gap_before, spaces.split_trailing(was.before_cursor).1)
+  text = before + as_typed(gap_after, spaces.split_leading(was.after_cursor).0) + end
+  if text == @passage.input.text() or Wording.of(text)?.plain != @passage.parts[0].plain { return }
+
+  @passage.input = tui.Editor.with_text(text, [])
+  @passage.input.set_cursor(before.size)
+}
+
+fn as_typed(gap: Str, typed: Str) -> Str {
+  if not gap.is_empty() and typed.contains(spaces.no_break) { typed } else { gap }
 }
 
 pub fn Editor.undo(edit self) {
@@ -316,11 +347,11 @@ fn Editor.join(edit self, first: Size) {
 // Starts a new caption at the cursor.
 pub fn Editor.split(edit self) {
   spec was = old @passage
-  spec shown_before = tags.removed(was.input.before_cursor)
-  spec shown_after = tags.removed(was.input.after_cursor)
+  spec shown_before = tags.removed(around_cursor(was.input).0)
+  spec shown_after = tags.removed(around_cursor(was.input).1)
   spec left = words_in(shown_before)
   spec right = words_in(shown_after)
-  claim fails :inside_tag == (shown_before + shown_after != tags.removed(was.input.text()))
+  claim fails :inside_tag == (shown_before + shown_after != spaces.shown(was.input.text()))
   claim fails :nothing_to_split == (not (fails :inside_tag) and (left.size == 0 or right.size == 0))
   claim if fails :inside_word {
     not (shown_before.ends_with(" ") or shown_after.starts_with(" "))
@@ -346,16 +377,16 @@ pub fn Editor.split(edit self) {
   claim @track.words() == (old @track).words()
 
   // The halves of a tag would show as text.
-  (before, after) =
-    (tags.removed(@passage.input.before_cursor), tags.removed(@passage.input.after_cursor))
-  if before + after != tags.removed(@passage.input.text()) { fail Refusal.inside_tag }
+  typed = around_cursor(@passage.input)
+  (before, after) = (tags.removed(typed.0), tags.removed(typed.1))
+  if before + after != spaces.shown(@passage.input.text()) { fail Refusal.inside_tag }
 
-  first = Wording.of(@passage.input.before_cursor) else fail Refusal.nothing_to_split
-  if Wording.of(@passage.input.after_cursor) is none { fail Refusal.nothing_to_split }
+  words_before = words_among(before).size
+  if words_before == 0 or words_among(after).is_empty() { fail Refusal.nothing_to_split }
   if not (before.ends_with(" ") or after.starts_with(" ")) { fail Refusal.inside_word }
 
   said = Wording.of(@passage.input.text()) else panic("it has words on both sides")
-  halves = said.split([0, first.word_list().size, said.word_list().size])
+  halves = said.split([0, words_before, said.word_list().size])
   first_parts = breaks.parts(halves[0], @limits.width)
   (from, to) = (@passage.from, @passage.to)
   var changed = copy @passage.original.track.value

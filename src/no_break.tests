@@ -47,6 +47,13 @@ test "only a no-break space inside a word is saved, whether it's read, typed or 
   expect saved_text(app) == "It rose m."
 }
 
+test "a no-break space stays inside a tag, and one that's loose may complete a tag" {
+  expect saved_text(one_caption(`{\a~ b}10<i>~</i>m`)) == `{\a~ b}10<i>~</i>m`
+  expect saved_text(one_caption("<font~ size=2>~Go")) == "<font  size=2> Go"
+  app = opened([(0, 1000, unseen("<font~ size=2>")), (1000, 2000, "Go")])
+  expect app.notice == "On opening: dropped 1 (blank)."
+}
+
 const scraps = [
   "~",
   "~",
@@ -140,8 +147,10 @@ test "a no-break space that a replacement leaves outside a word is an ordinary o
   picks: Scraps,
   erases: Bool,
 ) {
-  // Half a tag could have the replacement refused.
-  var app = one_caption("{jumble(picks).replace("<font", ".").replace("\u{301}", ".")} on")
+  // With no letter, digit or accent beside it, every full stop is a match.
+  var text = jumble(picks)
+  for scrap in ["10", "mé", "<font", "\u{301}"] { text = text.replace(scrap, "#") }
+  var app = one_caption("{text} on")
   by = if erases { "" } else { "<b>" }
   expected = untagged(said(app).replace(".", ""))
   app.replace_all(".", by)

@@ -1,8 +1,8 @@
 // Turns the cues of a rough file into a track.
 import ./breaks { Width }
 import ./caption { Caption }
+import ./spaces
 import ./srt { Cue }
-import ./tags
 import ./timecode { Time, last_time }
 import ./track { Track }
 import ./wording { Wording }
@@ -17,7 +17,7 @@ pub data Unjoinable { start: Time }
 // than the next one starts. One that takes no time gets a millisecond, and so shows as too fast.
 // One that needs more than two lines is split.
 pub fn to_track(cues: [Cue], width: Width) -> (Track, Repairs) {
-  as_given = cues.filter(cue => not tags.removed(cue.text).is_blank())
+  as_given = cues.filter(cue => not spaces.shown(cue.text).is_blank())
   spoken = as_given.sorted_by(cue => start_of(cue))
   var repairs = Repairs { is_reordered: spoken != as_given, blank: cues.size - spoken.size }
   var repaired = Track.new()

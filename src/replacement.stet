@@ -1,6 +1,7 @@
 // Replaces a word or a phrase throughout the file.
 import ./breaks { Width }
 import ./caption { Caption }
+import ./spaces
 import ./tags { Span }
 import ./track { Track, shares_fairly }
 import ./wording { Wording, is_in_letter_or_digit, length_of, words_among, words_in, words_of }
@@ -11,9 +12,9 @@ pub type Replacement { find: Text, by: Text } where find.size > 0
 
 // Returns none if there's nothing to find.
 pub fn Replacement.of(find: Str, by: Str) -> Replacement? {
-  sought = words_among(find).join(" ")
+  sought = words_among(spaces.settled_plain(find)).join(" ")
   if sought.is_empty() { return none }
-  Replacement { find: sought, by: words_among(by).join(" ") }
+  Replacement { find: sought, by: words_among(spaces.settled(by)).join(" ") }
 }
 
 // Whether Find is at this offset, with no letter or digit on either side.
@@ -43,7 +44,8 @@ spec fn Replacement.reading_from(self, plain: Str, at: Int) -> [u8] {
 // The words that a caption should end up with.
 pub spec fn Replacement.words_for(self, said: Wording) -> List<List<u8>> {
   if @has_match(said.plain) and @by != @find {
-    words_in(@reading_from(said.plain, 0))
+    reading = @reading_from(said.plain, 0)
+    if wording.is_text(reading) { words_in(spaces.settled_plain(reading)) } else { [] }
   } else {
     said.words()
   }
@@ -114,7 +116,7 @@ fn is_between_spaces(plain: Str, span: Span) -> Bool {
 
 // Returns what typing this text in a caption's place would make of it.
 fn retyped(was: Caption, text: Str, width: Width) -> List<Frozen<Caption>> {
-  spec typed = words_in(tags.removed(text))
+  spec typed = words_in(spaces.shown(text))
   claim words_of(result.map(piece => piece.wording)) == typed
   claim result.is_empty() == (typed.size == 0)
   claim result.is_empty()
@@ -187,7 +189,10 @@ pub fn Replacement.apply(self, was: Track, width: Width) -> (Track, Tally) {
       changed.extend([each])
     } else {
       text = @put_into(each.wording, matches)
-      if words_among(tags.removed(text)) != words_among(reading) { fail Refusal.makes_tag(at) }
+      if words_among(spaces.shown(text)) != words_among(spaces.settled_plain(reading)) {
+        fail Refusal.makes_tag(at)
+      }
+
       changed.extend(retyped(each, text, width))
     }
   }

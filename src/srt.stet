@@ -1,4 +1,6 @@
 // The SubRip (.srt) format.
+import unicode
+import ./spaces
 import ./tags
 import ./timecode { Time }
 
@@ -55,11 +57,13 @@ fn is_cue_number(lines: [Str], at: Size, position: Int, last_had_number: Bool) -
 }
 
 // Files that were joined end to end have a byte-order mark where each begins.
-fn bare(line: Str) -> Str { line.trim_prefix("\u{feff}").trim() }
+fn bare(line: Str) -> Str {
+  unicode.trim_where(line.trim_prefix("\u{feff}"), char => spaces.is_space(char))
+}
 
 // Whether it has an arrow and two colons outside its tags.
 fn looks_like_times(line: Str) -> Bool {
-  line.contains("-->") and tags.removed(line).count(":") >= 2 and with_arrows_changed(line) != line
+  line.contains("-->") and spaces.shown(line).count(":") >= 2 and with_arrows_changed(line) != line
 }
 
 fn with_arrows_changed(line: Str) -> Text { tags.replace_outside(line, "-->", "→") }
@@ -84,7 +88,8 @@ fn tidy_end(lines: [Str], times_at: Size) -> Size {
 // Reads a line of times, as a cue with no text. A position on the screen after them is dropped.
 pub fn parse_times(line: Str, line_number: Int) -> Cue {
   unreadable = Malformed { line_number, problem: :expected_times }
-  (before, some(after)) = line.cut_text("-->") else fail unreadable
+  settled = spaces.settled_plain(line)
+  (before, some(after)) = settled.cut_text("-->") else fail unreadable
   (second, rest) = after.trim().cut(' ')
   start = timecode.parse(bare(before)) else fail unreadable
   end = timecode.parse(second) else fail unreadable

@@ -272,3 +272,14 @@ fn is_where_a_save_puts_text(lines: [Str], at: Size) -> Bool {
   kinds[at] = "*"
   ["T*B", "T*WB", "TW*B"].any(shape => kinds.join("").contains(shape))
 }
+
+test "a no-break space beside a number or times is an ordinary space" (
+  blocks: Blocks,
+  is_numbered: Bool,
+) {
+  text = rough_file(blocks, is_numbered).replace(",900", ",900 X1:40")
+  (part, by) = each(("\n", "\u{a0}\n"), ("\n", "\n\u{a0}"), (" ", "\u{a0} \u{a0}"))
+  padded = text.replace(part, by).replace("\u{a0}\u{feff}", "\u{feff}\u{a0}")
+  expect parse(padded).map(cue => Cue { ..cue, text: cue.text.replace("\u{a0}", "") })
+    == cues_of(blocks)
+}

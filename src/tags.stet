@@ -33,7 +33,7 @@ pub data Span { from: Size, to: Size }
 // Whether it has neither of the characters that start a tag.
 pub spec fn lacks_brackets(text: [u8]) -> Bool { not text.has('<') and not text.has('{') }
 
-fn spans(text: [u8]) -> List<Span> {
+pub fn spans(text: [u8]) -> List<Span> {
   claim if lacks_brackets(text) { result.is_empty() }
   claim every tag in result {
     tag.from < tag.to <= text.size and text[tag.from] < 128 and text[tag.to - 1] < 128

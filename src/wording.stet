@@ -2,13 +2,14 @@
 part proofs/wording
 
 import unicode
+import ./spaces
 import ./tags
 
 // One or more words. `text` has their tags, and is what's edited and saved. `plain` has just the
 // words, with a single space between them, and is all that timing and line breaking go by. `length`
 // counts the characters that a person sees, spaces included.
 pub type Wording { pub readonly text: Text, pub readonly plain: Text, pub readonly length: Size }
-  where length >= 1 and not text.has('\n') and says(text, plain)
+  where length >= 1 and not text.has('\n') and spaces.settled(text) == text and says(text, plain)
   claim @length <= @plain.size
   claim are_words(@plain.parts(' '))
   claim @length == length_of(@plain.parts(' '))
@@ -73,7 +74,7 @@ pub fn Wording.word_list(self) -> List<Str> {
   @plain.split(' ').list()
 }
 
-// A no-break space stays inside its word.
+// A no-break space stays inside its word, so settle the text first.
 pub fn words_among(plain: Str) -> List<Str> {
   claim result == words_in(plain)
 
@@ -82,12 +83,13 @@ pub fn words_among(plain: Str) -> List<Str> {
 
 // Returns none if the text has no words, apart from its tags.
 pub fn Wording.of(text: Str) -> Wording? {
-  claim (result is none) == (words_in(tags.removed(text)).size == 0)
-  claim if result is some(said) { said.words() == words_in(tags.removed(text)) }
+  claim (result is none) == (words_in(spaces.shown(text)).size == 0)
+  claim if result is some(said) { said.words() == words_in(spaces.shown(text)) }
 
-  shown = tags.removed(text)
+  settled = spaces.settled(text)
+  shown = tags.removed(settled)
   words = words_among(shown)
-  if words.is_empty() { none } else { written_as(tags.flowing(text), words) }
+  if words.is_empty() { none } else { written_as(tags.flowing(settled), words) }
 }
 
 fn written_as(take text: Text, words: [Str]) -> Wording {
@@ -158,8 +160,8 @@ pub fn joined(parts: [Wording]) -> Wording? {
     words.append(part.word_list())
   }
 
-  whole = try Wording.of(text)
-  if whole.word_list() == words { whole } else { none }
+  if words_among(tags.removed(text)) != words { return none }
+  written_as(tags.flowing(spaces.settled(text)), words)
 }
 
 expect Wording.of("  two\nshort \t lines ")?.text == "two short lines"

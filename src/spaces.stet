@@ -1,0 +1,84 @@
+// A no-break space holds a word together where it has that word's characters on both sides. Any
+// other is *loose*, and counts as an ordinary space. A text is *settled* if it has no loose ones.
+import unicode
+import ./tags { Span }
+
+pub const no_break = "\u{a0}"
+
+// Returns the text with an ordinary space for each loose one. What's in `skipped` stays as it is,
+// and counts for nothing.
+fn settled_outside(text: Str, skipped: [Span]) -> Text {
+  // The latest run of them is `loose[run_start..]`, and is dropped if the word goes on after it.
+  var loose = List<Size>(), run_start = 0, is_in_word = false, at = 0, ahead = skipped
+  while at < text.size {
+    if ahead.first() is some(span) and span.from == at {
+      at = span.to
+      ahead = ahead[1..]
+    } else if text.bytes[at..].starts_with(no_break) {
+      loose.push(at)
+      at += no_break.size
+    } else {
+      is_character = not text[at].is_space()
+      if is_in_word and is_character { loose.truncate(run_start) }
+      (run_start, is_in_word) = (loose.size, is_character)
+      at += 1
+    }
+  }
+
+  var changed = "", copied = 0
+  for offset in loose {
+    changed.add(text[copied..offset] + " ")
+    copied = offset + no_break.size
+  }
+
+  changed + text[copied..]
+}
+
+// Settles a text in which nothing is a tag.
+pub fn settled_plain(plain: Str) -> Text {
+  if plain.contains(no_break) { settled_outside(plain, []) } else { plain }
+}
+
+// Settles a text that may have tags. It can take another pass, since a space after `<font` can
+// make a new tag.
+pub fn settled(text: Str) -> Text {
+  claim if not text.contains(no_break) { result == text }
+
+  var current: Text = text
+  while current.contains(no_break) {
+    next = settled_outside(current, tags.spans(current))
+    if next == current { break }
+    current = next
+  }
+
+  current
+}
+
+// Settles a text that's in two halves, as around a cursor.
+pub fn settled_halves(before: Str, after: Str) -> (Text, Text) {
+  claim result.0 + result.1 == settled(before + after)
+
+  whole = settled(before + after)
+  var cut = 0
+  for char in before.chars {
+    cut += if whole[cut] == ' ' { 1 } else { char.utf8_size() }
+  }
+
+  (whole[..cut], whole[cut..])
+}
+
+// What a viewer reads, with any spare spaces.
+pub fn shown(text: Str) -> Text { tags.removed(settled(text)) }
+
+// Whether it's ASCII whitespace or a no-break space.
+pub fn is_space(char: Char) -> Bool { char is ' ' | '\t' | '\n' | '\r' | '\x0c' | '\u{a0}' }
+
+// Cuts a text after the spaces that it starts with.
+pub fn split_leading(text: Str) -> (Str, Str) {
+  unicode.split_prefix_where(text, char => is_space(char))
+}
+
+// Cuts a text before the spaces that it ends with.
+pub fn split_trailing(text: Str) -> (Str, Str) {
+  unicode.split_suffix_where(text, char => is_space(char))
+}
