@@ -283,3 +283,7 @@ test "a no-break space beside a number or times is an ordinary space" (
   expect parse(padded).map(cue => Cue { ..cue, text: cue.text.replace("\u{a0}", "") })
     == cues_of(blocks)
 }
+
+test "a blank line that ends the next caption doesn't let damaged times pass for words" {
+  expect refused_line("{first_times}\n00:00:02 -> 00:00:03\n{second_times}\n\nTwo\n") == 2
+}
