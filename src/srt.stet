@@ -82,7 +82,9 @@ fn is_digits(text: Str) -> Bool {
 // A save writes one or two lines of text and then a blank line, so lines like that are text even if
 // they start with a time. This returns where they end, or `times_at` if the cue isn't like that.
 fn tidy_end(lines: [Str], times_at: Size) -> Size {
-  times_at + (lines[times_at..].first_items(4).find_where(line => line.is_blank()) else 0)
+  below = lines[times_at + 1..].first_items(3)
+  count = below.find_where(line => line.is_blank()) else return times_at
+  if below[..count].any(line => looks_like_times(line)) { times_at } else { times_at + 1 + count }
 }
 
 // Reads a line of times, as a cue with no text. A position on the screen after them is dropped.
