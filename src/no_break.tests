@@ -157,3 +157,14 @@ test "a no-break space that a replacement leaves outside a word is an ordinary o
   expect said(app) == expected
   expect saved(app).all(row => row.2 == with_ordinary_spaces(row.2))
 }
+
+test "erasing a word's start or end leaves no spare space inside its tags" {
+  (text, expected) = each(
+    ("<i>um~so</i>", "<i>so</i>"),
+    ("<i>so~~um</i> on", "<i>so</i> on"),
+    ("so~um um~on", "so on"),
+    ("so <i>um</i>~on", "so <i></i> on"),
+    ("so~um~on (um~on)", "so~~on (~on)"),
+  )
+  expect saved_after(text, "\x18um\r") == expected
+}

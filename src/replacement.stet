@@ -1,7 +1,7 @@
 // Replaces a word or a phrase throughout the file.
 import ./breaks { Width }
 import ./caption { Caption }
-import ./spaces
+import ./spaces { no_break }
 import ./tags { Span }
 import ./track { Track, shares_fairly }
 import ./wording { Wording, is_in_letter_or_digit, length_of, words_among, words_in, words_of }
@@ -95,11 +95,14 @@ fn Replacement.put_into(self, said: Wording, matches: [Span]) -> Text {
     copied = to
 
     // An erased word takes a space with it, or <i>um so</i> would be left starting with one.
-    if @by.is_empty() and is_between_spaces(said.plain, each) {
-      if text[to..].starts_with(" ") {
-        copied += 1
-      } else if changed.ends_with(" ") {
-        _ = changed.pop()
+    // The start or end of a word takes the no-break spaces that held it to the rest.
+    if @by.is_empty() {
+      match (starts_word(said.plain, each), ends_word(said.plain, each)) {
+        (true, true) if text[to..].starts_with(" ") => copied += 1
+        (true, true) => if changed.ends_with(" ") { _ = changed.pop() }
+        (true, false) => while text[copied..].starts_with(no_break) { copied += no_break.size }
+        (false, true) => while changed.ends_with(no_break) { _ = changed.pop() }
+        (false, false) => {}
       }
     }
 
@@ -109,10 +112,9 @@ fn Replacement.put_into(self, said: Wording, matches: [Span]) -> Text {
   changed + text[copied..]
 }
 
-fn is_between_spaces(plain: Str, span: Span) -> Bool {
-  (span.from == 0 or plain[span.from - 1] == ' ')
-    and (span.to == plain.size or plain[span.to] == ' ')
-}
+fn starts_word(plain: Str, span: Span) -> Bool { span.from == 0 or plain[span.from - 1] == ' ' }
+
+fn ends_word(plain: Str, span: Span) -> Bool { span.to == plain.size or plain[span.to] == ' ' }
 
 // Returns what typing this text in a caption's place would make of it.
 fn retyped(was: Caption, text: Str, width: Width) -> List<Frozen<Caption>> {
