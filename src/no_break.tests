@@ -3,8 +3,9 @@ import arrays
 import system { FakeDisk }
 import ./app { App }
 import ./files { opened, saved }
-import ./helpers { rows_of, unseen, untagged, with_ordinary_spaces }
+import ./helpers { Row, rows_of, unseen, untagged, with_ordinary_spaces }
 import ./screen { screen_after }
+import ./storage
 
 with Fs, Disk, FileInfo, FileControl = FakeDisk.new()
 
@@ -86,22 +87,30 @@ fn said(app: App) -> Text {
   rows_of(app.editor.track).map(row => untagged(row.2)).join(" ")
 }
 
+type Outcome = refused(Text) | edited(notice: Text, as_opened: List<Row>, recut: List<Row>)
+
+fn outcome(first: Str, second: Str, width: Int) -> Outcome {
+  var app = opened([(0, 300, first), (300, 900, second)], width) catch storage.Unreadable(e) {
+    return :refused("{e}")
+  }
+
+  (notice, as_opened) = (app.notice, saved(app))
+  _ = screen_after(edit app, "\x07\r")
+  :edited(notice, as_opened, saved(app))
+}
+
 test "a file opens, is recut and is saved as if it had ordinary spaces outside its words" (
-  first: Scraps,
-  second: Scraps,
+  picks: (Scraps, Scraps),
   width: SmallWidth,
 ) {
-  texts = [jumble(first), "{jumble(second)}on"]
-  [found, expected] = arrays.map([false, true], is_ordinary => {
-    [one, two] =
-      arrays.map(texts, text => if is_ordinary { with_ordinary_spaces(text) } else { text })
-    var app = opened([(0, 300, one), (300, 900, two)], width)
-    as_opened = (app.editor.track, app.notice, saved(app))
-    _ = screen_after(edit app, "\x07\r")
-    (as_opened, saved(app))
-  })
+  (first, second) = (jumble(picks.0), "{jumble(picks.1)}on")
+  expect outcome(first, second, width)
+    == outcome(with_ordinary_spaces(first), with_ordinary_spaces(second), width)
+}
 
-  expect found == expected
+test "a number with no times after it is refused, with either kind of space" {
+  expect outcome(unseen("\n10{each("", " ", "~")}"), "on", 1) is :refused(message)
+    and message.starts_with("line 6: expected times")
 }
 
 fn typed(text: Str, steps_back: Int, width: Int) -> App {
