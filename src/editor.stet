@@ -200,6 +200,8 @@ fn Editor.commit_in_place(edit self, take changed: Track, place: Place) {
 
 // A caption's text has no spare spaces, so this puts back one that was typed beside the cursor.
 fn Editor.restore_space(edit self, was: tui.Editor) {
+  proved require @passage.parts.size == 1
+
   (was_before, was_after) = around_cursor(was)
   (before, after) = (@passage.input.before_cursor, @passage.input.after_cursor)
   lacks_space_before = was_before.ends_with(" ") and after.is_empty()
@@ -217,6 +219,8 @@ fn Editor.restore_space(edit self, was: tui.Editor) {
 // Loose no-break spaces have become ordinary. This puts back those beside the cursor, if they'd
 // still be loose, so that the next letter joins the word beyond them.
 fn Editor.restore_no_breaks(edit self, was: tui.Editor) {
+  proved require @passage.parts.size == 1
+
   (start, gap_before) = spaces.split_trailing(@passage.input.before_cursor)
   (gap_after, end) = spaces.split_leading(@passage.input.after_cursor)
   before = start + as_typed(gap_before, spaces.split_trailing(was.before_cursor).1)
