@@ -18,6 +18,7 @@ table Press  | keys: Str                          | changes_words: Bool {
   word       | "tide, "                           | true
   sentence   | " Et voilà. On we go"              | true
   speaker    | "? - No"                           | true
+  no_break   | "\u{a0}10\u{a0}m\u{a0}up"          | true
   italics    | "<i>so "                           | true
   upright    | "</i>"                             | true
   font       | ` <font  color="a b">`             | true
@@ -88,6 +89,7 @@ table Phrase | text: Str {
   two_lines  | "One two, three four."
   too_wide   | "on électromagnétisme"
   number     | "7"
+  padded     | "\u{a0}<i>it rose\u{a0} 10\u{a0}m\u{a0}</i>"
   tagged     | `{\an8}<i>The <b>moon pulls </b> on the <font size=2>sea, and</font> it rises.`
   long       | "The moon pulls on the sea, and so it rises. Then it falls, and we go down to the shore again."
 }
@@ -302,7 +304,7 @@ fn expect_rules_kept(was: Editor, now: Editor, pressed: Press) {
       expect_shared_time(before, after, from, to)
     }
     :word | :sentence | :paste | :erase | :erase_word | :backspace | :delete | :join_back
-        | :join_next | :speaker | :italics | :upright | :font => {
+        | :join_next | :speaker | :no_break | :italics | :upright | :font => {
       (from, to) = now.passage_range()
       if after != before and was.current() is not none and now.current() is not none {
         expect_shared_time(before, after, from, to + before.size() - after.size())

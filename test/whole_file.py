@@ -66,6 +66,10 @@ saved = after(RECUT, rows)
 assert words(saved) == words(rows) and len(saved) < COUNT * 2 // 3
 assert (saved[0][0], saved[-1][1]) == (rows[0][0], rows[-1][1])
 
+# No-break spaces outside their words make no difference.
+padded = [(start, end, "\xa0" + text.replace("> ", ">\xa0 ") + "\xa0") for start, end, text in rows]
+assert after(RECUT, padded) == saved
+
 # Each has half a code, which nothing in the run ends.
 rows = [(start, end, text + " {\\a") for start, end, text in rows]
 assert words(after(RECUT, rows)) == words(rows)
@@ -100,3 +104,7 @@ assert len(saved) == COUNT * 3 // 2
 # text, so this one is smaller.
 saved = after(replacing("um", "so"), [(0, 1, "<i>um</i> hum " * 20_000)])
 assert saved == [(0, 1, " ".join(["<i>so</i> hum"] * 20_000))]
+
+# The same, where each erased word leaves a no-break space outside the next.
+saved = after(replacing("um", ""), [(0, 1, "<i>um</i>\xa0hum\xa0 " * 20_000)])
+assert saved == [(0, 1, " ".join(["<i></i> hum"] * 20_000))]
