@@ -16,7 +16,6 @@ proof fn still_alike(changed: [u8], text: [u8], from: Int, to: Int) {
   utf8_chars_cut(text, from)
   seen_in_turn(changed, text[from..to])
   seen_in_turn(text[..from], text[from..to])
-  prove text[..to] == text[..from] + text[from..to]
 }
 
 proof fn spaces_look_alike(changed: [u8], text: [u8], at: Int) {
@@ -27,6 +26,5 @@ proof fn spaces_look_alike(changed: [u8], text: [u8], at: Int) {
   utf8_chars_cut(text, at)
   seen_in_turn(changed, " ")
   seen_in_turn(text[..at], no_break)
-  prove text[..at + 2] == text[..at] + no_break
   prove as_seen(no_break) == as_seen(" ")
 }

@@ -25,9 +25,7 @@ pub proof fn joined_words_read_back(words: [[u8]]) {
 pub proof fn text_has_its_words(said: Wording) {
   claim words_in(tags.removed(said.text)) == said.words()
 
-  parts_rejoin(said.plain, said.words(), " ")
   joined_words_read_back(said.words())
-  prove words_in(said.plain) == said.words()
   spec shown = words_in(tags.removed(said.text))
   if shown.size > 0 { joined_words_read_back(shown) }
 }
