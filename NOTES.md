@@ -1,9 +1,8 @@
 # Notes
 
 ## Open questions
-- **What should Replace do about tags?** Its ticket doesn't mention them. To keep rule 8, Find looks
-  only at the words that a viewer reads, so a tag can't be found or replaced. To keep rule 13, the
-  whole replacement is refused if it would turn words into a tag, as `laughs` to `i` does in `<laughs>`.
+- **Do narrow no-break spaces (U+202F) and figure spaces (U+2007) come under rule 17?** The ticket names
+  only U+00A0, so the others are still part of any word that they touch.
 
 ## Rules that must always hold
 1. Two captions are never on the screen at once, whatever I edit.
@@ -95,6 +94,7 @@ UTF-8, and names that overflow the screen are cut off, as a fifth of 250 bytes i
 - In Retime, a reserve goes by the caption's duration when it's pushed, so none loses what it has
   gained. If a caption gains so little that splitting it would round a part to a higher speed than
   it had, it stays whole and keeps its old duration.
+- Find sees only what a viewer reads, so a tag can't be found or replaced.
 - A match may have tags inside it, which are kept and come after what's put in. So that has the style
   of the match's first character. Tags in Replace count as if they'd been typed there, and those around
   an erased match stay, even if they're then around nothing.
@@ -109,7 +109,7 @@ UTF-8, and names that overflow the screen are cut off, as a fifth of 250 bytes i
 - Locks are saved as times in FILE.locks, and lock every caption that's shown during them. A save that
   fails partway may leave extra locks, but loses none. If that file is damaged, FILE is refused.
 - Locks go by the file's name. A file that's renamed, copied or opened through a link has none, without
-  warning, unless FILE.locks is given the new name too.
+  warning, unless its file of locks is renamed to match.
 - A signal, a closed terminal or Ctrl-C in a dialog puts unsaved work in FILE.unsaved-N.srt, or prints
   it if that fails. N is the first number that's free. Opening FILE names every such file.
 - The short names in README.md are used only where the disk refuses the usual one, or where the short

@@ -40,8 +40,8 @@ Only screen positions may follow a caption's times, and a save leaves them out. 
 `X2`, `Y1`, `Y2`, `align`, `line`, `position`, `region`, `size` or `vertical`, in either case, then a
 colon and a value. A file with anything else there is refused, with its line number.
 
-So is a file with damaged times. A line is taken for times if it has `-->` and two colons, or follows a
-caption's number at the file's start or after a blank line. It's also taken for times if it starts with
+So is a file with damaged times. A line is taken for times if it has `-->` and two colons, or comes
+just after a blank line and a caption's number. It's also taken for times if it starts with
 digits, a colon, digits and another colon, unless it's one of a caption's one or two lines and a blank
 line ends them. Other damage can't be told from words, so a line such as `00.00.05 -> 00.00.08` may
 join the text of the caption before, with no warning.
@@ -119,6 +119,8 @@ and characters here are those outside tags.
 - **Words.** The captions being edited have just the words in the text field, in order. If it's
   emptied they're removed, unless there are no others. Breaking lines, splits, joins and borrowing
   keep every word, in order.
+- **No-break spaces.** Making those outside a word ordinary changes no other character. The words in
+  this list are the ones that then result. Which no-break spaces are outside a word is only tested.
 - **Lines.** A line fits if it's within the width and has one speaker. A caption has one or two
   lines, and they fit if any break between its words would. A text that fits isn't split
   automatically. Each part of one that doesn't will fit, unless it has a word that's wider than a
@@ -170,11 +172,14 @@ and characters here are those outside tags.
 - **Tags:** what counts as one, that each is kept as written, and closing and opening them at a split
   or a join. Generated files are opened, split, joined and saved with their tags and without, and the
   two have to agree, with every word still in its style.
+- **No-break spaces:** generated texts are opened, edited and saved with them, and with ordinary spaces
+  where a slow model puts those, and the two have to agree.
 - **Which break is best,** among those that fit.
 - **Files:** reading and writing SubRip, repairing a rough file, and saving and restoring locks.
   These are tested on generated files with rough layouts and damaged times, with kills, power cuts
   and a failing disk during a save, with two editors at once, and on 100 hours of captions. What's
-  saved is what's opened, apart from the `-->` that NOTES.md mentions.
+  saved is what's opened, apart from the `-->` that NOTES.md mentions. Locks and rescued work are
+  tested with a name of every length up to 255 bytes.
 
 These are checked as the program runs, and not proved:
 
@@ -182,4 +187,5 @@ These are checked as the program runs, and not proved:
 - Opening a file, Recut, Retime and Replace put the captions in order, with no overlaps.
 - A caption's text, with its tags taken out, has just the words that the proofs are about, and no
   line break. The same goes for each of its lines.
+- A caption keeps a no-break space only inside a word or a tag.
 - A join changes no word. Nor does putting back a space that was typed just before a command.

@@ -64,6 +64,8 @@ fn settled_outside(text: Str, skipped: [Span]) -> Text {
 
 // Settles a text in which nothing is a tag.
 pub fn settled_plain(plain: Str) -> Text {
+  claim as_seen(result) == as_seen(plain)
+
   if plain.contains(no_break) { settled_outside(plain, []) } else { plain }
 }
 
