@@ -248,9 +248,9 @@ fn expect_rest_kept(was: Editor, now: Editor, find: Str, by: Str) {
     }
   }
 
-  // With the letters of both fields left out, all the others are there, in order.
+  // With spaces and the letters of both fields left out, all the others are there, in order.
   others = [before, after].map(shown => {
-    said(shown).char_list().filter(char => not "{find} {by}".contains("{char}"))
+    said(shown).char_list().filter(char => not "{find} \u{a0}{by}".contains("{char}"))
   })
 
   expect others[0] == others[1]

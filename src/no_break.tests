@@ -1,5 +1,4 @@
 // Opens, edits and saves files that have no-break spaces.
-import arrays
 import system { FakeDisk }
 import ./app { App }
 import ./files { opened, saved }
@@ -128,13 +127,13 @@ test "commands go as they would with ordinary spaces, wherever the cursor is" (
 ) {
   text = jumble(picks)
   keys = each("\r", "\x0c", "\x14", "\x07\x1b[B\r")
-  [found, expected] = arrays.map([text, with_ordinary_spaces(text)], version => {
+  results = [text, with_ordinary_spaces(text)].map(version => {
     var app = typed(version, Int(cursor) % (text.char_count() + 1), width)
     _ = screen_after(edit app, keys)
     (app.editor.track, app.editor.place(), app.notice)
   })
 
-  expect found == expected
+  expect results[0] == results[1]
 }
 
 test "after Ctrl-L, a letter still joins the word beyond a no-break space" {
@@ -169,6 +168,7 @@ test "a no-break space that a replacement leaves outside a word is an ordinary o
 
 test "erasing a word's start or end leaves no spare space inside its tags" {
   (text, expected) = each(
+    ("um~10~m~up", "10~m~up"),
     ("<i>um~so</i>", "<i>so</i>"),
     ("<i>so~~um</i> on", "<i>so</i> on"),
     ("so~um um~on", "so on"),
