@@ -59,7 +59,8 @@ UTF-8, and names that overflow the screen are cut off, as a fifth of 250 bytes i
   written, and one that's inside a word is only found by another in Find. The ends of Find and Replace
   count as the ends of a line, and the rule covers the lines of numbers and times too.
 - A no-break space that's typed outside a word holds once a letter puts it inside one. It becomes
-  ordinary for good when the cursor leaves, or at a command such as Ctrl-L unless it's beside the cursor.
+  ordinary for good when the cursor leaves the caption. It does at a command such as Ctrl-L too, unless
+  it's beside the cursor, tags aside, and the text isn't split there.
 - A tag ends at its first `>`, and can't have a `<` inside it. A line break inside one in the file
   becomes a space. A caption that has only tags is blank.
 - A tag that has spaces around it goes with the next word, unless it's a closing one. Enter cuts

@@ -231,8 +231,10 @@ fn Editor.restore_no_breaks(edit self, was: tui.Editor) {
   @passage.input.set_cursor(before.size)
 }
 
+// A gap is the spaces and tags on one side of the cursor. A split may have changed its tags.
 fn as_typed(gap: Str, typed: Str) -> Str {
-  if not gap.is_empty() and typed.contains(spaces.no_break) { typed } else { gap }
+  is_same_gap = gap.has(' ') and tags.only(gap) == tags.only(typed)
+  if is_same_gap and typed.contains(spaces.no_break) { typed } else { gap }
 }
 
 pub fn Editor.undo(edit self) {

@@ -137,8 +137,9 @@ test "commands go as they would with ordinary spaces, wherever the cursor is" (
 }
 
 test "after Ctrl-L, a letter still joins the word beyond a no-break space" {
-  text = unseen(List.filled_by(4, _ => each("~", " ", "m")).join(""))
-  var app = typed(text, each(0..=4), 42), locked = copy app
+  pieces = List.filled_by(4, _ => unseen(each("~", " ", "m", "</i>")))
+  steps_back = pieces[each(0..=4)..].join("").char_count()
+  var app = typed(pieces.join(""), steps_back, 42), locked = copy app
   _ = screen_after(edit app, "x")
   _ = screen_after(edit locked, "\x0cx")
   expect said(locked) == said(app)

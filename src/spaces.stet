@@ -107,12 +107,14 @@ pub fn shown(text: Str) -> Text { tags.removed(settled(text)) }
 // Whether it's ASCII whitespace or a no-break space.
 pub fn is_space(char: Char) -> Bool { char is ' ' | '\t' | '\n' | '\r' | '\x0c' | '\u{a0}' }
 
-// Cuts a text after the spaces that it starts with.
+// Cuts a text after the spaces and tags that it starts with.
 pub fn split_leading(text: Str) -> (Str, Str) {
-  unicode.split_prefix_where(text, char => is_space(char))
+  cut = unicode.split_prefix_where(tags.blanked(text), char => is_space(char)).0.size
+  (text[..cut], text[cut..])
 }
 
-// Cuts a text before the spaces that it ends with.
+// Cuts a text before the spaces and tags that it ends with.
 pub fn split_trailing(text: Str) -> (Str, Str) {
-  unicode.split_suffix_where(text, char => is_space(char))
+  cut = unicode.split_suffix_where(tags.blanked(text), char => is_space(char)).0.size
+  (text[..cut], text[cut..])
 }

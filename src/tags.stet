@@ -157,15 +157,19 @@ pub fn word_starts(text: Str) -> List<Size> {
   starts + [at]
 }
 
-// Where a word of a flowing text is, without the tags around it.
-pub fn word_span(text: Str, word: Size) -> Span {
+// Returns the text with a space for each byte of its tags.
+pub fn blanked(text: Str) -> Text {
   var masked = ""
   for tag in spans(text) {
     masked.add(text[masked.size..tag.from] + " ".repeat(tag.to - tag.from))
   }
 
-  masked.add(text[masked.size..])
+  masked + text[masked.size..]
+}
 
+// Where a word of a flowing text is, without the tags around it.
+pub fn word_span(text: Str, word: Size) -> Span {
+  masked = blanked(text)
   starts = word_starts(text)
   padded = masked[starts[word]..starts[word + 1] - 1]
   (lead, rest) = unicode.split_prefix_where(padded, char => "{char}".is_blank())
