@@ -256,6 +256,20 @@ fn expect_rest_kept(was: Editor, now: Editor, find: Str, by: Str) {
   expect others[0] == others[1]
 }
 
+// A cursor among the tags around a word goes to the word's edge, if its caption's text changes.
+fn leaves_its_tags(was: Editor, now: Editor) -> Bool {
+  (text, cursor) = (rows_of(was.track)[was.place().at].2, was.place().offset)
+  if rows_of(now.track)[now.place().at].2 == text { return false }
+
+  var offset = 0
+  for each in tags_and_characters(text) {
+    if is_tag(each) and offset <= cursor <= offset + each.size { return true }
+    offset += each.size
+  }
+
+  false
+}
+
 fn expect_rules_kept(was: Editor, now: Editor, pressed: Press) {
   (before, after) = (was.track, now.track)
   rows = rows_of(after)
@@ -275,7 +289,8 @@ fn expect_rules_kept(was: Editor, now: Editor, pressed: Press) {
 
   // A command about times doesn't change what the next letter does to the words. But Retime may
   // give away an erased caption's time, so it leaves that caption as Up or Down would.
-  if pressed is :lock | :borrow or (pressed is :retime and was.current() is not none) {
+  if pressed is :lock | :borrow
+      or (pressed is :retime and was.current() is not none and not leaves_its_tags(was, now)) {
     expect said_after_a_letter(now) == said_after_a_letter(was)
   }
 
@@ -362,6 +377,18 @@ test "the rules hold whatever is pressed" (presses: Presses) {
 
 test "the rules hold whatever is opened" (drafts: Drafts, setting: Setting, presses: Presses) {
   expect_rules_hold(drafted(drafts, setting), presses)
+}
+
+test "when Retime splits a caption, a cursor after its last tag goes to the end of the word" {
+  draft = Draft { silence: :short, stay: :instant, phrase: :long, is_locked: false }
+  var app = drafted([draft], :usual)
+  expect_rules_hold(app, [:font, :retime])
+  _ = press(edit app, Press.font.keys + Press.retime.keys)
+  expect app.editor.input().before_cursor.ends_with("again.")
+
+  locked = Draft { silence: :short, stay: :flash, phrase: :tagged, is_locked: true }
+  presses: Presses = [:down, :no_break, :word, :word, :lock, :font, :retime]
+  expect_rules_hold(drafted([locked], :patient), presses)
 }
 
 test "undo goes all the way back, and redo all the way forward" (presses: Presses) {
