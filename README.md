@@ -163,7 +163,7 @@ and characters here are those outside tags.
 ## Where the proofs stop, and tests take over
 - **Keys and the screen:** that each key asks for the right change, what the text field does with
   it, which part the cursor is in, other undoing, and what the screen, the offers and the list show. Random
-  keys are pressed on generated files, with rules 1 to 5, 9, 10 and 12 to 14 of NOTES.md checked as they
+  keys are pressed on generated files, with rules 1 to 5, 9, 10 and 12 of NOTES.md checked as they
   go. Rules 6 and 7 are then checked against the saved file.
 - **Recut, Retime and Replace:** each is compared with a slow model on generated files, and run on
   100,000 captions.

@@ -216,7 +216,7 @@ fn shown_before_cursor(editor: Editor) -> Int {
   count
 }
 
-// Rule 12, that the cursor stays put, and that a second Recut would change nothing.
+// Rules 3 and 10, and that the cursor stays put.
 fn expect_offer_kept(was: Editor, now: Editor, pressed: Press) {
   (before, after) = (was.track, now.track)
   expect after.captions.filter(each => each.is_locked)
@@ -237,7 +237,7 @@ fn expect_offer_kept(was: Editor, now: Editor, pressed: Press) {
   if pressed is :recut { expect offers.for_track(after, was.limits)[0].track == after }
 }
 
-// Rule 13, and that the cursor stays put if its caption has no match.
+// Rule 12, and that the cursor stays put if its caption has no match.
 fn expect_rest_kept(was: Editor, now: Editor, find: Str, by: Str) {
   (before, after) = (was.track, now.track)
   for at, each in before.captions {
