@@ -3,9 +3,12 @@ import system { FakeDisk }
 import ./app { App }
 import ./editor { Editor, Place, text_end }
 import ./files { opened, saved }
-import ./helpers { Row, is_tag, rows_of, styles_of, tags_and_characters, tags_in, untagged }
+import ./helpers {
+  Row, is_tag, jumble, rows_of, styles_of, tags_and_characters, tags_in, untagged, words_shown,
+}
 import ./recut
 import ./report
+import ./screen { opened_at_bar }
 import ./srt { Cue }
 import ./storage
 import ./wording { Wording }
@@ -160,10 +163,8 @@ const scraps = [
 
 type Scraps = List<u8> where it.size <= 40
 
-fn jumble(picks: Scraps) -> Text { picks.map(pick => scraps[Int(pick) % scraps.size]).join("") }
-
 test "only whole tags go uncounted, whatever is half typed" (picks: Scraps) {
-  text = jumble(picks)
+  text = jumble(scraps, picks)
   said = untagged(text.replace("\n", " "))
   expect (Wording.of(text)?.length else 0) == said.char_count()
 }
@@ -188,15 +189,8 @@ test "a caption that's edited down to its tags is blank, until a word is typed" 
   expect rows_of(app.editor.track) == [(0, 1000, "<i>C"), (1000, 2000, "B")]
 }
 
-// Opens one caption, with the cursor where the text has a bar.
-fn opened_at_bar(text: Str) -> App {
-  var app = opened([(1000, 4000, text.replace("|", ""))])
-  app.editor.go_to(Place { at: 0, offset: text.find('|') else panic("it has no bar") })
-  app
-}
-
 test "Enter closes the open tags, and the next part has them and the opening code" {
-  var app = opened_at_bar(`{\an8}<i><b>Look up.| The moon</b> is full.</i>`)
+  var app = opened_at_bar([(1000, 4000, `{\an8}<i><b>Look up.| The moon</b> is full.</i>`)])
   app.editor.split()
   expect saved(app) == [
     (1000, 1960, `{\an8}<i><b>Look up.</b></i>`),
@@ -221,27 +215,26 @@ test "a join closes what the first caption left open" {
 }
 
 test "Enter at a space inside a tag leaves the tag whole" {
-  var app = opened_at_bar("Look <font| color=red>up</font>")
+  var app = opened_at_bar([(1000, 4000, "Look <font| color=red>up</font>")])
   expect app.editor.split() fails :inside_tag
 }
 
 test "Enter cuts at the space between two words, whichever side of their tags the cursor is" {
-  var app = opened_at_bar(
-    each("<i>Look|</i> <b>up</b>", "<i>Look</i>| <b>up</b>", "<i>Look</i> <b>|up</b>")
-  )
+  text = each("<i>Look|</i> <b>up</b>", "<i>Look</i>| <b>up</b>", "<i>Look</i> <b>|up</b>")
+  var app = opened_at_bar([(1000, 4000, text)])
   app.editor.split()
   expect saved(app) == [(1000, 3000, "<i>Look</i>"), (3000, 4000, "<b>up</b>")]
 }
 
 test "every code before the first word starts each part, and a later code stays where it is" {
-  var app = opened_at_bar(`{\an8}<FONT size=2>{\fs9}Look {\k1}up| at`)
+  var app = opened_at_bar([(1000, 4000, `{\an8}<FONT size=2>{\fs9}Look {\k1}up| at`)])
   app.editor.split()
   expect saved(app).map(row => row.2)
     == [`{\an8}<FONT size=2>{\fs9}Look {\k1}up</FONT>`, `{\an8}{\fs9}<FONT size=2>at`]
 }
 
 test "splitting again after a join adds no tags" {
-  var app = opened_at_bar(`{\an8}<i>Look| up</i>`)
+  var app = opened_at_bar([(1000, 4000, `{\an8}<i>Look| up</i>`)])
   app.editor.split()
   once = app.editor.track
   app.editor.delete_left()
@@ -252,10 +245,6 @@ test "splitting again after a join adds no tags" {
 fn is_cursor_in_tag(editor: Editor) -> Bool {
   input = editor.input()
   tags_in(input.before_cursor) + tags_in(input.after_cursor) != tags_in(input.text())
-}
-
-fn words_shown(editor: Editor) -> Text {
-  rows_of(editor.track).map(row => untagged(row.2)).join(" ")
 }
 
 test "after a split as she types and then Ctrl-L, a letter goes just where it would have" {
@@ -271,7 +260,7 @@ test "after a split as she types and then Ctrl-L, a letter goes just where it wo
   app.editor.toggle_lock()
   app.editor.enter(:paste("x"))
   unlocked.enter(:paste("x"))
-  expect words_shown(app.editor) == words_shown(unlocked)
+  expect words_shown(app.editor.track) == words_shown(unlocked.track)
 
   // A letter inside a tag spoils it, and what's left is then closed or not by the part it's in.
   if not is_in_tag {
@@ -356,7 +345,7 @@ test "whatever is half typed, opening keeps every character and its style" (
   picks: Scraps,
   width: SmallWidth,
 ) {
-  rows: List<Row> = [(0, 9000, "Go {jumble(picks).replace("\n", " ")} on")]
+  rows: List<Row> = [(0, 9000, "Go {jumble(scraps, picks).replace("\n", " ")} on")]
   expect styles_of(saved(opened(rows, width))) == styles_of(rows)
 }
 
@@ -373,7 +362,7 @@ const time_scraps = ["-->", "1:2", " ", "--", ">", "<i>", `{\a:b}`, `{\-->}`, "<
 test "a save changes no tag, and changes arrows only where the words would pass for times" (
   picks: Scraps,
 ) {
-  text = "Go" + picks.first_items(8).map(pick => time_scraps[Int(pick) % time_scraps.size]).join("")
+  text = "Go" + jumble(time_scraps, picks.first_items(8))
   result = srt.parse(srt.format([Cue { start: 0, end: 1, text }]))[0].text
   expect tags_in(result) == tags_in(text)
   if shown_in(text).count(":") < 2 or not shown_in(text).contains("-->") { expect result == text }
@@ -388,8 +377,9 @@ test "whatever is half typed, Recut keeps every character and its style, and is 
   cursor: u8,
 ) {
   // A code would keep its caption out of the run.
-  texts =
-    jumbles.map(picks => jumble(picks.first_items(16)).replace(`{\an8}`, "").replace("\n", " "))
+  texts = jumbles.map(
+    picks => jumble(scraps, picks.first_items(16)).replace(`{\an8}`, "").replace("\n", " ")
+  )
   var app = opened(
     List.filled_by(texts.size, at => (at * 3000, at * 3000 + 2900, "Go {texts[at]} on")),
     width,
@@ -409,7 +399,8 @@ test "whatever is half typed, erasing a word keeps every other character and its
   cursor: u8,
   hides_tags: Bool,
 ) {
-  var text = jumbles.map(picks => jumble(picks.first_items(12)).replace("\n", " ")).join("#")
+  var text =
+    jumbles.map(picks => jumble(scraps, picks.first_items(12)).replace("\n", " ")).join("#")
   if hides_tags { text = text.replace("</", "<#/") }
   var app = opened([(0, 9000, "# Go {text} on")], width)
   first = app.editor.input().text()

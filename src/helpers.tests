@@ -25,6 +25,11 @@ pub fn rows_of(shown: Track) -> List<Row> {
   shown.captions.map(each => (Int(each.start), Int(each.end), each.wording.text))
 }
 
+// Makes a text from generated numbers, each of which picks one of the scraps.
+pub fn jumble(scraps: [Str], picks: [u8]) -> Text {
+  unseen(picks.map(pick => scraps[Int(pick) % scraps.size]).join(""))
+}
+
 // The tests' own account of tags, which is slow and shares nothing with the program's.
 pub fn is_tag(text: Str) -> Bool {
   if text.starts_with(`{\`) { return text.ends_with("}") and text.count("}") == 1 }
@@ -77,6 +82,9 @@ pub fn untagged(text: Str) -> Text {
   shown = tags_and_characters(with_ordinary_spaces(text)).filter(each => not is_tag(each)).join("")
   shown.lines().map(line => line.words().filter(word => not word.is_blank()).join(" ")).join("\n")
 }
+
+// What a viewer reads in all of the captions.
+pub fn words_shown(track: Track) -> Text { rows_of(track).map(row => untagged(row.2)).join(" ") }
 
 // Each character that isn't a space, after the tags that are in force for it, as in "<i><b>x". A
 // closing tag ends the latest of its kind, and a caption's end ends them all.

@@ -1,16 +1,17 @@
 // Presses keys at random, and checks the rules in NOTES.md on the whole program's state.
 import system { FakeDisk }
-import extra/term_ui as ui
 import ./advice
 import ./editor { Editor }
-import ./helpers { Row, caption_of, is_tag, rows_of, styles_of, tags_and_characters, untagged }
+import ./helpers {
+  Row, caption_of, is_tag, rows_of, styles_of, tags_and_characters, untagged, words_shown,
+}
 import ./limits { Limits }
 import ./offers
 import ./report
+import ./screen { screen_after }
 import ./srt
 import ./timecode
 import ./track { Track }
-import ./view
 
 with Fs, Disk, FileInfo, FileControl = FakeDisk.new()
 
@@ -118,18 +119,9 @@ fn drafted(drafts: Drafts, setting: Setting) -> App {
   App.open("a.srt", Limits { speed: setting.speed, width: setting.width })
 }
 
-// Returns the text on the screen afterward.
-fn press(edit app: App, keys: Str) -> Text {
-  var session = ui.Session.new((80, 24))
-  session.send_keys(keys)
-  session.render((edit provider) => with ui.View = edit provider { view.show(edit app) }).text()
-}
-
-fn said(shown: Track) -> Text { rows_of(shown).map(row => untagged(row.2)).join(" ") }
-
-fn said_after_a_letter(take editor: Editor) -> Text {
+fn words_after_a_letter(take editor: Editor) -> Text {
   editor.enter(:key(:char('x'), :plain))
-  said(editor.track)
+  words_shown(editor.track)
 }
 
 // These tests measure for themselves, so no text here has a combining accent.
@@ -250,7 +242,7 @@ fn expect_rest_kept(was: Editor, now: Editor, find: Str, by: Str) {
 
   // With spaces and the letters of both fields left out, all the others are there, in order.
   others = [before, after].map(shown => {
-    said(shown).char_list().filter(char => not "{find} \u{a0}{by}".contains("{char}"))
+    words_shown(shown).char_list().filter(char => not "{find} \u{a0}{by}".contains("{char}"))
   })
 
   expect others[0] == others[1]
@@ -276,7 +268,8 @@ fn expect_rules_kept(was: Editor, now: Editor, pressed: Press) {
   for at in 1..rows.size { expect rows[at - 1].1 <= rows[at].0 }
 
   if not pressed.changes_words {
-    expect said(after) == said(before) and styles_of(rows) == styles_of(rows_of(before))
+    expect words_shown(after) == words_shown(before)
+      and styles_of(rows) == styles_of(rows_of(before))
   }
 
   // A command is exactly one step to undo.
@@ -291,7 +284,7 @@ fn expect_rules_kept(was: Editor, now: Editor, pressed: Press) {
   // give away an erased caption's time, so it leaves that caption as Up or Down would.
   if pressed is :lock | :borrow
       or (pressed is :retime and was.current() is not none and not leaves_its_tags(was, now)) {
-    expect said_after_a_letter(now) == said_after_a_letter(was)
+    expect words_after_a_letter(now) == words_after_a_letter(was)
   }
 
   match pressed {
@@ -331,7 +324,7 @@ fn expect_rules_kept(was: Editor, now: Editor, pressed: Press) {
 // Rules 5 to 7, going by the file that Ctrl-S writes.
 fn expect_faithful_save(edit app: App) {
   limits = app.editor.limits
-  var screen = press(edit app, "\x13")
+  var screen = screen_after(edit app, "\x13")
   expect App.open("a.srt", limits).editor.track == app.editor.track
 
   cues = srt.parse(Fs.files["a.srt"].utf8_lossy())
@@ -350,7 +343,7 @@ fn expect_faithful_save(edit app: App) {
       if screen.contains(" {at + 1}  {timecode.format(row.0)} ") { listed.push_unique(at + 1) }
     }
 
-    screen = press(edit app, "\x1b[B")
+    screen = screen_after(edit app, "\x1b[B")
   }
 
   expect listed == numbers
@@ -359,7 +352,7 @@ fn expect_faithful_save(edit app: App) {
 fn expect_rules_hold(take app: App, presses: Presses) {
   for each in presses {
     was = app.editor
-    screen = press(edit app, each.keys)
+    screen = screen_after(edit app, each.keys)
     expect_rules_kept(was, app.editor, each)
 
     count = numbers_too_fast(rows_of(app.editor.track), was.limits.speed).size
@@ -383,7 +376,7 @@ test "when Retime splits a caption, a cursor after its last tag goes to the end 
   draft = Draft { silence: :short, stay: :instant, phrase: :long, is_locked: false }
   var app = drafted([draft], :usual)
   expect_rules_hold(app, [:font, :retime])
-  _ = press(edit app, Press.font.keys + Press.retime.keys)
+  _ = screen_after(edit app, Press.font.keys + Press.retime.keys)
   expect app.editor.input().before_cursor.ends_with("again.")
 
   locked = Draft { silence: :short, stay: :flash, phrase: :tagged, is_locked: true }
@@ -394,7 +387,7 @@ test "when Retime splits a caption, a cursor after its last tag goes to the end 
 test "undo goes all the way back, and redo all the way forward" (presses: Presses) {
   var app = crowded()
   opened = app.editor.track
-  for each in presses { _ = press(edit app, each.keys) }
+  for each in presses { _ = screen_after(edit app, each.keys) }
   edited = app.editor.track
 
   var steps = 0
@@ -413,7 +406,7 @@ test "the page keys go ten captions, and Ctrl-Home and Ctrl-End go all the way" 
   Fs.write_file("a.srt", srt.format(cues))
   var app = App.open("a.srt", narrow)
   for (keys, at) in [("\x1b[6~", 10), ("\x1b[1;5F", 24), ("\x1b[5~", 14), ("\x1b[1;5H", 0)] {
-    _ = press(edit app, keys)
+    _ = screen_after(edit app, keys)
     expect app.editor.current() == at
   }
 }

@@ -2,7 +2,7 @@
 import system { FakeDisk }
 import ./app { App }
 import ./files { opened, saved }
-import ./helpers { Row, rows_of, unseen, untagged, with_ordinary_spaces }
+import ./helpers { Row, jumble, unseen, untagged, with_ordinary_spaces, words_shown }
 import ./screen { screen_after }
 import ./storage
 
@@ -78,14 +78,6 @@ const scraps = [
 type Scraps = List<u8> where it.size <= 20
 type SmallWidth = Int where 1 <= it <= 42
 
-fn jumble(picks: Scraps) -> Text {
-  unseen(picks.map(pick => scraps[pick % scraps.size]).join(""))
-}
-
-fn said(app: App) -> Text {
-  rows_of(app.editor.track).map(row => untagged(row.2)).join(" ")
-}
-
 type Outcome = refused(Text) | edited(notice: Text, as_opened: List<Row>, recut: List<Row>)
 
 fn outcome(first: Str, second: Str, width: Int) -> Outcome {
@@ -102,7 +94,7 @@ test "a file opens, is recut and is saved as if it had ordinary spaces outside i
   picks: (Scraps, Scraps),
   width: SmallWidth,
 ) {
-  (first, second) = (jumble(picks.0), "{jumble(picks.1)}on")
+  (first, second) = (jumble(scraps, picks.0), "{jumble(scraps, picks.1)}on")
   expect outcome(first, second, width)
     == outcome(with_ordinary_spaces(first), with_ordinary_spaces(second), width)
 }
@@ -125,7 +117,7 @@ test "commands go as they would with ordinary spaces, wherever the cursor is" (
   cursor: u8,
   width: SmallWidth,
 ) {
-  text = jumble(picks)
+  text = jumble(scraps, picks)
   keys = each("\r", "\x0c", "\x14", "\x07\x1b[B\r")
   results = [text, with_ordinary_spaces(text)].map(version => {
     var app = typed(version, Int(cursor) % (text.char_count() + 1), width)
@@ -142,7 +134,7 @@ test "after Ctrl-L, a letter still joins the word beyond a no-break space" {
   var app = typed(pieces.join(""), steps_back, 42), locked = copy app
   _ = screen_after(edit app, "x")
   _ = screen_after(edit locked, "\x0cx")
-  expect said(locked) == said(app)
+  expect words_shown(locked.editor.track) == words_shown(app.editor.track)
 }
 
 test "Find and Replace count a no-break space as ordinary, unless it's inside a word" {
@@ -157,13 +149,13 @@ test "a no-break space that a replacement leaves outside a word is an ordinary o
   erases: Bool,
 ) {
   // With no letter, digit or accent beside it, every full stop is a match.
-  var text = jumble(picks)
+  var text = jumble(scraps, picks)
   for scrap in ["10", "mé", "<font", "\u{301}"] { text = text.replace(scrap, "#") }
   var app = one_caption("{text} on")
   by = if erases { "" } else { "<b>" }
-  expected = untagged(said(app).replace(".", ""))
+  expected = untagged(words_shown(app.editor.track).replace(".", ""))
   app.replace_all(".", by)
-  expect said(app) == expected
+  expect words_shown(app.editor.track) == expected
   expect saved(app).all(row => row.2 == with_ordinary_spaces(row.2))
 }
 

@@ -7,6 +7,7 @@ import ./files { opened }
 import ./helpers { Row }
 import ./view
 
+// A Session runs the view with no terminal.
 pub fn frame_after(edit app: App, keys: Str) -> tui.Frame {
   var session = ui.Session.new((80, 24))
   session.send_keys(keys)

@@ -1,6 +1,7 @@
-// A Session runs the view with no terminal.
+// Presses keys, and reads what the screen then shows.
 import system { FakeDisk }
 import ./limits { Limits }
+import ./screen { screen_after }
 
 with Fs, Disk, FileInfo, FileControl = FakeDisk.new()
 
@@ -17,13 +18,6 @@ fn lecture() -> App {
       """,
   )
   App.open("tides.srt", Limits {})
-}
-
-// Returns the text on the screen after these keys are typed.
-fn screen_after(edit app: App, keys: Str) -> Text {
-  var session = ui.Session.new((80, 24))
-  session.send_keys(keys)
-  session.render((edit provider) => with ui.View = edit provider { show(edit app) }).text()
 }
 
 test "the screen shows times, lines, speeds and silences" {
