@@ -101,7 +101,7 @@ fn written(word: Word, has_tags: Bool) -> Text {
   "{word.before.text}{start}{inside}{end}{word.after.text}"
 }
 
-fn drafted(drafts: Drafts, has_tags: Bool) -> List<Row> {
+fn rows_for(drafts: Drafts, has_tags: Bool) -> List<Row> {
   var rows = List<Row>(), start = 0
   for draft in drafts {
     if not draft.starts_together { start += 4000 }
@@ -123,8 +123,8 @@ test "a file with tags gets the times, lines and list that it would without them
   drafts: Drafts,
   width: SmallWidth,
 ) {
-  rows = drafted(drafts, has_tags: true)
-  (tagged, plain) = (opened(rows, width), opened(drafted(drafts, has_tags: false), width))
+  rows = rows_for(drafts, has_tags: true)
+  (tagged, plain) = (opened(rows, width), opened(rows_for(drafts, has_tags: false), width))
   result = saved(tagged)
   expect without_tags(result) == saved(plain)
   expect listed(tagged) == listed(plain) and tagged.notice == plain.notice
@@ -306,8 +306,8 @@ test "splits, joins and borrowing go as they would without tags, and keep every 
   width: SmallWidth,
   steps: Steps,
 ) {
-  rows = drafted(drafts, has_tags: true)
-  var tagged = opened(rows, width), plain = opened(drafted(drafts, has_tags: false), width)
+  rows = rows_for(drafts, has_tags: true)
+  var tagged = opened(rows, width), plain = opened(rows_for(drafts, has_tags: false), width)
   styles = styles_of(rows)
   expect styles_of(rows_of(tagged.editor.track)) == styles
   for step in steps {

@@ -21,6 +21,24 @@ pub fn track_of(rows: [Row]) -> Track {
   built
 }
 
+// A caption that starts `silence` milliseconds after the one before it ends.
+pub data Sketch { silence: Int, duration: Int, text: Text, is_locked: Bool }
+
+// Each file generates its own kind of draft, with the times and words that matter to it.
+pub trait Sketched { sketch(self) -> Sketch }
+
+pub fn drafted<T: Sketched>(drafts: [T], from: Int = 0) -> Track {
+  var built = Track.new(), end = from
+  for draft in drafts {
+    Sketch { silence, duration, text, is_locked } = draft.sketch()
+    start = end + silence
+    end = start + duration
+    built.append(Caption { start, end, wording: words(text), is_locked })
+  }
+
+  built
+}
+
 pub fn rows_of(shown: Track) -> List<Row> {
   shown.captions.map(each => (Int(each.start), Int(each.end), each.wording.text))
 }

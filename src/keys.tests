@@ -104,7 +104,7 @@ table Setting | speed: Int | width: Int {
 data Draft { silence: Silence, stay: Stay, phrase: Phrase, is_locked: Bool }
 type Drafts = List<Draft> where 1 <= it.size <= 6
 
-fn drafted(drafts: Drafts, setting: Setting) -> App {
+fn opened_drafts(drafts: Drafts, setting: Setting) -> App {
   var cues = "", locks = "", end = 0
   for draft in drafts {
     start = end + draft.silence.ms
@@ -369,19 +369,19 @@ test "the rules hold whatever is pressed" (presses: Presses) {
 }
 
 test "the rules hold whatever is opened" (drafts: Drafts, setting: Setting, presses: Presses) {
-  expect_rules_hold(drafted(drafts, setting), presses)
+  expect_rules_hold(opened_drafts(drafts, setting), presses)
 }
 
 test "when Retime splits a caption, a cursor after its last tag goes to the end of the word" {
   draft = Draft { silence: :short, stay: :instant, phrase: :long, is_locked: false }
-  var app = drafted([draft], :usual)
+  var app = opened_drafts([draft], :usual)
   expect_rules_hold(app, [:font, :retime])
   _ = screen_after(edit app, Press.font.keys + Press.retime.keys)
   expect app.editor.input().before_cursor.ends_with("again.")
 
   locked = Draft { silence: :short, stay: :flash, phrase: :tagged, is_locked: true }
   presses: Presses = [:down, :no_break, :word, :word, :lock, :font, :retime]
-  expect_rules_hold(drafted([locked], :patient), presses)
+  expect_rules_hold(opened_drafts([locked], :patient), presses)
 }
 
 test "undo goes all the way back, and redo all the way forward" (presses: Presses) {

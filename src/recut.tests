@@ -1,5 +1,5 @@
 import ./editor { Editor, Place }
-import ./helpers { Row, rows_of, styles_of, track_of, untagged, words }
+import ./helpers { Row, Sketch, Sketched, drafted, rows_of, styles_of, track_of, untagged, words }
 import ./limits { Limits }
 
 // Returns the recut captions, with a slash for each line break.
@@ -115,19 +115,14 @@ data Draft { silence: Silence, stay: Stay, phrase: Phrase, lock: u8 }
 type Drafts = List<Draft> where 1 <= it.size <= 10
 type SmallWidth = Int where 1 <= it <= 42
 
-fn drafted(drafts: Drafts) -> Track {
-  var built = Track.new(), end = 0
-  for draft in drafts {
-    start = end + draft.silence.ms
-    end = start + draft.stay.ms
-    said = words(draft.phrase.map(each => each.text).join(" "))
-    built.append(Caption { start, end, wording: said, is_locked: draft.lock % 8 == 7 })
+Draft is Sketched {
+  fn sketch(self) -> Sketch {
+    text = @phrase.map(each => each.text).join(" ")
+    Sketch { silence: @silence.ms, duration: @stay.ms, text, is_locked: @lock % 8 == 7 }
   }
-
-  built
 }
 
-// The ticket's rule, for the words above.
+// README.md's rule for a run, written out for just the words in `Spoken`.
 fn is_same_run(first: Caption, second: Caption) -> Bool {
   not untagged(first.wording.text).ends_with(",")
     and not untagged(first.wording.text).ends_with(".")

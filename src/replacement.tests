@@ -1,5 +1,5 @@
 import ./editor { Editor }
-import ./helpers { rows_of, styles_of, track_of, untagged, words }
+import ./helpers { Sketch, Sketched, drafted, rows_of, styles_of, track_of, untagged, words }
 import ./limits { Limits }
 
 fn replacing(find: Str, by: Str) -> Replacement {
@@ -122,19 +122,15 @@ data Draft { silence: u8, stay: Stay, phrase: Phrase, is_locked: Bool }
 type Drafts = List<Draft> where 1 <= it.size <= 5
 type SmallWidth = Int where 1 <= it <= 42
 
-fn drafted(drafts: Drafts) -> Track {
-  var built = Track.new(), end = 0
-  for draft in drafts {
-    start = end + draft.silence
-    end = start + draft.stay.ms
-    said = words(draft.phrase.map(each => each.text).join(" "))
-    built.append(Caption { start, end, wording: said, is_locked: draft.is_locked })
+Draft is Sketched {
+  fn sketch(self) -> Sketch {
+    text = @phrase.map(each => each.text).join(" ")
+    Sketch { silence: @silence, duration: @stay.ms, text, is_locked: @is_locked }
   }
-
-  built
 }
 
-// The ticket's rule, for the words above. It gives the position of each match among the characters.
+// README.md's rule for a match, written out for just the words in `Spoken`. It gives the position
+// of each match among the characters.
 fn slow_matches(said: [Char], find: [Char]) -> List<Int> {
   var found = List<Int>()
   for at in 0..=said.size - find.size {

@@ -1,7 +1,7 @@
 import system { FakeDisk }
 import ./editor { Editor }
 import ./files { opened, saved }
-import ./helpers { Row, rows_of, track_of, words }
+import ./helpers { Row, Sketch, Sketched, drafted, rows_of, track_of, words }
 
 with Fs, Disk, FileInfo, FileControl = FakeDisk.new()
 
@@ -108,20 +108,17 @@ data Draft { silence: Silence, stay: Stay, phrase: Phrase, lock: u8 }
 type Drafts = List<Draft> where 1 <= it.size <= 8
 type SomeSpeed = Int where 10 <= it <= 25
 
-fn drafted(drafts: Drafts, ends_file: Bool) -> Track {
-  var built = Track.new(), end = 0
-  if ends_file {
-    end = last_time - 40 - drafts.sum(draft => draft.silence.ms + draft.stay.ms)
+Draft is Sketched {
+  fn sketch(self) -> Sketch {
+    text = @phrase.text
+    Sketch { silence: @silence.ms, duration: @stay.ms, text, is_locked: @lock % 8 == 7 }
   }
+}
 
-  for draft in drafts {
-    start = end + draft.silence.ms
-    end = start + draft.stay.ms
-    is_locked = draft.lock % 8 == 7
-    built.append(Caption { start, end, wording: words(draft.phrase.text), is_locked })
-  }
-
-  built
+// Puts the captions at the start of a file, or just before the last time that one can hold.
+fn placed(drafts: Drafts, ends_file: Bool) -> Track {
+  length = drafts.sum(draft => draft.silence.ms + draft.stay.ms)
+  drafted(drafts, from: if ends_file { last_time - 40 - length } else { 0 })
 }
 
 // The slow model gains a millisecond at a time, and follows each push to its end. `edges` has every
@@ -173,7 +170,7 @@ fn slow_retime(was: Track, limit: Int) -> List<Int> {
 }
 
 test "it agrees with a slow model" (drafts: Drafts, ends_file: Bool, limit: SomeSpeed) {
-  was = drafted(drafts, ends_file)
+  was = placed(drafts, ends_file)
   expect edges_of(retime(was, Limits { speed: limit })) == slow_retime(was, limit)
 }
 
@@ -182,7 +179,7 @@ test "no caption gets too fast, faster if it was, or far from its speech" (
   ends_file: Bool,
   limit: SomeSpeed,
 ) {
-  was = drafted(drafts, ends_file)
+  was = placed(drafts, ends_file)
   now = retime(was, Limits { speed: limit })
   expect now.size() == was.size()
   for at, before in was.captions {
