@@ -5,6 +5,11 @@ import ./editor { Editor }
 import ./helpers {
   Row, caption_of, is_tag, rows_of, styles_of, tags_and_characters, untagged, words_shown,
 }
+import ./keyboard {
+  alt_b, backspace, ctrl_a, ctrl_e, ctrl_end, ctrl_home, ctrl_l, ctrl_s, ctrl_t, ctrl_u, ctrl_w,
+  ctrl_x, ctrl_y, ctrl_z, delete, down, enter, left, page_down, page_up, pasted, recut_keys,
+  retime_keys, right, tab, up,
+}
 import ./limits { Limits }
 import ./offers
 import ./report
@@ -15,36 +20,36 @@ import ./track { Track }
 
 with Fs, Disk, FileInfo, FileControl = FakeDisk.new()
 
-table Press  | keys: Str                          | changes_words: Bool {
-  word       | "tide, "                           | true
-  sentence   | " Et voilà. On we go"              | true
-  speaker    | "? - No"                           | true
-  no_break   | "\u{a0}10\u{a0}m\u{a0}up"          | true
-  italics    | "<i>so "                           | true
-  upright    | "</i>"                             | true
-  font       | ` <font  color="a b">`             | true
-  erase      | "\x05\x15"                         | true
-  paste      | "\x1b[200~sea\r\n\tlevel\x1b[201~" | true
-  erase_word | "\x17"                             | true
-  backspace  | "\x7f"                             | true
-  delete     | "\x1b[3~"                          | true
-  drop_go    | "\x18Go\r"                         | true
-  swap_two   | "\x18two,\t<b>two, or more,</b>\r" | true
-  undo       | "\x1a"                             | true
-  redo       | "\x19"                             | true
-  split      | "\r"                               | false
-  join_back  | "\x01\x7f"                         | false
-  join_next  | "\x05\x1b[3~"                      | false
-  left       | "\x1b[D"                           | false
-  right      | "\x1b[C"                           | false
-  word_left  | "\x1bb"                            | false
-  up         | "\x1b[A"                           | false
-  down       | "\x1b[B"                           | false
-  next_fast  | "\t"                               | false
-  lock       | "\x0c"                             | false
-  borrow     | "\x14"                             | false
-  recut      | "\x07\r"                           | false
-  retime     | "\x07\x1b[B\r"                     | false
+table Press  | keys: Str                 | changes_words: Bool {
+  word       | "tide, "                  | true
+  sentence   | " Et voilà. On we go"     | true
+  speaker    | "? - No"                  | true
+  no_break   | "\u{a0}10\u{a0}m\u{a0}up" | true
+  italics    | "<i>so "                  | true
+  upright    | "</i>"                    | true
+  font       | ` <font  color="a b">`    | true
+  erase      | "{ctrl_e}{ctrl_u}"        | true
+  paste      | pasted("sea\r\n\tlevel")  | true
+  erase_word | ctrl_w                    | true
+  backspace  | backspace                 | true
+  delete     | delete                    | true
+  drop_go    | "{ctrl_x}Go{enter}"       | true
+  swap_two   | "{ctrl_x}two,{tab}<b>two, or more,</b>{enter}" | true
+  undo       | ctrl_z                    | true
+  redo       | ctrl_y                    | true
+  split      | enter                     | false
+  join_back  | "{ctrl_a}{backspace}"     | false
+  join_next  | "{ctrl_e}{delete}"        | false
+  left       | left                      | false
+  right      | right                     | false
+  word_left  | alt_b                     | false
+  up         | up                        | false
+  down       | down                      | false
+  next_fast  | tab                       | false
+  lock       | ctrl_l                    | false
+  borrow     | ctrl_t                    | false
+  recut      | recut_keys                | false
+  retime     | retime_keys               | false
 }
 
 // Each key redraws the screen and reflows all that's been typed, so long runs are slow.
@@ -324,7 +329,7 @@ fn expect_rules_kept(was: Editor, now: Editor, pressed: Press) {
 // Rules 5 to 7, going by the file that Ctrl-S writes.
 fn expect_faithful_save(edit app: App) {
   limits = app.editor.limits
-  var screen = screen_after(edit app, "\x13")
+  var screen = screen_after(edit app, ctrl_s)
   expect App.open("a.srt", limits).editor.track == app.editor.track
 
   cues = srt.parse(Fs.files["a.srt"].utf8_lossy())
@@ -343,7 +348,7 @@ fn expect_faithful_save(edit app: App) {
       if screen.contains(" {at + 1}  {timecode.format(row.0)} ") { listed.push_unique(at + 1) }
     }
 
-    screen = screen_after(edit app, "\x1b[B")
+    screen = screen_after(edit app, down)
   }
 
   expect listed == numbers
@@ -405,7 +410,7 @@ test "the page keys go ten captions, and Ctrl-Home and Ctrl-End go all the way" 
   cues = List.filled_by(25, at => srt.Cue { start: at * 1000, end: at * 1000 + 900, text: "Go" })
   Fs.write_file("a.srt", srt.format(cues))
   var app = App.open("a.srt", narrow)
-  for (keys, at) in [("\x1b[6~", 10), ("\x1b[1;5F", 24), ("\x1b[5~", 14), ("\x1b[1;5H", 0)] {
+  for (keys, at) in [(page_down, 10), (ctrl_end, 24), (page_up, 14), (ctrl_home, 0)] {
     _ = screen_after(edit app, keys)
     expect app.editor.current() == at
   }

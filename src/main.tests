@@ -1,6 +1,10 @@
 // These tests run the real main on a simulated machine with a terminal.
 import extra/tui
 import server/scenarios { HostProcess, becomes_true, run_command, start_command }
+import ./keyboard {
+  ctrl_c, ctrl_d, ctrl_g, ctrl_l, ctrl_o, ctrl_q, ctrl_r, ctrl_s, ctrl_u, ctrl_x, ctrl_z, down,
+  enter, escape, tab,
+}
 
 const talk = """
   1
@@ -39,7 +43,7 @@ test "it shows the captions until Ctrl-Q" with scenarios {
   with_talk(() => {
     program = open("talk.srt")
     expect screen(program).contains("Today we look at the tides.")
-    program.type_text("\x11")
+    program.type_text(ctrl_q)
     expect program.wait_for_exit(1s) == 0
   })
 }
@@ -48,13 +52,13 @@ test "Ctrl-S saves, and lists what's still too fast" with scenarios {
   with_talk(() => {
     program = open("talk.srt")
     press(program, " Hi.", "unsaved")
-    press(program, "\x13", "Saved")
+    press(program, ctrl_s, "Saved")
     expect not screen(program).contains("unsaved")
     expect scenarios.read_file("talk.srt") == talk.replace("everyone.", "everyone. Hi.") + "\n"
 
     entry = "2  00:00:03,000  27.0 cps  Today we look at the tides."
     expect screen(program).contains(entry)
-    program.type_text("\x11")
+    program.type_text(ctrl_q)
     expect program.wait_for_exit(1s) == 0
     expect screen(program).contains("1 caption is still too fast")
       and screen(program).contains(entry)
@@ -65,10 +69,10 @@ test "the list that's printed on leaving is about the file, and not about discar
     with scenarios {
   with_talk(() => {
     program = open("talk.srt")
-    press(program, "\x13", "Saved")
-    press(program, "\r\x15Tides.", "none too fast")
-    press(program, "\x11", "Save your changes?")
-    program.type_text("\x04")
+    press(program, ctrl_s, "Saved")
+    press(program, "{enter}{ctrl_u}Tides.", "none too fast")
+    press(program, ctrl_q, "Save your changes?")
+    program.type_text(ctrl_d)
     expect program.wait_for_exit(1s) == 0
     expect screen(program).contains("2  00:00:03,000  27.0 cps  Today we look at the tides.")
   })
@@ -77,12 +81,12 @@ test "the list that's printed on leaving is about the file, and not about discar
 test "quitting asks about unsaved changes, and letters don't answer" with scenarios {
   with_talk(() => {
     program = open("talk.srt")
-    press(program, " Hi.{each("\x11", "\x03")}", "Save your changes?")
-    program.type_text("dsyn\r")
+    press(program, " Hi.{each(ctrl_q, ctrl_c)}", "Save your changes?")
+    program.type_text("dsyn{enter}")
     expect program.wait_for_exit(1s) is none
 
     saves = each(true, false)
-    program.type_text(if saves { "\x13" } else { "\x04" })
+    program.type_text(if saves { ctrl_s } else { ctrl_d })
     expect program.wait_for_exit(1s) == 0
     expect scenarios.read_file("talk.srt")?.contains("Hi.") == saves
   })
@@ -92,7 +96,7 @@ test "a save that fails says so, and doesn't quit" with scenarios {
   with_talk(() => {
     program = open("talk.srt")
     scenarios.main_host().edit_disk((edit disk) => disk.free_bytes = 0)
-    press(program, " Hi.\x11\x13", "Not saved")
+    press(program, " Hi.{ctrl_q}{ctrl_s}", "Not saved")
     expect program.wait_for_exit(1s) is none and scenarios.read_file("talk.srt") == talk
   })
 }
@@ -104,10 +108,10 @@ test "a kill, a power cut or a bad disk in a save leaves one whole file, with it
     new_lock = "00:00:03,000 --> 00:00:04,000\n"
     scenarios.write_file("talk.srt.locks", old_lock)
     program = open("talk.srt")
-    press(program, " Hi.\x0c\x1b[B\x0c", "Too fast, and locked")
+    press(program, " Hi.{ctrl_l}{down}{ctrl_l}", "Too fast, and locked")
 
     is_saved = simulate(() => {
-      program.type_text("\x13")
+      program.type_text(ctrl_s)
       becomes_true(5s, () => screen(program).contains("Saved."))
     })
 
@@ -125,13 +129,13 @@ test "a kill, a power cut or a bad disk in a save leaves one whole file, with it
 test "of two editors that save at once, one has to ask before it overwrites" with scenarios {
   with_talk(() => {
     programs = [open("talk.srt"), open("talk.srt")]
-    for at, program in programs { program.type_text(" Editor {at}.\x13") }
+    for at, program in programs { program.type_text(" Editor {at}.{ctrl_s}") }
     expect becomes_true(5s, () => programs.any(each => screen(each).contains("has changed")))
     late = if screen(programs[0]).contains("has changed") { 0 } else { 1 }
     press(programs[1 - late], "", "Saved")
     expect scenarios.read_file("talk.srt")?.contains("Editor {1 - late}.") == true
 
-    press(programs[late], "\x0f", "Saved")
+    press(programs[late], ctrl_o, "Saved")
     expect scenarios.read_file("talk.srt")?.contains("Editor {late}.") == true
   })
 }
@@ -141,7 +145,7 @@ test "unsaved work outlasts a closed terminal or a signal, and replaces nothing"
     for number in 1..=2 {
       program = open("talk.srt")
       expect screen(program).contains("is in ./talk.srt.unsaved-1.srt") == (number == 2)
-      press(program, " Try {number}.\x0c", "locked")
+      press(program, " Try {number}.{ctrl_l}", "locked")
       program.signal(if number == 1 { :hup } else { :term })
       expect program.wait_for_exit(5s) is not none
     }
@@ -159,7 +163,7 @@ test "rescued work is mentioned, though an earlier rescue's file has gone" with 
     // She moved the first rescue's captions away, and didn't think of their locks.
     scenarios.write_file("talk.srt.unsaved-1.srt.locks", "00:00:01,000 --> 00:00:03,000\n")
     program = open("talk.srt")
-    press(program, " Hi.\x0c", "locked")
+    press(program, " Hi.{ctrl_l}", "locked")
     program.signal(:hup)
     expect program.wait_for_exit(5s) is not none
     expect scenarios.read_file("talk.srt.unsaved-2.srt")?.contains("Hi.") == true
@@ -241,7 +245,7 @@ test "two long names that differ only at the end share no locks or rescued work"
     (first, second) = ("x".repeat(250) + "a.srt", "x".repeat(250) + "b.srt")
     for name in [first, second] { scenarios.write_file(name, hello) }
     program = open_hello(first)
-    press(program, "\x0c\x13", "Saved.")
+    press(program, "{ctrl_l}{ctrl_s}", "Saved.")
     type_and_hang_up(program)
 
     reopened = open_hello(first)
@@ -256,8 +260,8 @@ test "work that can't be rescued is printed" with scenarios {
   with_talk(() => {
     program = open("talk.srt")
     scenarios.main_host().edit_disk((edit disk) => disk.free_bytes = 0)
-    press(program, " Hi.\x03", "Save your changes?")
-    program.type_text("\x03")
+    press(program, " Hi.{ctrl_c}", "Save your changes?")
+    program.type_text(ctrl_c)
     expect program.wait_for_exit(1s) == 130
     expect screen(program).contains("everyone. Hi.") and screen(program).contains("printed above")
   })
@@ -292,9 +296,11 @@ test "it says why it can't start" with scenarios {
   })
 }
 
+const leave_full_screen = "\x1b[?1049l"
+
 // Suspending, like quitting, gives the screen back to the shell.
 fn has_left_the_screen(program: HostProcess) -> Bool {
-  program.terminal_output().contains("\x1b[?1049l")
+  program.terminal_output().contains(leave_full_screen)
 }
 
 fn open_too_fast_and_type() -> HostProcess {
@@ -308,21 +314,21 @@ fn open_too_fast_and_type() -> HostProcess {
 test "Ctrl-Z does nothing in a box, and undoes once it's closed" with scenarios {
   with_talk(() => {
     (keys, title) = each(
-      ("\x13", "still too fast"),
-      ("\x18fast\tslow", "Replace  slow"),
-      ("\x07", "Change the whole file"),
-      ("\x11", "Save your changes?"),
+      (ctrl_s, "still too fast"),
+      ("{ctrl_x}fast{tab}slow", "Replace  slow"),
+      (ctrl_g, "Change the whole file"),
+      (ctrl_q, "Save your changes?"),
     )
     program = open_too_fast_and_type()
     press(program, keys, title)
     shown = screen(program)
-    program.type_text("\x1a")
+    program.type_text(ctrl_z)
     scenarios.wait(1s)
     expect not has_left_the_screen(program) and screen(program) == shown
 
-    program.type_text("\x1b")
+    program.type_text(escape)
     expect becomes_true(1s, () => not screen(program).contains(title))
-    press(program, "\x1a", "too fast here ")
+    press(program, ctrl_z, "too fast here ")
   })
 }
 
@@ -333,7 +339,7 @@ test "no Ctrl key, in any box or in none, leaves the screen unless the program e
 
     // So Ctrl-S opens the box that asks before overwriting.
     scenarios.write_file("fast.srt", "Someone else's")
-    program.type_text(each("", "\x07", "\x11", "\x12", "\x13", "\x18"))
+    program.type_text(each("", ctrl_g, ctrl_q, ctrl_r, ctrl_s, ctrl_x))
     program.type_bytes([u8(each(0..32))])
     has_ended = program.wait_for_exit(1s) is not none
     expect has_left_the_screen(program) == has_ended

@@ -3,6 +3,7 @@ import system { FakeDisk }
 import ./app { App }
 import ./files { opened, saved }
 import ./helpers { Row, jumble, unseen, untagged, with_ordinary_spaces, words_shown }
+import ./keyboard { ctrl_l, ctrl_t, ctrl_u, ctrl_x, enter, pasted, recut_keys, retime_keys, tab }
 import ./screen { screen_after }
 import ./storage
 
@@ -22,7 +23,7 @@ fn saved_after(text: Str, keys: Str) -> Text {
 
 test "a no-break space at a caption's end doesn't keep it from being recut" {
   var app = opened([(0, 2000, unseen("the moon~")), (2000, 4000, unseen("pulls the sea.~~"))])
-  _ = screen_after(edit app, "\x07\r")
+  _ = screen_after(edit app, recut_keys)
   expect saved(app) == [(0, 4000, "the moon pulls the sea.")]
 }
 
@@ -34,16 +35,17 @@ test "a no-break space at a caption's end isn't counted in its speed" {
 
 test "a no-break space at a line's end hides no speaker, and no match" {
   expect saved_text(one_caption("- Yes.~\n- No.")) == "- Yes.\n- No."
-  expect saved_after("It is, you~\nknow, the moon.", "\x18you know,\r") == "It is, the moon."
+  expect saved_after("It is, you~\nknow, the moon.", "{ctrl_x}you know,{enter}")
+    == "It is, the moon."
 }
 
 test "only a no-break space inside a word is saved, whether it's read, typed or pasted" {
   text = unseen("~It rose 10~m.~")
-  (in_file, keys) = each((text, ""), ("Go", "\x15{text}"), ("Go", "\x15\x1b[200~{text}\x1b[201~"))
+  (in_file, keys) = each((text, ""), ("Go", "{ctrl_u}{text}"), ("Go", "{ctrl_u}{pasted(text)}"))
   var app = one_caption(in_file)
   _ = screen_after(edit app, keys)
   expect saved_text(app) == "It rose 10~m."
-  _ = screen_after(edit app, "\x1810\r")
+  _ = screen_after(edit app, "{ctrl_x}10{enter}")
   expect saved_text(app) == "It rose m."
 }
 
@@ -86,7 +88,7 @@ fn outcome(first: Str, second: Str, width: Int) -> Outcome {
   }
 
   (notice, as_opened) = (app.notice, saved(app))
-  _ = screen_after(edit app, "\x07\r")
+  _ = screen_after(edit app, recut_keys)
   :edited(notice, as_opened, saved(app))
 }
 
@@ -118,7 +120,7 @@ test "commands go as they would with ordinary spaces, wherever the cursor is" (
   width: SmallWidth,
 ) {
   text = jumble(scraps, picks)
-  keys = each("\r", "\x0c", "\x14", "\x07\x1b[B\r")
+  keys = each(enter, ctrl_l, ctrl_t, retime_keys)
   results = [text, with_ordinary_spaces(text)].map(version => {
     var app = typed(version, Int(cursor) % (text.char_count() + 1), width)
     _ = screen_after(edit app, keys)
@@ -133,15 +135,16 @@ test "after Ctrl-L, a letter still joins the word beyond a no-break space" {
   steps_back = pieces[each(0..=4)..].join("").char_count()
   var app = typed(pieces.join(""), steps_back, 42), locked = copy app
   _ = screen_after(edit app, "x")
-  _ = screen_after(edit locked, "\x0cx")
+  _ = screen_after(edit locked, "{ctrl_l}x")
   expect words_shown(locked.editor.track) == words_shown(app.editor.track)
 }
 
 test "Find and Replace count a no-break space as ordinary, unless it's inside a word" {
   gap = each("~ ", " ~", "~ ~~")
-  expect saved_after("So you know it", "\x18~you{gap}know~\t~I{gap}mean~\r") == "So I mean it"
-  expect saved_after("(um)", "\x18um\t~10~m~\r") == "(10~m)"
-  expect saved_after("10 m or 10~m", "\x1810~m\tso\r") == "10 m or so"
+  expect saved_after("So you know it", "{ctrl_x}~you{gap}know~{tab}~I{gap}mean~{enter}")
+    == "So I mean it"
+  expect saved_after("(um)", "{ctrl_x}um{tab}~10~m~{enter}") == "(10~m)"
+  expect saved_after("10 m or 10~m", "{ctrl_x}10~m{tab}so{enter}") == "10 m or so"
 }
 
 test "a no-break space that a replacement leaves outside a word is an ordinary one" (
@@ -168,5 +171,5 @@ test "erasing a word's start or end leaves no spare space inside its tags" {
     ("so <i>um</i>~on", "so <i></i> on"),
     ("so~um~on (um~on)", "so~~on (~on)"),
   )
-  expect saved_after(text, "\x18um\r") == expected
+  expect saved_after(text, "{ctrl_x}um{enter}") == expected
 }

@@ -3,13 +3,15 @@ import system { FakeDisk }
 import ./app { App }
 import ./files { opened, saved }
 import ./helpers { Row, rows_of }
+import ./keyboard { ctrl_u, ctrl_x, ctrl_y, ctrl_z, enter, escape, tab }
 import ./screen { opened_at_bar, screen_after, text_with_bar }
 
 with Fs, Disk, FileInfo, FileControl = FakeDisk.new()
 
 // Returns the status line afterward.
 fn replace_by_keys(edit app: App, find: Str, by: Str) -> Text {
-  lines = screen_after(edit app, "\x18{find}\t{by}\r").lines().map(line => "{line.trim()}")
+  lines =
+    screen_after(edit app, "{ctrl_x}{find}{tab}{by}{enter}").lines().map(line => "{line.trim()}")
   expect app.dialog is none
   lines[lines.size - 3]
 }
@@ -29,9 +31,9 @@ test "a word is replaced everywhere, as one step to undo and redo" {
     (7000, 9000, "A tidal wave."),
   ]
 
-  _ = screen_after(edit app, "\x1a")
+  _ = screen_after(edit app, ctrl_z)
   expect rows_of(app.editor.track) == rows and not app.has_unsaved_changes()
-  _ = screen_after(edit app, "\x19")
+  _ = screen_after(edit app, ctrl_y)
   expect app.editor.track == replaced
 }
 
@@ -72,7 +74,7 @@ test "a locked caption that outgrows two lines is split, and its parts are locke
     (3474, 8000, "Add an hour to Greenwich Mean\nTime in the summer months."),
   ]
 
-  _ = screen_after(edit app, "\x1a")
+  _ = screen_after(edit app, ctrl_z)
   expect app.editor.track == locked
 }
 
@@ -93,33 +95,37 @@ test "if nothing changes, nothing is unsaved and there's no step to undo" {
     ("has", "has", "Replaced 1 match in 1 caption."),
   )
   var app = opened(cafe)
-  _ = screen_after(edit app, " Go\x1a")
+  _ = screen_after(edit app, " Go{ctrl_z}")
   expect replace_by_keys(edit app, find, by) == status and not app.has_unsaved_changes()
-  expect screen_after(edit app, "\x1a").contains("There's nothing to undo.")
-  expect screen_after(edit app, "\x19").contains("tables. Go")
+  expect screen_after(edit app, ctrl_z).contains("There's nothing to undo.")
+  expect screen_after(edit app, ctrl_y).contains("tables. Go")
 }
 
 test "Tab switches fields, Escape changes nothing, and the box opens empty again" {
   var app = opened(cafe)
   expect screen_after(edit app, "").contains("^X replace")
-  shown = screen_after(edit app, "\x18ha\tha\ts\td")
+  shown = screen_after(edit app, "{ctrl_x}ha{tab}ha{tab}s{tab}d")
   expect shown.contains("Find     has") and shown.contains("Replace  had")
   expect shown.contains("tab switch  enter replace  escape close")
-  expect not screen_after(edit app, "\x1b").contains("Find")
+  expect not screen_after(edit app, escape).contains("Find")
   expect app.dialog is none and not app.has_unsaved_changes()
-  _ = screen_after(edit app, "\x18")
+  _ = screen_after(edit app, ctrl_x)
   expect app.dialog == :replace("", "")
 }
 
 test "Enter does nothing while Find is blank" {
   var app = opened(cafe)
-  expect screen_after(edit app, "\x18{each("", "  ")}{each("", "\thas")}\r").contains("Find")
+  expect screen_after(edit app, "{ctrl_x}{each("", "  ")}{each("", "{tab}has")}{enter}")
+    .contains("Find")
   expect app.dialog is :replace(..) and not app.has_unsaved_changes()
 }
 
 test "Enter works in either field, and keys that are typed ahead start in Find" {
   var app = opened(cafe)
-  _ = screen_after(edit app, "\x18has\thad\r\x1812\r\x18had\thid\r")
+  _ = screen_after(
+    edit app,
+    "{ctrl_x}has{tab}had{enter}{ctrl_x}12{enter}{ctrl_x}had{tab}hid{enter}",
+  )
   expect rows_of(app.editor.track) == [(0, 3000, "The café hid tables.")]
 }
 
@@ -174,7 +180,7 @@ test "what's been typed is searched, and is a separate step to undo" {
   var app = opened([(0, 2000, "Go")])
   _ = screen_after(edit app, " um on")
   expect replace_by_keys(edit app, "um", "") == "Replaced 1 match in 1 caption."
-  _ = screen_after(edit app, "\x1a")
+  _ = screen_after(edit app, ctrl_z)
   expect rows_of(app.editor.track) == [(0, 2000, "Go um on")]
 }
 
@@ -187,10 +193,10 @@ test "typing goes on just where it was, if that caption has no match" {
 
 test "an erased caption has no matches, and stays erased" {
   var app = opened([(0, 1000, "um no"), (1000, 2000, "um so")])
-  _ = screen_after(edit app, "\x15")
+  _ = screen_after(edit app, ctrl_u)
   expect replace_by_keys(edit app, "um", "") == "Replaced 1 match in 1 caption."
   expect rows_of(app.editor.track) == [(1000, 2000, "so")] and text_with_bar(app) == "|so"
-  _ = screen_after(edit app, "\x1a")
+  _ = screen_after(edit app, ctrl_z)
   expect rows_of(app.editor.track) == [(1000, 2000, "um so")]
 }
 

@@ -1,5 +1,9 @@
 // Presses keys, and reads what the screen then shows.
 import system { FakeDisk }
+import ./keyboard {
+  alt_b, backspace, ctrl_a, ctrl_e, ctrl_l, ctrl_q, ctrl_r, ctrl_s, ctrl_t, ctrl_u, ctrl_y, ctrl_z,
+  down, enter, escape, tab,
+}
 import ./limits { Limits }
 import ./screen { screen_after }
 
@@ -22,7 +26,7 @@ fn lecture() -> App {
 
 test "the screen shows times, lines, speeds and silences" {
   var app = lecture()
-  lines = screen_after(edit app, "\x1b[B").lines().map(line => "{line.trim_end()}")
+  lines = screen_after(edit app, down).lines().map(line => "{line.trim_end()}")
   expect lines[0].ends_with("3 captions, 1 too fast (over 17 cps)")
   expect lines[1..8].join("\n") == """
           1 00:00:01,000  11.5 cps       Good morning, everyone.
@@ -44,73 +48,75 @@ test "the speed and the split follow each key" {
 
 test "Tab goes to the caption that's too fast" {
   var app = lecture()
-  expect screen_after(edit app, "\t").contains("Caption 2")
-  expect screen_after(edit app, "\x15Tides.\t").contains("No caption is too fast.")
+  expect screen_after(edit app, tab).contains("Caption 2")
+  expect screen_after(edit app, "{ctrl_u}Tides.{tab}").contains("No caption is too fast.")
 }
 
 test "Enter splits, Backspace joins, and a refusal is explained" {
   var app = lecture()
-  expect screen_after(edit app, "\r").contains("put the cursor between")
-  expect screen_after(edit app, "\x1bb\r").contains("4 captions")
-  expect screen_after(edit app, "\x7f").contains("Good morning, everyone.")
+  expect screen_after(edit app, enter).contains("put the cursor between")
+  expect screen_after(edit app, "{alt_b}{enter}").contains("4 captions")
+  expect screen_after(edit app, backspace).contains("Good morning, everyone.")
   expect app.editor.track == lecture().editor.track
 }
 
 test "Ctrl-Z undoes, and Ctrl-Y redoes" {
   var app = lecture()
-  expect not screen_after(edit app, " Hi.\x1a").contains("Hi.")
-  expect screen_after(edit app, "\x19").contains("everyone. Hi.")
+  expect not screen_after(edit app, " Hi.{ctrl_z}").contains("Hi.")
+  expect screen_after(edit app, ctrl_y).contains("everyone. Hi.")
 }
 
 test "Ctrl-R lists the captions that are too fast, and Enter goes to one" {
   var app = lecture()
-  expect screen_after(edit app, " It is good to see you.\x12").contains("2 captions are still")
-  expect screen_after(edit app, "\x1b[B\r").contains("Caption 2") and app.dialog is none
+  expect screen_after(edit app, " It is good to see you.{ctrl_r}").contains("2 captions are still")
+  expect screen_after(edit app, "{down}{enter}").contains("Caption 2") and app.dialog is none
 }
 
 test "Enter in the list goes by the caption's number, and not by its row" {
   var app = lecture()
-  expect screen_after(edit app, "\x12\r").contains("Caption 2") and app.editor.current() == 1
+  expect screen_after(edit app, "{ctrl_r}{enter}").contains("Caption 2")
+    and app.editor.current() == 1
 }
 
 test "Escape leaves a dialog, and changes nothing" {
   var app = lecture()
   Fs.write_file("tides.srt", "Someone else's")
-  _ = screen_after(edit app, " Hi.{each("\x11", "\x12", "\x13")}")
+  _ = screen_after(edit app, " Hi.{each(ctrl_q, ctrl_r, ctrl_s)}")
   expect app.dialog is not none
-  expect screen_after(edit app, "\x1b").contains("everyone. Hi.")
+  expect screen_after(edit app, escape).contains("everyone. Hi.")
   expect app.dialog is none and app.has_unsaved_changes() and not app.has_quit
   expect Fs.files["tides.srt"] == "Someone else's"
 }
 
 test "a save with nothing too fast just says so" {
   var app = lecture()
-  expect screen_after(edit app, "\t\x15Tides.\x13").contains("Saved. No caption is too fast")
+  expect screen_after(edit app, "{tab}{ctrl_u}Tides.{ctrl_s}")
+    .contains("Saved. No caption is too fast")
   expect app.dialog is none
 }
 
 test "each offer says what it will do, and Ctrl-T does that" {
   var app = lecture()
   expect screen_after(edit app, "").contains("23 characters in 2.000 s: 11.5 cps.")
-  expect screen_after(edit app, "\t").contains("^T borrows silence, 0.500 s before: 35.4 cps.")
-  expect screen_after(edit app, "\x14").contains("^T moves #3 later by 1.618 s: 17.0 cps.")
-  shown = screen_after(edit app, "\x14")
+  expect screen_after(edit app, tab).contains("^T borrows silence, 0.500 s before: 35.4 cps.")
+  expect screen_after(edit app, ctrl_t).contains("^T moves #3 later by 1.618 s: 17.0 cps.")
+  shown = screen_after(edit app, ctrl_t)
   expect shown.contains("none too fast") and shown.contains("3 00:00:06,118")
-  expect screen_after(edit app, "\x14").contains("There's no time to borrow here.")
+  expect screen_after(edit app, ctrl_t).contains("There's no time to borrow here.")
 }
 
 test "Ctrl-L locks a caption, and the offer changes" {
   var app = lecture()
-  shown = screen_after(edit app, "\t\x14\x1b[B\x0c\t")
+  shown = screen_after(edit app, "{tab}{ctrl_t}{down}{ctrl_l}{tab}")
   expect shown.contains("00:00:09,000 locked too wide")
   expect shown.contains("^T moves #1 earlier by 1.000 s: 21.2 cps.")
-  expect screen_after(edit app, "\x14").contains("no time to borrow. Cut 11 characters.")
-  expect screen_after(edit app, "\x0c").contains("Too fast, and locked.")
+  expect screen_after(edit app, ctrl_t).contains("no time to borrow. Cut 11 characters.")
+  expect screen_after(edit app, ctrl_l).contains("Too fast, and locked.")
 }
 
 test "tags are in the text that's edited, and not in the lines that a viewer would read" {
   var app = lecture()
-  shown = screen_after(edit app, "\x01<i>\x05</i>")
+  shown = screen_after(edit app, "{ctrl_a}<i>{ctrl_e}</i>")
   expect shown.contains("11.5 cps       Good morning, everyone.")
   expect shown.contains("<i>Good morning, everyone.</i>") and shown.contains("23 characters")
 }

@@ -10,6 +10,9 @@ import subprocess
 import termios
 import time
 
+ENTER, TAB, UP, DOWN, CTRL_END = b"\r", b"\t", b"\x1b[A", b"\x1b[B", b"\x1b[1;5F"
+CTRL_G, CTRL_Q, CTRL_S, CTRL_T, CTRL_X = b"\x07", b"\x11", b"\x13", b"\x14", b"\x18"
+
 
 def stamp(ms):
     return f"{ms // 3600000:02}:{ms // 60000 % 60:02}:{ms // 1000 % 60:02},{ms % 1000:03}"

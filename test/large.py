@@ -2,7 +2,7 @@
 """Edits and saves 100 hours of captions, which is as long as a SubRip file can be."""
 import re
 
-from driver import editing, milliseconds, stamp
+from driver import CTRL_END, CTRL_Q, CTRL_S, CTRL_T, editing, milliseconds, stamp
 
 COUNT = 119_999
 TEXT = "The moon pulls on the water, and the sea rises."
@@ -24,8 +24,8 @@ with open("long.srt", "w") as file:
         file.write(f"{at + 1}\n{stamp(at * 3000)} --> {stamp(end)}\n{text}\n\n")
 
 with editing("long.srt") as press:
-    press(b"\x1b[1;5F Bye now.\x14\x13", b"Saved.")  # Ctrl-End, type, borrow and save.
-    printed = press(b"\x11", None).decode()
+    press(CTRL_END + b" Bye now." + CTRL_T + CTRL_S, b"Saved.")
+    printed = press(CTRL_Q, None).decode()
 
 words, too_fast, last_end = [], [], 0
 for block in open("long.srt").read().strip().split("\n\n"):

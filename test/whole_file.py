@@ -4,6 +4,7 @@ import random
 import re
 import time
 
+from driver import CTRL_END, CTRL_G, CTRL_Q, CTRL_S, CTRL_X, DOWN, ENTER, TAB, UP
 from driver import editing, milliseconds, stamp
 
 COUNT = 100_000
@@ -11,13 +12,13 @@ QUESTION = "Why are there two tides every day?"  # This needs 2.000 s.
 
 # Each command is the keys to press, and what to wait for after them.
 RECUT, RETIME = (
-    [(b"\x07", b"Retime"), (b"\x1b[B\x1b[A" * 100 + choice, b"unsaved")]
-    for choice in [b"\r", b"\x1b[B\r"]
+    [(CTRL_G, b"Retime"), ((DOWN + UP) * 100 + choice, b"unsaved")]
+    for choice in [ENTER, DOWN + ENTER]
 )
 
 
 def replacing(find, by):
-    return [(f"\x18{find}\t{by}\r".encode(), b"Replaced")]
+    return [(CTRL_X + find.encode() + TAB + by.encode() + ENTER, b"Replaced")]
 
 
 def line_of_times(row):
@@ -33,14 +34,14 @@ def after(command, rows, locked=()):
 
     with editing("whole.srt") as press:
         began = time.monotonic()
-        press(b"\x1b[1;5F", b"")
+        press(CTRL_END, b"")
         for keys, expected in command:
             press(keys, expected)
 
         # This takes about a second, and the limit leaves room for a slow machine.
         assert time.monotonic() - began < 20
-        press(b"\x13", b"Saved.")
-        press(b"\x11", None)
+        press(CTRL_S, b"Saved.")
+        press(CTRL_Q, None)
 
     saved = []
     for block in open("whole.srt").read().strip().split("\n\n"):
