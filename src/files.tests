@@ -5,8 +5,12 @@ import ./helpers { Row }
 import ./limits { Limits }
 import ./srt { Cue }
 
+pub fn file_of(rows: [Row]) -> Text {
+  srt.format(rows.map(((start, end, text)) => Cue { start, end, text }))
+}
+
 pub fn opened(rows: [Row], width: Int = 42) -> App {
-  io.save("a.srt", srt.format(rows.map(((start, end, text)) => Cue { start, end, text })))
+  io.save("a.srt", file_of(rows))
   App.open("a.srt", Limits { width })
 }
 

@@ -6,6 +6,8 @@ import ./wording { Wording }
 // A caption's start, end and text.
 pub type Row = (Int, Int, Text)
 
+pub const pair: List<Row> = [(0, 2000, "One two."), (2000, 4000, "Three four.")]
+
 pub fn words(text: Str) -> Wording { Wording.of(text) else panic("the text is blank") }
 
 // Tests write a no-break space as a tilde, so that it can be seen.

@@ -20,8 +20,12 @@ pub const ctrl_c = "\x03"
 pub const ctrl_d = "\x04"
 pub const ctrl_e = "\x05"  // to the end of the text
 pub const ctrl_g = "\x07"
+pub const ctrl_h = "\x08"
+pub const ctrl_k = "\x0b"  // erase to the end of the text
 pub const ctrl_l = "\x0c"
+pub const ctrl_n = "\x0e"
 pub const ctrl_o = "\x0f"
+pub const ctrl_p = "\x10"
 pub const ctrl_q = "\x11"
 pub const ctrl_r = "\x12"
 pub const ctrl_s = "\x13"
@@ -31,6 +35,7 @@ pub const ctrl_w = "\x17"  // erase back a word
 pub const ctrl_x = "\x18"
 pub const ctrl_y = "\x19"
 pub const ctrl_z = "\x1a"
+pub const ctrl_underscore = "\x1f"
 
 // These open the box for the whole file, and apply one of its offers.
 pub const recut_keys = "{ctrl_g}{enter}"

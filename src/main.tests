@@ -1,6 +1,8 @@
 // These tests run the real main on a simulated machine with a terminal.
 import extra/tui
 import server/scenarios { HostProcess, becomes_true, run_command, start_command }
+import ./files { file_of }
+import ./helpers { pair }
 import ./keyboard {
   ctrl_c, ctrl_d, ctrl_g, ctrl_l, ctrl_o, ctrl_q, ctrl_r, ctrl_s, ctrl_u, ctrl_x, ctrl_z, down,
   enter, escape, tab,
@@ -33,9 +35,9 @@ fn press(program: HostProcess, keys: Str, expected: Str) {
   expect becomes_true(1s, () => screen(program).contains(expected))
 }
 
-fn open(arguments: Str) -> HostProcess {
+fn open(arguments: Str, first_words: Str = "Good morning") -> HostProcess {
   program = start_command(arguments, has_terminal: true)
-  press(program, "", "Good morning")
+  press(program, "", first_words)
   program
 }
 
@@ -140,6 +142,24 @@ test "of two editors that save at once, one has to ask before it overwrites" wit
   })
 }
 
+test "quitting from a box asks to save, and then to overwrite a file that has changed"
+    with scenarios {
+  with_talk(() => {
+    scenarios.write_file("pair.srt", file_of(pair))
+    program = open("pair.srt", "One two.")
+    press(program, "!", "One two.!")
+    scenarios.write_file("pair.srt", "Someone else's")
+    press(program, "{ctrl_x}{ctrl_q}", "Save your changes?")
+    press(program, ctrl_s, "The file has changed")
+    expect scenarios.read_file("pair.srt") == "Someone else's"
+
+    program.type_text(ctrl_o)
+    expect program.wait_for_exit(1s) == 0
+    expect scenarios.read_file("pair.srt") == file_of([(0, 2000, "One two.!"), pair[1]])
+    expect screen(program).contains("No caption is too fast (over 17 cps).")
+  })
+}
+
 test "unsaved work outlasts a closed terminal or a signal, and replaces nothing" with scenarios {
   with_talk(() => {
     for number in 1..=2 {
@@ -197,11 +217,7 @@ test "whatever earlier rescues left, opening names just the work that's there" w
 
 const hello = "1\n00:00:01,000 --> 00:00:04,000\nHello there\n"
 
-fn open_hello(name: Str) -> HostProcess {
-  program = start_command(name, has_terminal: true)
-  press(program, "", "Hello there")
-  program
-}
+fn open_hello(name: Str) -> HostProcess { open(name, "Hello there") }
 
 fn type_and_hang_up(program: HostProcess) {
   press(program, "!", "Hello there!")
@@ -275,6 +291,15 @@ test "the limits are options" with scenarios {
   })
 }
 
+test "the options have short names" with scenarios {
+  with_talk(() => {
+    scenarios.write_file("a.srt", file_of([(0, 1000, "Seventeen letters")]))
+    program = open("a.srt -s 16 -w 10", "1 caption, 1 too fast (over 16 cps)")
+    press(program, ctrl_s, "Saved")
+    expect scenarios.read_file("a.srt") == file_of([(0, 1000, "Seventeen\nletters")])
+  })
+}
+
 // Expects the program to stop at once, with this exit code and a message that has this text.
 fn expect_refusal(arguments: Str, exit_code: Int, message: Str) {
   outcome = run_command(arguments)
@@ -296,6 +321,16 @@ test "it says why it can't start" with scenarios {
   })
 }
 
+test "a file is refused if one of its locks ends before it starts" with scenarios {
+  with_talk(() => {
+    scenarios.write_file("pair.srt", file_of(pair))
+    locks = "00:00:00,000 --> 00:00:02,000\n00:00:04,000 --> 00:00:02,000\n"
+    scenarios.write_file("pair.srt.locks", locks)
+    message = "captions: line 2 of the .locks file: the caption ends before it starts"
+    expect_refusal("pair.srt", 1, message)
+  })
+}
+
 const leave_full_screen = "\x1b[?1049l"
 
 // Suspending, like quitting, gives the screen back to the shell.
@@ -305,8 +340,7 @@ fn has_left_the_screen(program: HostProcess) -> Bool {
 
 fn open_too_fast_and_type() -> HostProcess {
   scenarios.write_file("fast.srt", "00:00:00,000 --> 00:00:00,100\ntoo fast here\n")
-  program = start_command("fast.srt", has_terminal: true)
-  press(program, "", "too fast here")
+  program = open("fast.srt", "too fast here")
   press(program, "x", "herex")
   program
 }

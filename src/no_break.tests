@@ -173,3 +173,10 @@ test "erasing a word's start or end leaves no spare space inside its tags" {
   )
   expect saved_after(text, "{ctrl_x}um{enter}") == expected
 }
+
+test "a narrow no-break space or a figure space is part of the word that it touches" {
+  rows: List<Row> = [(0, 1000, "Seventeen letters{each("\u{202f}", "\u{2007}")}")]
+  var app = opened(rows)
+  expect screen_after(edit app, "").contains("18.0 too fast")
+  expect saved(app) == rows
+}

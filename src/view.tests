@@ -1,8 +1,10 @@
 // Presses keys, and reads what the screen then shows.
 import system { FakeDisk }
+import ./files { opened, saved }
+import ./helpers { pair, rows_of }
 import ./keyboard {
-  alt_b, backspace, ctrl_a, ctrl_e, ctrl_l, ctrl_q, ctrl_r, ctrl_s, ctrl_t, ctrl_u, ctrl_y, ctrl_z,
-  down, enter, escape, tab,
+  alt_b, backspace, ctrl_a, ctrl_e, ctrl_h, ctrl_k, ctrl_l, ctrl_n, ctrl_p, ctrl_q, ctrl_r, ctrl_s,
+  ctrl_t, ctrl_u, ctrl_underscore, ctrl_y, ctrl_z, down, enter, escape, left, tab,
 }
 import ./limits { Limits }
 import ./screen { screen_after }
@@ -119,4 +121,30 @@ test "tags are in the text that's edited, and not in the lines that a viewer wou
   shown = screen_after(edit app, "{ctrl_a}<i>{ctrl_e}</i>")
   expect shown.contains("11.5 cps       Good morning, everyone.")
   expect shown.contains("<i>Good morning, everyone.</i>") and shown.contains("23 characters")
+}
+
+test "Ctrl-N and Ctrl-P move, Ctrl-H and Ctrl-K erase, and Ctrl-_ undoes" {
+  var app = opened(pair)
+  _ = screen_after(edit app, "{ctrl_n}{ctrl_h}{ctrl_p}{left.repeat(5)}{ctrl_k}")
+  expect rows_of(app.editor.track) == [(0, 2000, "One"), (2000, 4000, "Three four")]
+  _ = screen_after(edit app, ctrl_underscore)
+  expect rows_of(app.editor.track) == [(0, 2000, "One two."), (2000, 4000, "Three four")]
+}
+
+test "a speed that's too long for its column is 999+, and the list gives all of it" {
+  var app = opened([(0, 5, "Hello")])
+  expect screen_after(edit app, "").contains("999+ too fast")
+  expect screen_after(edit app, ctrl_r).contains("1  00:00:00,000 1000.0 cps  Hello")
+}
+
+test "an erased caption can't be locked or borrow, and keeps its times if it's retyped" {
+  var app = opened(pair)
+  expect screen_after(edit app, ctrl_u)
+    .contains("No text: leaving this caption removes it, unless it's the only one")
+  for key in [ctrl_l, ctrl_t] {
+    expect screen_after(edit app, key).contains("This caption has no text.")
+  }
+
+  expect screen_after(edit app, "Go{ctrl_s}").contains("Saved.")
+  expect saved(app) == [(0, 2000, "Go"), pair[1]] and not Fs.files.has("a.srt.locks")
 }
