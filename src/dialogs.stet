@@ -2,7 +2,7 @@
 // may still be typing when a box opens.
 import extra/term_ui as ui
 import ./app { App }
-import ./editor { Place, text_end }
+import ./cursor { Place, text_end }
 import ./offers { Offer }
 import ./report
 

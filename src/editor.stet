@@ -8,18 +8,13 @@ part proofs/editor
 import extra/tui
 import ./breaks
 import ./caption { Caption }
+import ./cursor { Place, text_end }
 import ./limits { Limits }
 import ./replacement { Replacement, Tally }
 import ./spaces
 import ./tags
 import ./track { Track, shares_fairly }
 import ./wording { Wording, length_of, words_among, words_in, words_of }
-
-// Where the cursor is: a caption's position, and a number of bytes into its text.
-pub data Place { at: Size, offset: Size }
-
-// An offset that's at the end of any text.
-pub const text_end = Size.largest()
 
 // Why a command did nothing.
 pub table Refusal   | message: Str {
@@ -110,32 +105,13 @@ pub fn Editor.place(self) -> Place {
   (before, after) = around_cursor(@passage.input)
   text = before + after
   offset = tags.flowing_offset(text, before.size)
-  place_among(tags.flowing(text), @passage.parts, Place { at: @passage.from, offset })
+  cursor.among_parts(tags.flowing(text), @passage.parts, Place { at: @passage.from, offset })
 }
 
 // The input keeps a loose no-break space as it was typed, since the next letter may put it inside a
 // word. Commands go by this settled text instead.
 fn around_cursor(input: tui.Editor) -> (Text, Text) {
   spaces.settled_halves(input.before_cursor, input.after_cursor)
-}
-
-// Where a place in a caption is, once its text has become `parts`.
-fn place_among(text: Str, parts: [Wording], whole: Place) -> Place {
-  require parts.size >= 1
-  claim whole.at <= result.at < whole.at + parts.size
-
-  var bounds: List<Size> = [0]
-  for at, part in parts { bounds.push(bounds[at] + part.word_list().size) }
-
-  excerpts = tags.split(text, bounds)
-  var index = 0, offset = whole.offset
-  while index < parts.size - 1 and offset > excerpts[index].body.size {
-    offset -= excerpts[index].body.size + 1
-    index += 1
-  }
-
-  here = excerpts[index]
-  Place { at: whole.at + index, offset: here.opening.size + min(offset, here.body.size) }
 }
 
 // The caption that has the cursor, or none if its text has been erased.
@@ -475,7 +451,7 @@ pub fn Editor.borrow(edit self) {
   prove changed.wordings() == was.wordings()
   said = @track.captions[at].wording
   parts = rewrite_to_fit(edit changed, at, at + 1, said, @limits.width)
-  @commit_in_place(changed, place_among(said.text, parts, @place()))
+  @commit_in_place(changed, cursor.among_parts(said.text, parts, @place()))
 }
 
 // Takes a track that has the same words, as a step of its own to undo unless nothing has changed.
@@ -483,35 +459,8 @@ pub fn Editor.revise(edit self, changed: Track) {
   claim @track.value == changed
 
   if changed != @track.value {
-    @commit_in_place(changed, same_word(@track, @place(), changed))
+    @commit_in_place(changed, cursor.at_same_word(@track, @place(), changed))
   }
-}
-
-// Where a place is, once the track has been cut or timed differently.
-fn same_word(was: Track, place: Place, now: Track) -> Place {
-  text = was.captions[place.at].wording.text
-  starts = tags.word_starts(text)
-  old_word = starts[1..].count(start => start <= place.offset)
-  earlier = was.captions[..place.at].sum(each => each.wording.word_list().size)
-  (at, word) = find_word(now, 0, earlier + old_word)
-  new_text = now.captions[at].wording.text
-  if new_text == text and word == old_word { return Place { at, offset: place.offset } }
-
-  // The tags around the word may have changed, so a cursor among those goes to the word's edge.
-  (before, after) = (tags.word_span(text, old_word), tags.word_span(new_text, word))
-  Place { at, offset: after.from + place.offset.clamp(before.from, before.to) - before.from }
-}
-
-// Skips this many words from the start of the caption at `from`. Returns the position of the next
-// word's caption, and the word's position in that.
-fn find_word(shown: Track, from: Size, skipped: Size) -> (Size, Size) {
-  var at = from, word = skipped
-  while word >= shown.captions[at].wording.word_list().size {
-    word -= shown.captions[at].wording.word_list().size
-    at += 1
-  }
-
-  (at, word)
 }
 
 // Replaces throughout the file, as a step of its own to undo unless nothing changes.
@@ -530,33 +479,14 @@ pub fn Editor.replace_all(edit self, wanted: Replacement) -> Tally {
   (changed, tally) = wanted.apply(@track, @limits.width)
   if changed == @track.value { return tally }
 
-  // Whatever the cursor's caption has become is within the time that it had.
   place = @place()
-  here = @track.captions[place.at]
-  from = changed.captions.partition_point(each => each.start < here.start)
-  to = changed.captions.partition_point(each => each.start < here.end)
-  if changed.captions[from..to] == [here] {
-    @commit_in_place(changed, Place { ..place, at: from })
-  } else if from < to {
-    @commit(changed, as_far_through(here.wording.text, place.offset, changed, from, to))
-  } else if from < changed.size() {
-    @commit(changed, Place { at: from, offset: 0 })
+  if cursor.in_same_caption(@track, place, changed) is some(kept) {
+    @commit_in_place(changed, kept)
   } else {
-    @commit(changed, Place { at: from - 1, offset: text_end })
+    @commit(changed, cursor.close_by(@track, place, changed))
   }
 
   tally
-}
-
-// The end of the word that's as far through the captions in from..to as the offset is through the
-// text. An offset at its start stays at the start.
-fn as_far_through(text: Str, offset: Size, now: Track, from: Size, to: Size) -> Place {
-  if offset == 0 { return Place { at: from, offset: 0 } }
-  starts = tags.word_starts(text)
-  begun = starts.count(start => start < offset)
-  count = now.captions[from..to].sum(each => each.wording.word_list().size)
-  (at, word) = find_word(now, from, (begun * count).ceil_div(starts.size - 1) - 1)
-  Place { at, offset: tags.word_span(now.captions[at].wording.text, word).to }
 }
 
 // Applies a letter, a paste or one of a text field's usual keys to the passage.

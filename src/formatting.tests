@@ -1,7 +1,8 @@
 // Opens, edits and saves files that have tags.
 import system { FakeDisk }
 import ./app { App }
-import ./editor { Editor, Place, text_end }
+import ./cursor { Place, text_end }
+import ./editor { Editor }
 import ./files { opened, saved }
 import ./helpers {
   Row, is_tag, jumble, rows_of, styles_of, tags_and_characters, tags_in, untagged, words_shown,

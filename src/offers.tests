@@ -1,7 +1,7 @@
 // Uses the box that Ctrl-G opens.
 import system { FakeDisk }
 import extra/term_ui as ui
-import ./editor { Place }
+import ./cursor { Place }
 import ./files { opened }
 import ./helpers { Row, rows_of }
 import ./keyboard {

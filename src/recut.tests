@@ -1,4 +1,5 @@
-import ./editor { Editor, Place }
+import ./cursor { Place }
+import ./editor { Editor }
 import ./helpers { Row, Sketch, Sketched, drafted, rows_of, styles_of, track_of, untagged, words }
 import ./limits { Limits }
 

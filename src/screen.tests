@@ -2,7 +2,7 @@
 import extra/term_ui as ui
 import extra/tui
 import ./app { App }
-import ./editor { Place }
+import ./cursor { Place }
 import ./files { opened }
 import ./helpers { Row }
 import ./view
