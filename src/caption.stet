@@ -1,6 +1,7 @@
 // One caption, and the rules that concern it alone.
+import ./breaks { Width }
 import ./timecode { Time }
-import ./wording { Wording }
+import ./wording { Wording, words_of }
 
 // A reading speed, in characters a second.
 pub type Speed = Int where it >= 1
@@ -53,6 +54,19 @@ pub spec fn has_fair_share(part: Caption, duration: Int, total: Int) -> Bool {
   -total < (part.end - part.start) * total - duration * part.wording.length < total
 }
 
+// Whether the pieces all have this lock, and share the time from `start` to `end` in proportion to
+// their text, with no gaps.
+pub spec fn share_span(pieces: [Caption], start: Int, end: Int, is_locked: Bool) -> Bool {
+  all_text = pieces.sum(piece => piece.wording.length)
+  pieces.size >= 1
+    and pieces[0].start == start
+    and pieces[pieces.size - 1].end == end
+    and (every at in 1..pieces.size { pieces[at].start == pieces[at - 1].end })
+    and every piece in pieces {
+      piece.is_locked == is_locked and has_fair_share(piece, end - start, all_text)
+    }
+}
+
 // Returns a caption for each part, sharing this one's time in proportion to their lengths. Returns
 // none if a part's share would be less than a millisecond.
 pub fn Caption.divide(self, parts: [Wording]) -> List<Caption>? {
@@ -71,6 +85,8 @@ pub fn Caption.divide(self, parts: [Wording]) -> List<Caption>? {
       }
   }
 
+  claim if result is some(pieces) { share_span(pieces, @start, @end, @is_locked) }
+
   total = parts.sum(part => part.length)
   duration = Int(@duration())
   if parts.any(part => duration * part.length < total) { return none }
@@ -87,5 +103,23 @@ pub fn Caption.divide(self, parts: [Wording]) -> List<Caption>? {
     start = end
   }
 
+  prove pieces.map(piece => piece.wording.length) == parts.map(part => part.length)
+  prove pieces.sum(piece => piece.wording.length) == total
   pieces
+}
+
+// Returns it in pieces that each fit on two lines, or whole if there's too little time to share.
+pub fn Caption.split_to_fit(self, width: Width) -> List<Caption> {
+  claim share_span(result, @start, @end, @is_locked)
+  claim words_of(result.map(piece => piece.wording)) == @wording.words()
+  claim if breaks.can_fit(@wording.words(), width) { result == [self] }
+  claim if @duration() >= @wording.length {
+    every piece in result {
+      breaks.fits_unless_a_word_is_too_wide(piece.wording.words(), width)
+    }
+  }
+
+  parts = breaks.parts(@wording, width)
+  proof wording.time_to_share(parts, @duration())
+  @divide(parts) else [self]
 }

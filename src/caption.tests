@@ -22,3 +22,13 @@ test "a part can't get less than a millisecond" {
   expect divided(7, 8, ["a", "b"]) is none
   expect divided(7, 8, ["all of it"]) == [(7, 8)]
 }
+
+test "a caption is split to fit, unless a part would get less than a millisecond" {
+  texts = [1000, 1].map(end => {
+    caption_of(0, end, "One two. And on we go again")
+      .split_to_fit(12)
+      .map(each => each.wording.text)
+  })
+
+  expect texts == [["One two.", "And on we go again"], ["One two. And on we go again"]]
+}

@@ -450,7 +450,7 @@ pub fn Editor.borrow(edit self) {
   // A caption that was too brief to split may now have the time.
   prove changed.wordings() == was.wordings()
   said = @track.captions[at].wording
-  parts = rewrite_to_fit(edit changed, at, at + 1, said, @limits.width)
+  parts = changed.rewrite_to_fit(at, at + 1, said, @limits.width)
   @commit_in_place(changed, cursor.among_parts(said.text, parts, @place()))
 }
 
@@ -516,7 +516,7 @@ fn Passage.reflow(edit self, width: breaks.Width) -> Frozen<Track> {
 
   var changed = copy @original.track.value
   if Wording.of(@input.text()) is some(said) {
-    @parts = rewrite_to_fit(edit changed, @from, @to, said, width)
+    @parts = changed.rewrite_to_fit(@from, @to, said, width)
   } else {
     @parts = []
 
@@ -525,35 +525,4 @@ fn Passage.reflow(edit self, width: breaks.Width) -> Frozen<Track> {
   }
 
   Frozen.of(changed)
-}
-
-// Returns the parts that the text became. It stays whole if there's too little time to share.
-fn rewrite_to_fit(
-  edit changed: Track,
-  from: Size,
-  to: Size,
-  said: Wording,
-  width: breaks.Width,
-) -> List<Wording> {
-  proved require from < to <= changed.size() and changed.may_rewrite(from, to)
-  spec was = old changed
-  claim result.size >= 1 and words_of(result) == said.words()
-  claim if breaks.can_fit(said.words(), width) { result.size == 1 }
-  claim if was.time_spanned(from, to) >= said.length {
-    every part in result { breaks.fits_unless_a_word_is_too_wide(part.words(), width) }
-  }
-
-  claim changed.is_rewrite_of(was, from, to)
-  claim changed.wordings() == was.wordings()[..from] + result + was.wordings()[to..]
-  claim if said.words() == words_of(was.wordings()[from..to]) {
-    changed.words() == was.words()
-  } by {
-    same_words_in_place(was.wordings(), from, to, result)
-  }
-
-  parts = breaks.parts(said, width)
-  proof wording.time_to_share(parts, was.time_spanned(from, to))
-  if changed.rewrite(from, to, parts) { return parts }
-  if not changed.rewrite(from, to, [said]) { panic("a single part gets all of the time") }
-  [said]
 }

@@ -30,7 +30,7 @@ pub fn to_track(cues: [Cue], width: Width) -> (Track, Repairs) {
 
     texts = group.map(cue => Wording.of(cue.text) else panic("it isn't blank"))
     whole = Caption { start, end, wording: wording.joined(texts) else fail Unjoinable { start } }
-    pieces = whole.divide(breaks.parts(whole.wording, width)) else [whole]
+    pieces = whole.split_to_fit(width)
     for piece in pieces { repaired.append(piece) }
 
     if pieces.size > 1 { repairs.split += 1 }

@@ -133,10 +133,7 @@ fn retyped(was: Caption, text: Str, width: Width) -> List<Frozen<Caption>> {
   }
 
   said = Wording.of(text) else return []
-  parts = breaks.parts(said, width)
-  proof wording.time_to_share(parts, was.duration())
-  pieces = was.divide(parts) else [Caption { ..was, wording: said }]
-  pieces.map(piece => Frozen.of(piece))
+  Caption { ..was, wording: said }.split_to_fit(width).map(piece => Frozen.of(piece))
 }
 
 // Why nothing was replaced. `makes_tag` has a caption's position.

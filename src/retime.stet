@@ -171,7 +171,7 @@ pub fn retime(was: Track, limits: Limits) -> Track {
     invariant changed.words() == words_of(was.wordings()[..at])
     invariant if all_fit { changed.captions == timed.captions[..at] }
 
-    pieces = split_to_fit(was.captions[at], each, limits.width).map(piece => Frozen.of(piece))
+    pieces = split_if_no_faster(was.captions[at], each, limits.width).map(piece => Frozen.of(piece))
     spec before = changed
     prove words_of(pieces.map(piece => piece.wording)) == was.captions[at].wording.words()
     prove pieces.filter(piece => piece.is_locked)
@@ -185,7 +185,7 @@ pub fn retime(was: Track, limits: Limits) -> Track {
 
 // A caption that was too brief to split may now have the time. Opening the saved file would split
 // it, so it's split here, or what's saved wouldn't be what comes back.
-fn split_to_fit(was: Caption, now: Caption, width: Width) -> List<Caption> {
+fn split_if_no_faster(was: Caption, now: Caption, width: Width) -> List<Caption> {
   proved require now.wording == was.wording and now.is_locked == was.is_locked
   claim result.size >= 1 and words_of(result.map(piece => piece.wording)) == was.wording.words()
   claim every piece in result { piece.is_locked == was.is_locked }
@@ -201,7 +201,7 @@ fn split_to_fit(was: Caption, now: Caption, width: Width) -> List<Caption> {
   }
 
   if now.duration() <= was.duration() { return [now] }
-  pieces = now.divide(breaks.parts(now.wording, width)) else return [now]
+  pieces = now.split_to_fit(width)
   if pieces.all(piece => not piece.is_faster_than(was)) { return pieces }
 
   // It gained so little that rounding would outweigh that, so it gives the time up.

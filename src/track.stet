@@ -1,5 +1,6 @@
 // All the captions of a recording. Every change to them goes through this module.
-import ./caption { Caption, Speed, has_fair_share }
+import ./breaks { Width }
+import ./caption { Caption, Speed, has_fair_share, share_span }
 import ./timecode { Time, last_time }
 import ./wording { Wording, words_of }
 
@@ -122,8 +123,7 @@ pub spec fn shares_fairly(parts: [Frozen<Caption>]) -> Bool {
 }
 
 // Replaces the captions in from..to by one for each part, which share the time that those spanned.
-// This is how captions are reworded, split and joined. Returns false, and changes nothing, if a
-// part's share would be less than a millisecond.
+// Returns false, and changes nothing, if a part's share would be less than a millisecond.
 pub fn Track.rewrite(edit self, from: Size, to: Size, parts: [Wording]) -> Bool {
   require from < to <= @captions.size and parts.size >= 1
   proved require @may_rewrite(from, to)
@@ -137,14 +137,69 @@ pub fn Track.rewrite(edit self, from: Size, to: Size, parts: [Wording]) -> Bool 
     self == was
   }
 
-  whole = Caption { ..@captions[from].value, end: @captions[to - 1].end }
-  pieces = whole.divide(parts) else return false
-  @captions.replace_range(from, to, pieces.map(piece => Frozen.of(piece)))
-  spec added = @captions[from..from + parts.size]
-  prove added.map(each => each.wording.length) == parts.map(part => part.length)
-  prove added.sum(each => each.wording.length) == all_text
-  prove shares_time_of(added, was.captions[from..to])
+  pieces = @merged(from, to, @captions[from].wording).divide(parts) else return false
+  @put_in_place(from, to, pieces)
   true
+}
+
+// Gives the time of the captions in from..to to this text, split to fit. Returns its parts.
+pub fn Track.rewrite_to_fit(
+  edit self,
+  from: Size,
+  to: Size,
+  said: Wording,
+  width: Width,
+) -> List<Wording> {
+  proved require from < to <= @size() and @may_rewrite(from, to)
+  spec was = old self
+  claim result.size >= 1 and words_of(result) == said.words()
+  claim if breaks.can_fit(said.words(), width) { result.size == 1 }
+  claim if was.time_spanned(from, to) >= said.length {
+    every part in result { breaks.fits_unless_a_word_is_too_wide(part.words(), width) }
+  }
+
+  claim @is_rewrite_of(was, from, to)
+  claim @wordings() == was.wordings()[..from] + result + was.wordings()[to..]
+  claim if said.words() == words_of(was.wordings()[from..to]) { @words() == was.words() } by {
+    wording.same_words_in_place(was.wordings(), from, to, result)
+  }
+
+  pieces = @merged(from, to, said).split_to_fit(width)
+  parts = pieces.map(piece => piece.wording)
+  @put_in_place(from, to, pieces)
+  parts
+}
+
+// One caption that says this, for all the time that those in from..to span.
+fn Track.merged(self, from: Size, to: Size, said: Wording) -> Caption {
+  proved require from < to <= @captions.size
+
+  first = @captions[from]
+  Caption {
+    start: first.start,
+    end: @captions[to - 1].end,
+    wording: said,
+    is_locked: first.is_locked,
+  }
+}
+
+fn Track.put_in_place(edit self, from: Size, to: Size, pieces: [Caption]) {
+  proved require from < to <= @captions.size and @may_rewrite(from, to)
+  proved require share_span(
+    pieces,
+    @captions[from].start,
+    @captions[to - 1].end,
+    @captions[from].is_locked,
+  )
+  spec was = old self
+  claim @is_rewrite_of(was, from, to)
+  claim @wordings()
+    == was.wordings()[..from] + pieces.map(piece => piece.wording) + was.wordings()[to..]
+
+  @captions.replace_range(from, to, pieces.map(piece => Frozen.of(piece)))
+  spec added = @captions[from..from + pieces.size]
+  prove added.map(each => each.wording.length) == pieces.map(piece => piece.wording.length)
+  prove shares_time_of(added, was.captions[from..to])
 }
 
 // Removes the captions in from..to, whose time becomes silence.

@@ -19,12 +19,3 @@ proof fn words_around_pair(all: [Wording], first: Int) {
 
   prove all == all[..first] + [all[first]] + [all[first + 1]] + all[first + 2..]
 }
-
-proof fn same_words_in_place(all: [Wording], from: Int, to: Int, parts: [Wording]) {
-  require 0 <= from <= to <= all.size
-  claim if words_of(parts) == words_of(all[from..to]) {
-    words_of(all[..from] + parts + all[to..]) == words_of(all)
-  }
-
-  prove all == all[..from] + all[from..to] + all[to..]
-}

@@ -49,3 +49,12 @@ pub proof fn lengths_add_up(parts: [Wording]) {
 
   if parts.size > 0 { lengths_add_up(parts[..parts.size - 1]) }
 }
+
+pub proof fn same_words_in_place(all: [Wording], from: Int, to: Int, parts: [Wording]) {
+  require 0 <= from <= to <= all.size
+  claim if words_of(parts) == words_of(all[from..to]) {
+    words_of(all[..from] + parts + all[to..]) == words_of(all)
+  }
+
+  prove all == all[..from] + all[from..to] + all[to..]
+}
