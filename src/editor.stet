@@ -1,8 +1,4 @@
-// Editing a track as flowing text.
-//
-// The text that's being typed is a *passage*, which stands in for one or two captions of the track
-// as it was when the cursor arrived. Each key rewrites that track afresh. So a passage splits as it
-// grows and joins up again as it shrinks, and rounding never adds up.
+// A track that's being edited: moving about in it, typing, commands, and undo.
 part proofs/editor
 
 import extra/tui
@@ -10,6 +6,7 @@ import ./breaks
 import ./caption { Caption }
 import ./cursor { Place, text_end }
 import ./limits { Limits }
+import ./passage { Passage, Version, around_cursor }
 import ./replacement { Replacement, Tally }
 import ./spaces
 import ./tags
@@ -28,42 +25,6 @@ pub table Refusal   | message: Str {
   nothing_to_borrow | "There's no time to borrow here."
   nothing_to_undo   | "There's nothing to undo."
   nothing_to_redo   | "There's nothing to redo."
-}
-
-type Version { track: Frozen<Track>, place: Place }
-
-// `input` replaces the captions in from..to of `original`, and has become `parts`.
-type Passage { original: Version, from: Size, to: Size, input: tui.Editor, parts: List<Wording> }
-  claim @from < @to <= @original.track.size() and @original.track.may_rewrite(@from, @to)
-
-spec fn Passage.typed(self) -> List<List<u8>> {
-  text = @input.before_cursor + @input.after_cursor
-  if wording.is_text(text) { words_in(spaces.shown(text)) } else { [] }
-}
-
-// Whether `shown` is the original track with just what's been typed in place of from..to.
-spec fn Passage.is_shown_by(self, shown: Track) -> Bool {
-  was = @original.track.value
-  if words_of(@parts) != @typed() { return false }
-  if @parts.is_empty() {
-    if @to - @from == was.size() { return shown == was }
-    return shown.captions == was.captions[..@from] + was.captions[@to..]
-  }
-
-  shown.is_rewrite_of(was, @from, @to)
-    and shown.wordings() == was.wordings()[..@from] + @parts + was.wordings()[@to..]
-}
-
-fn Passage.new(take original: Version) -> Passage {
-  claim result.original == old original and result.is_shown_by(result.original.track)
-  claim result.from == result.original.place.at and result.to == result.from + 1
-
-  place = original.place
-  said = original.track.captions[place.at].wording
-  proof wording.text_has_its_words(said)
-  var input = tui.Editor.with_text(said.text, [])
-  input.set_cursor(min(place.offset, said.text.size))
-  Passage { parts: [said], original, from: place.at, to: place.at + 1, input }
 }
 
 // `track` includes whatever has been typed, and is never empty. It's Frozen because the whole state
@@ -102,16 +63,7 @@ pub fn Editor.place(self) -> Place {
     return Place { at: min(@passage.from, @track.size() - 1), offset: 0 }
   }
 
-  (before, after) = around_cursor(@passage.input)
-  text = before + after
-  offset = tags.flowing_offset(text, before.size)
-  cursor.among_parts(tags.flowing(text), @passage.parts, Place { at: @passage.from, offset })
-}
-
-// The input keeps a loose no-break space as it was typed, since the next letter may put it inside a
-// word. Commands go by this settled text instead.
-fn around_cursor(input: tui.Editor) -> (Text, Text) {
-  spaces.settled_halves(input.before_cursor, input.after_cursor)
+  @passage.place()
 }
 
 // The caption that has the cursor, or none if its text has been erased.
@@ -170,47 +122,8 @@ fn Editor.commit_in_place(edit self, take changed: Track, place: Place) {
 
   was = @passage.input
   @commit(changed, place)
-  @restore_space(was)
-  @restore_no_breaks(was)
-}
-
-// A caption's text has no spare spaces, so this puts back one that was typed beside the cursor.
-fn Editor.restore_space(edit self, was: tui.Editor) {
-  proved require @passage.parts.size == 1
-
-  (was_before, was_after) = around_cursor(was)
-  (before, after) = (@passage.input.before_cursor, @passage.input.after_cursor)
-  lacks_space_before = was_before.ends_with(" ") and after.is_empty()
-  lacks_space_after = was_after.starts_with(" ")
-    and not after.starts_with(" ")
-    and (tags.removed(before).is_empty() or before.ends_with(" "))
-  if not (lacks_space_before or lacks_space_after) { return }
-
-  spaced = "{before} {after}"
-  if Wording.of(spaced)?.plain != @passage.parts[0].plain { panic("a spare space changes no word") }
-  @passage.input = tui.Editor.with_text(spaced, [])
-  @passage.input.set_cursor(if lacks_space_before { before.size + 1 } else { before.size })
-}
-
-// Loose no-break spaces have become ordinary. This puts back those beside the cursor, if they'd
-// still be loose, so that the next letter joins the word beyond them.
-fn Editor.restore_no_breaks(edit self, was: tui.Editor) {
-  proved require @passage.parts.size == 1
-
-  (start, gap_before) = spaces.split_trailing(@passage.input.before_cursor)
-  (gap_after, end) = spaces.split_leading(@passage.input.after_cursor)
-  before = start + as_typed(gap_before, spaces.split_trailing(was.before_cursor).1)
-  text = before + as_typed(gap_after, spaces.split_leading(was.after_cursor).0) + end
-  if text == @passage.input.text() or Wording.of(text)?.plain != @passage.parts[0].plain { return }
-
-  @passage.input = tui.Editor.with_text(text, [])
-  @passage.input.set_cursor(before.size)
-}
-
-// A gap is the spaces and tags on one side of the cursor. A split may have changed its tags.
-fn as_typed(gap: Str, typed: Str) -> Str {
-  is_same_gap = gap.has(' ') and tags.only(gap) == tags.only(typed)
-  if is_same_gap and typed.contains(spaces.no_break) { typed } else { gap }
+  @passage.restore_space(was)
+  @passage.restore_no_breaks(was)
 }
 
 pub fn Editor.undo(edit self) {
@@ -316,9 +229,7 @@ fn Editor.join(edit self, first: Size) {
   whole = wording.joined([earlier, later]) else fail Refusal.join_makes_tag
 
   @go_to(Place { at: first, offset: text_end })
-  @passage.to += 1
-  @passage.input = tui.Editor.with_text(whole.text, [])
-  @passage.input.set_cursor(whole.text.size - later.text.size)
+  @passage.take_in_next(whole.text, cursor_at: whole.text.size - later.text.size)
   proof wording.text_has_its_words(whole)
   prove @passage.typed() == both
   @track = @passage.reflow(@limits.width)
@@ -491,38 +402,5 @@ pub fn Editor.replace_all(edit self, wanted: Replacement) -> Tally {
 
 // Applies a letter, a paste or one of a text field's usual keys to the passage.
 pub fn Editor.enter(edit self, event: tui.Event) {
-  before = @passage.input.text()
-  _ = match event {
-    // The editor chooses the line breaks, so none can be typed.
-    :key(:char('j'), :ctrl) | :key(:enter, _) => false
-    :paste(text) => @passage.input.handle_event(:paste(on_one_line(text)))
-    else => @passage.input.handle_event(event)
-  }
-
-  if @passage.input.text() != before { @track = @passage.reflow(@limits.width) }
-}
-
-fn on_one_line(text: Str) -> Text {
-  text.replace("\r\n", " ").replace("\r", " ").replace("\n", " ").replace("\t", " ")
-}
-
-// Brings the parts up to date with the input, and returns the track that shows them.
-fn Passage.reflow(edit self, width: breaks.Width) -> Frozen<Track> {
-  claim @is_shown_by(result)
-  claim if breaks.can_fit(@typed(), width) { @parts.size <= 1 }
-  claim if @original.track.time_spanned(@from, @to) >= length_of(@typed()) {
-    every part in @parts { breaks.fits_unless_a_word_is_too_wide(part.words(), width) }
-  }
-
-  var changed = copy @original.track.value
-  if Wording.of(@input.text()) is some(said) {
-    @parts = changed.rewrite_to_fit(@from, @to, said, width)
-  } else {
-    @parts = []
-
-    // With no caption left, there would be nowhere to type.
-    if @to - @from < changed.size() { changed.remove(@from, @to) }
-  }
-
-  Frozen.of(changed)
+  if @passage.handle_event(event) { @track = @passage.reflow(@limits.width) }
 }
