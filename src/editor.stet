@@ -122,8 +122,7 @@ fn Editor.commit_in_place(edit self, take changed: Track, place: Place) {
 
   was = @passage.input
   @commit(changed, place)
-  @passage.restore_space(was)
-  @passage.restore_no_breaks(was)
+  @passage.keep_typed_spaces(was)
 }
 
 pub fn Editor.undo(edit self) {

@@ -139,6 +139,13 @@ test "after Ctrl-L, a letter still joins the word beyond a no-break space" {
   expect words_shown(locked.editor.track) == words_shown(app.editor.track)
 }
 
+test "a no-break space isn't put back after Ctrl-L where it would join two words" {
+  text = unseen("Go \u{2003}~on")
+  var app = typed(text, steps_back: 3, width: 42)
+  _ = screen_after(edit app, ctrl_l)
+  expect app.editor.input().text() == text and app.editor.track.captions[0].is_locked
+}
+
 test "Find and Replace count a no-break space as ordinary, unless it's inside a word" {
   gap = each("~ ", " ~", "~ ~~")
   expect saved_after("So you know it", "{ctrl_x}~you{gap}know~{tab}~I{gap}mean~{enter}")

@@ -121,37 +121,47 @@ pub fn Passage.reflow(edit self, width: breaks.Width) -> Frozen<Track> {
   Frozen.of(changed)
 }
 
-// A caption's text has no spare spaces, so this puts back one that was typed beside the cursor.
-pub fn Passage.restore_space(edit self, was: tui.Editor) {
+// The text on each side of the cursor.
+data Sides { before: Text, after: Text }
+
+// A caption's text has no spare spaces, and its loose no-break spaces have become ordinary. This
+// puts back those that `was` had beside the cursor, so that typing goes on as it would have.
+pub fn Passage.keep_typed_spaces(edit self, was: tui.Editor) {
   proved require @parts.size == 1
 
-  (was_before, was_after) = around_cursor(was)
-  (before, after) = (@input.before_cursor, @input.after_cursor)
-  lacks_space_before = was_before.ends_with(" ") and after.is_empty()
-  lacks_space_after = was_after.starts_with(" ")
-    and not after.starts_with(" ")
-    and (tags.removed(before).is_empty() or before.ends_with(" "))
-  if not (lacks_space_before or lacks_space_after) { return }
+  now = Sides { before: @input.before_cursor, after: @input.after_cursor }
+  spaced = now.with_spare_space(was)
 
-  spaced = "{before} {after}"
-  if Wording.of(spaced)?.plain != @parts[0].plain { panic("a spare space changes no word") }
-  @input = tui.Editor.with_text(spaced, [])
-  @input.set_cursor(if lacks_space_before { before.size + 1 } else { before.size })
+  // No word may change, so the no-break spaces stay ordinary if they'd no longer be loose.
+  kept = [spaced.with_no_breaks(was), spaced].first_where(each => {
+    each == now or Wording.of(each.before + each.after)?.plain == @parts[0].plain
+  }) else panic("a spare space changes no word")
+
+  if kept != now { @input = field(kept.before + kept.after, kept.before.size) }
 }
 
-// Loose no-break spaces have become ordinary. This puts back those beside the cursor, if they'd
-// still be loose, so that the next letter joins the word beyond them.
-pub fn Passage.restore_no_breaks(edit self, was: tui.Editor) {
-  proved require @parts.size == 1
+fn Sides.with_spare_space(self, was: tui.Editor) -> Sides {
+  (was_before, was_after) = around_cursor(was)
+  lacks_space_before = was_before.ends_with(" ") and @after.is_empty()
+  lacks_space_after = was_after.starts_with(" ")
+    and not @after.starts_with(" ")
+    and (tags.removed(@before).is_empty() or @before.ends_with(" "))
+  if lacks_space_before {
+    Sides { ..self, before: "{@before} " }
+  } else if lacks_space_after {
+    Sides { ..self, after: " {@after}" }
+  } else {
+    self
+  }
+}
 
-  (start, gap_before) = spaces.split_trailing(@input.before_cursor)
-  (gap_after, end) = spaces.split_leading(@input.after_cursor)
-  before = start + as_typed(gap_before, spaces.split_trailing(was.before_cursor).1)
-  text = before + as_typed(gap_after, spaces.split_leading(was.after_cursor).0) + end
-  if text == @input.text() or Wording.of(text)?.plain != @parts[0].plain { return }
-
-  @input = tui.Editor.with_text(text, [])
-  @input.set_cursor(before.size)
+fn Sides.with_no_breaks(self, was: tui.Editor) -> Sides {
+  (start, gap_before) = spaces.split_trailing(@before)
+  (gap_after, end) = spaces.split_leading(@after)
+  Sides {
+    before: start + as_typed(gap_before, spaces.split_trailing(was.before_cursor).1),
+    after: as_typed(gap_after, spaces.split_leading(was.after_cursor).0) + end,
+  }
 }
 
 // A gap is the spaces and tags on one side of the cursor. A split may have changed its tags.
