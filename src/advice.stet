@@ -6,25 +6,25 @@ import ./track { Loan }
 
 pub fn about(editor: Editor) -> Text {
   at = editor.current() else return ""
-  shown = editor.track.captions[at]
+  caption = editor.track.captions[at]
   limit = editor.limits.speed
-  if not shown.is_too_fast(limit) {
-    length = shown.wording.length.with_noun("character", "characters")
-    return "{length} in {in_seconds(shown.duration())}: {shown.speed_text()} cps."
+  if not caption.is_too_fast(limit) {
+    length = caption.wording.length.with_noun("character", "characters")
+    return "{length} in {in_seconds(caption.duration())}: {caption.speed_text()} cps."
   }
 
-  if editor.track.offer(at, limit) is some(loan) {
+  if editor.track.loan_for(at, limit) is some(loan) {
     longer = Caption {
-      ..shown.value,
-      start: shown.start - loan.before,
-      end: shown.end + loan.after,
+      ..caption.value,
+      start: caption.start - loan.before,
+      end: caption.end + loan.after,
     }
 
     return "^T {action(loan, at + 1)}: {longer.speed_text()} cps."
   }
 
-  excess = shown.wording.length - limit * shown.duration() / 1000
-  reason = if shown.is_locked { "locked" } else { "no time to borrow" }
+  excess = caption.wording.length - limit * caption.duration() / 1000
+  reason = if caption.is_locked { "locked" } else { "no time to borrow" }
   "Too fast, and {reason}. Cut {excess.with_noun("character", "characters")}."
 }
 

@@ -92,13 +92,13 @@ pub fn Caption.divide(self, parts: [Wording]) -> List<Caption>? {
   if parts.any(part => duration * part.length < total) { return none }
 
   // Each boundary is worked out from the start, so that rounding doesn't add up.
-  var pieces = List<Caption>(), said = 0, start = @start
+  var pieces = List<Caption>(), characters = 0, start = @start
   for at, part in parts {
-    invariant said == parts[..at].sum(each => each.length)
-    invariant start == @start + duration * said / total
+    invariant characters == parts[..at].sum(each => each.length)
+    invariant start == @start + duration * characters / total
 
-    said += part.length
-    end = @start + duration * said / total
+    characters += part.length
+    end = @start + duration * characters / total
     pieces.push(Caption { ..self, start, end, wording: part })
     start = end
   }

@@ -141,16 +141,16 @@ pub fn Editor.toggle_lock(edit self) {
   @commit_in_place(changed, @place())
 }
 
-// Accepts the current caption's offer.
+// Takes the loan that the screen shows for the current caption.
 pub fn Editor.borrow(edit self) {
   spec was = old @track.value
   spec here = (old self).current()
-  claim succeeds == (here is some(at) and was.offer(at, @limits.speed) is not none)
+  claim succeeds == (here is some(at) and was.loan_for(at, @limits.speed) is not none)
   claim if fails { @track.value == was }
   claim @track.words() == was.words()
 
-  // The caption, or the parts that it's then split into, share just the time that was offered.
-  claim if here is some(at) and was.offer(at, @limits.speed) is some(loan) {
+  // The caption, or the parts that it's then split into, share just the time in the loan.
+  claim if here is some(at) and was.loan_for(at, @limits.speed) is some(loan) {
     last = at + @track.size() - was.size()
     at <= last
       and @track.captions[at].start == was.captions[at].start - loan.before
@@ -158,8 +158,8 @@ pub fn Editor.borrow(edit self) {
       and shares_fairly(@track.captions[at..last + 1])
   }
 
-  // Its neighbors slide by just what the offer showed, if at all.
-  claim if here is some(at) and was.offer(at, @limits.speed) is some(loan) {
+  // Its neighbors slide by just what the loan showed, if at all.
+  claim if here is some(at) and was.loan_for(at, @limits.speed) is some(loan) {
     (earlier, later) = if loan.moves_neighbors { (loan.before, loan.after) } else { (0, 0) }
     next = at + 1 + @track.size() - was.size()
     (at == 0 or @track.captions[at - 1].start == was.captions[at - 1].start - earlier)
@@ -179,7 +179,7 @@ pub fn Editor.borrow(edit self) {
   }
 
   at = @current() else fail Refusal.no_caption
-  if @track.offer(at, @limits.speed) is none { fail Refusal.nothing_to_borrow }
+  if @track.loan_for(at, @limits.speed) is none { fail Refusal.nothing_to_borrow }
   var changed = copy @track.value
   changed.borrow(at, @limits.speed)
 
@@ -200,7 +200,7 @@ pub fn Editor.revise(edit self, changed: Track) {
 }
 
 // Replaces throughout the file, as a step of its own to undo unless nothing changes.
-pub fn Editor.replace_all(edit self, wanted: Replacement) -> Tally {
+pub fn Editor.replace_all(edit self, wanted: Replacement) -> MatchCount {
   spec was = old @track.value
   claim if succeeds {
     @track.words() == was.captions.flat_map(each => wanted.words_for(each.wording))
@@ -212,8 +212,8 @@ pub fn Editor.replace_all(edit self, wanted: Replacement) -> Tally {
 
   claim if @track.value == was { identical(self, old self) } else { @undoes_to(was) }
 
-  (changed, tally) = wanted.apply(@track, @limits.width)
-  if changed == @track.value { return tally }
+  (changed, count) = wanted.apply(@track, @limits.width)
+  if changed == @track.value { return count }
 
   place = @place()
   if cursor.in_same_caption(@track, place, changed) is some(kept) {
@@ -222,5 +222,5 @@ pub fn Editor.replace_all(edit self, wanted: Replacement) -> Tally {
     @commit(changed, cursor.close_by(@track, place, changed))
   }
 
-  tally
+  count
 }

@@ -7,7 +7,7 @@ import ./caption { Caption }
 import ./cursor { Place, text_end }
 import ./limits { Limits }
 import ./passage { Passage, Version, around_cursor }
-import ./replacement { Replacement, Tally }
+import ./replacement { MatchCount, Replacement }
 import ./spaces
 import ./tags
 import ./track { Track, shares_fairly }
@@ -36,7 +36,7 @@ pub type Editor {
   past: List<Version> = [],
   undone: List<Version> = [],
 }
-  claim @passage.is_shown_by(@track)
+  claim @passage.is_applied_in(@track)
 
   // A command that's refused changes nothing, not even the cursor or what there is to undo.
   claim every method {

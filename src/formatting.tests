@@ -166,8 +166,8 @@ type Scraps = List<u8> where it.size <= 40
 
 test "only whole tags go uncounted, whatever is half typed" (picks: Scraps) {
   text = jumble(scraps, picks)
-  said = untagged(text.replace("\n", " "))
-  expect (Wording.of(text)?.length else 0) == said.char_count()
+  plain = untagged(text.replace("\n", " "))
+  expect (Wording.of(text)?.length else 0) == plain.char_count()
 }
 
 test "a join that would turn words into a tag is refused, on opening too" {

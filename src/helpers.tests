@@ -41,8 +41,8 @@ pub fn drafted<T: Sketched>(drafts: [T], from: Int = 0) -> Track {
   built
 }
 
-pub fn rows_of(shown: Track) -> List<Row> {
-  shown.captions.map(each => (Int(each.start), Int(each.end), each.wording.text))
+pub fn rows_of(track: Track) -> List<Row> {
+  track.captions.map(each => (Int(each.start), Int(each.end), each.wording.text))
 }
 
 // Makes a text from generated numbers, each of which picks one of the scraps.

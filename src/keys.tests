@@ -163,8 +163,8 @@ fn expect_shared_time(before: Track, after: Track, from: Int, to: Int) {
   }
 }
 
-// Rules 3 and 4, and that what happened is what the screen had offered.
-fn expect_fair_loan(before: Track, after: Track, at: Int, offer: Str) {
+// Rules 3 and 4, and that what happened is what the screen had promised.
+fn expect_fair_loan(before: Track, after: Track, at: Int, promised: Str) {
   last = at + after.size() - before.size()
   expect not before.captions[at].is_locked
   expect_fair_shares(rows_of(after)[at..=last])
@@ -198,7 +198,7 @@ fn expect_fair_loan(before: Track, after: Track, at: Int, offer: Str) {
 
   longer =
     caption_of(after.captions[at].start, after.captions[last].end, before.captions[at].wording.text)
-  expect offer == "^T {action}: {longer.speed_text()} cps."
+  expect promised == "^T {action}: {longer.speed_text()} cps."
 }
 
 // How many characters of the whole file come before the cursor, apart from tags and spaces.
@@ -246,8 +246,8 @@ fn expect_rest_kept(was: Editor, now: Editor, find: Str, by: Str) {
   }
 
   // With spaces and the letters of both fields left out, all the others are there, in order.
-  others = [before, after].map(shown => {
-    words_shown(shown).char_list().filter(char => not "{find} \u{a0}{by}".contains("{char}"))
+  others = [before, after].map(track => {
+    words_shown(track).char_list().filter(char => not "{find} \u{a0}{by}".contains("{char}"))
   })
 
   expect others[0] == others[1]
@@ -305,9 +305,9 @@ fn expect_rules_kept(was: Editor, now: Editor, pressed: Press) {
         if caption.is_locked { expect after.captions.has(caption) }
       }
 
-      offer = advice.about(was)
-      expect (after != before) == offer.starts_with("^T")
-      if after != before { expect_fair_loan(before, after, was.place().at, offer) }
+      promised = advice.about(was)
+      expect (after != before) == promised.starts_with("^T")
+      if after != before { expect_fair_loan(before, after, was.place().at, promised) }
     }
     :recut | :retime => expect_offer_kept(was, now, pressed)
     :drop_go => expect_rest_kept(was, now, "Go", "")

@@ -172,8 +172,8 @@ test "unsaved work outlasts a closed terminal or a signal, and replaces nothing"
 
     expect scenarios.read_file("talk.srt") == talk
     for number in 1..=2 {
-      shown = screen(open("talk.srt.unsaved-{number}.srt"))
-      expect shown.contains("Try {number}.") and shown.contains("locked")
+      on_screen = screen(open("talk.srt.unsaved-{number}.srt"))
+      expect on_screen.contains("Try {number}.") and on_screen.contains("locked")
     }
   })
 }
@@ -206,11 +206,11 @@ test "whatever earlier rescues left, opening names just the work that's there" w
     program.signal(:hup)
     expect program.wait_for_exit(5s) is not none
 
-    shown = screen(open("talk.srt"))
+    on_screen = screen(open("talk.srt"))
     names = List.filled_by(11, number => "talk.srt.unsaved-{number}.srt")
     expect names.count(name => scenarios.read_file(name)?.contains("Hi.") == true) == 1
     for name in names {
-      expect shown.contains(name) == (scenarios.read_file(name) is not none)
+      expect on_screen.contains(name) == (scenarios.read_file(name) is not none)
     }
   })
 }
@@ -286,8 +286,9 @@ test "work that can't be rescued is printed" with scenarios {
 test "the limits are options" with scenarios {
   with_talk(() => {
     expect screen(open("talk.srt")).contains("1 too fast")
-    shown = screen(open("talk.srt --speed 27 --width 16"))
-    expect shown.contains("none too fast") and not shown.contains("Today we look at the tides.")
+    on_screen = screen(open("talk.srt --speed 27 --width 16"))
+    expect on_screen.contains("none too fast")
+      and not on_screen.contains("Today we look at the tides.")
   })
 }
 
@@ -355,10 +356,10 @@ test "Ctrl-Z does nothing in a box, and undoes once it's closed" with scenarios 
     )
     program = open_too_fast_and_type()
     press(program, keys, title)
-    shown = screen(program)
+    on_screen = screen(program)
     program.type_text(ctrl_z)
     scenarios.wait(1s)
-    expect not has_left_the_screen(program) and screen(program) == shown
+    expect not has_left_the_screen(program) and screen(program) == on_screen
 
     program.type_text(escape)
     expect becomes_true(1s, () => not screen(program).contains(title))

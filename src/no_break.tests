@@ -29,8 +29,8 @@ test "a no-break space at a caption's end doesn't keep it from being recut" {
 
 test "a no-break space at a caption's end isn't counted in its speed" {
   var app = opened([(0, 1000, unseen(each("Seventeen letters~", "<i>Seventeen letters~</i>")))])
-  shown = screen_after(edit app, "")
-  expect shown.contains("17.0 cps") and shown.contains("none too fast")
+  on_screen = screen_after(edit app, "")
+  expect on_screen.contains("17.0 cps") and on_screen.contains("none too fast")
 }
 
 test "a no-break space at a line's end hides no speaker, and no match" {

@@ -20,7 +20,7 @@ fn offer(name: Str, was: Track, take changed: Track, limits: Limits) -> Offer {
   outcome = if changed == was {
     "would change nothing"
   } else {
-    report.tally(changed, limits.speed)
+    report.caption_counts(changed, limits.speed)
   }
 
   Offer { name, outcome, track: Frozen.of(changed) }

@@ -22,9 +22,9 @@ test "the box says what each offer would give, and Escape leaves nothing unsaved
   var app = opened(lecture)
   hints = screen_after(edit app, "")
   expect hints.contains("^G recut") and hints.contains("^Q quit")
-  shown = screen_after(edit app, ctrl_g)
-  expect shown.contains("Recut   2 captions, 1 too fast")
-  expect shown.contains("Retime  3 captions, none too fast")
+  on_screen = screen_after(edit app, ctrl_g)
+  expect on_screen.contains("Recut   2 captions, 1 too fast")
+  expect on_screen.contains("Retime  3 captions, none too fast")
   expect not screen_after(edit app, "x{escape}").contains("Retime")
   expect app.dialog is none and not app.has_unsaved_changes()
 }
@@ -114,10 +114,10 @@ test "every large count on the screen has commas" {
   })
 
   var app = opened(rows)
-  shown = screen_after(
+  on_screen = screen_after(
     edit app,
     each("", ctrl_g, ctrl_r, "{ctrl_x}No{tab}So{enter}", "{pasted("x".repeat(1200))}{ctrl_l}"),
   )
-  digit_runs = shown.bytes.split_where(byte => not byte.is_digit())
-  expect shown.contains(",40") and digit_runs.all(digits => digits.size <= 3)
+  digit_runs = on_screen.bytes.split_where(byte => not byte.is_digit())
+  expect on_screen.contains(",40") and digit_runs.all(digits => digits.size <= 3)
 }

@@ -29,21 +29,21 @@ pub spec fn Passage.typed(self) -> List<List<u8>> {
   if wording.is_text(text) { words_in(spaces.shown(text)) } else { [] }
 }
 
-// Whether `shown` is the original track with just what's been typed in place of from..to.
-pub spec fn Passage.is_shown_by(self, shown: Track) -> Bool {
+// Whether `track` is the original track with just what's been typed in place of from..to.
+pub spec fn Passage.is_applied_in(self, track: Track) -> Bool {
   was = @original.track.value
   if words_of(@parts) != @typed() { return false }
   if @parts.is_empty() {
-    if @to - @from == was.size() { return shown == was }
-    return shown.captions == was.captions[..@from] + was.captions[@to..]
+    if @to - @from == was.size() { return track == was }
+    return track.captions == was.captions[..@from] + was.captions[@to..]
   }
 
-  shown.is_rewrite_of(was, @from, @to)
-    and shown.wordings() == was.wordings()[..@from] + @parts + was.wordings()[@to..]
+  track.is_rewrite_of(was, @from, @to)
+    and track.wordings() == was.wordings()[..@from] + @parts + was.wordings()[@to..]
 }
 
 pub fn Passage.new(take original: Version) -> Passage {
-  claim result.original == old original and result.is_shown_by(result.original.track)
+  claim result.original == old original and result.is_applied_in(result.original.track)
   claim result.from == result.original.place.at and result.to == result.from + 1
 
   place = original.place
@@ -102,7 +102,7 @@ fn field(text: Str, cursor_at: Size) -> tui.Editor {
 
 // Brings the parts up to date with the input, and returns the track that shows them.
 pub fn Passage.reflow(edit self, width: breaks.Width) -> Frozen<Track> {
-  claim @is_shown_by(result)
+  claim @is_applied_in(result)
   claim if breaks.can_fit(@typed(), width) { @parts.size <= 1 }
   claim if @original.track.time_spanned(@from, @to) >= length_of(@typed()) {
     every part in @parts { breaks.fits_unless_a_word_is_too_wide(part.words(), width) }

@@ -43,16 +43,18 @@ fn end_of_run(was: Track, from: Size) -> Size {
 
 // Whether two neighbors are in the same run.
 fn runs_on(first: Caption, second: Caption) -> Bool {
-  said = first.wording.plain
-  is_in_letter_or_digit(said, said.size - 1)
+  plain = first.wording.plain
+  is_in_letter_or_digit(plain, plain.size - 1)
     and is_in_letter_or_digit(second.wording.plain, 0)
     and second.start - first.end < pause
     and may_be_recut(first)
     and may_be_recut(second)
 }
 
-fn may_be_recut(shown: Caption) -> Bool {
-  not shown.is_locked and shown.duration() <= longest_stay and not tags.has_code(shown.wording.text)
+fn may_be_recut(caption: Caption) -> Bool {
+  not caption.is_locked
+    and caption.duration() <= longest_stay
+    and not tags.has_code(caption.wording.text)
 }
 
 // Returns none if the run is to stay as it was.
@@ -86,27 +88,27 @@ fn timed_by_speech(parts: [Wording], run: [Frozen<Caption>]) -> List<Frozen<Capt
       and every piece in pieces { not piece.is_locked }
   }
 
-  // The latest cut comes after the first `said` characters of `run[at]`. The 1s are the spaces
-  // between captions, and the first has none before it.
-  var pieces = List<Frozen<Caption>>(), start = run[0].start, at = 0, said = -1
+  // `characters` is how many of `run[at]` come before the latest cut. The 1s are the spaces between
+  // captions, and the first has none before it.
+  var pieces = List<Frozen<Caption>>(), start = run[0].start, at = 0, characters = -1
   for index, part in parts {
-    invariant run[..at].sum(each => each.wording.length + 1) + said + 1
+    invariant run[..at].sum(each => each.wording.length + 1) + characters + 1
       == parts[..index].sum(each => each.length + 1)
     invariant (pieces.first()?.start else start) == run[0].start
     invariant index < parts.size or pieces[index - 1].end == run[run.size - 1].end
 
-    said += 1 + part.length
-    while said > run[at].wording.length {
+    characters += 1 + part.length
+    while characters > run[at].wording.length {
       invariant at < run.size
-        and run[..at].sum(each => each.wording.length + 1) + said + 1
+        and run[..at].sum(each => each.wording.length + 1) + characters + 1
           == parts[..index + 1].sum(each => each.length + 1)
 
-      said -= run[at].wording.length + 1
+      characters -= run[at].wording.length + 1
       at += 1
     }
 
-    is_old_cut = said == run[at].wording.length
-    end = if is_old_cut { run[at].end } else { time_of_cut(run[at], said) }
+    is_old_cut = characters == run[at].wording.length
+    end = if is_old_cut { run[at].end } else { time_of_cut(run[at], characters) }
     if end <= start { return none }
     pieces.push(Frozen.of(Caption { start, end, wording: part }))
     start = if is_old_cut and at + 1 < run.size { run[at + 1].start } else { end }
@@ -117,6 +119,6 @@ fn timed_by_speech(parts: [Wording], run: [Frozen<Caption>]) -> List<Frozen<Capt
 
 // Where Enter would cut a caption, at the space after this many characters. The shares leave that
 // space out.
-fn time_of_cut(whole: Caption, said: Int) -> Time {
-  whole.start + whole.duration() * said / (whole.wording.length - 1)
+fn time_of_cut(whole: Caption, characters: Int) -> Time {
+  whole.start + whole.duration() * characters / (whole.wording.length - 1)
 }

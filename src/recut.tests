@@ -134,16 +134,16 @@ fn is_same_run(first: Caption, second: Caption) -> Bool {
 }
 
 // When each word starts and ends, if a cut is made beside it.
-fn word_times(shown: Caption) -> List<(Int, Int)> {
-  said = untagged(shown.wording.text).split(' ').list()
-  var cuts: List<Int> = [shown.start]
-  for at in 1..said.size {
-    (left, right) = (said[..at].join(" ").size, said[at..].join(" ").size)
-    cuts.push(shown.start + (shown.end - shown.start) * left / (left + right))
+fn word_times(caption: Caption) -> List<(Int, Int)> {
+  word_list = untagged(caption.wording.text).split(' ').list()
+  var cuts: List<Int> = [caption.start]
+  for at in 1..word_list.size {
+    (left, right) = (word_list[..at].join(" ").size, word_list[at..].join(" ").size)
+    cuts.push(caption.start + (caption.end - caption.start) * left / (left + right))
   }
 
-  cuts.push(shown.end)
-  List.filled_by(said.size, at => (cuts[at], cuts[at + 1]))
+  cuts.push(caption.end)
+  List.filled_by(word_list.size, at => (cuts[at], cuts[at + 1]))
 }
 
 fn slow_recut(was: Track, width: Width) -> List<Row> {

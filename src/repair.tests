@@ -43,8 +43,8 @@ test "no word is lost, however the cues are timed" (times: List<(u8, u8)>, offse
     cues.push(Cue { start, end: min(start + Int(length % 8), last_time), text: "w{at}" })
   }
 
-  said = rows_of(to_track(cues, 10).0).map(row => row.2).join(" ")
-  expect said.words().map(word => "{word}").sorted() == cues.map(cue => cue.text).sorted()
+  all_text = rows_of(to_track(cues, 10).0).map(row => row.2).join(" ")
+  expect all_text.words().map(word => "{word}").sorted() == cues.map(cue => cue.text).sorted()
 }
 
 test "words come in the order of their times, and a cue that overlaps none keeps its own" (

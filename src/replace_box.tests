@@ -104,9 +104,9 @@ test "if nothing changes, nothing is unsaved and there's no step to undo" {
 test "Tab switches fields, Escape changes nothing, and the box opens empty again" {
   var app = opened(cafe)
   expect screen_after(edit app, "").contains("^X replace")
-  shown = screen_after(edit app, "{ctrl_x}ha{tab}ha{tab}s{tab}d")
-  expect shown.contains("Find     has") and shown.contains("Replace  had")
-  expect shown.contains("tab switch  enter replace  escape close")
+  on_screen = screen_after(edit app, "{ctrl_x}ha{tab}ha{tab}s{tab}d")
+  expect on_screen.contains("Find     has") and on_screen.contains("Replace  had")
+  expect on_screen.contains("tab switch  enter replace  escape close")
   expect not screen_after(edit app, escape).contains("Find")
   expect app.dialog is none and not app.has_unsaved_changes()
   _ = screen_after(edit app, ctrl_x)

@@ -147,16 +147,16 @@ pub fn Refusal.message(self) -> Text {
 }
 
 // `captions` counts those that had a match, as they were before.
-pub data Tally { matches: Size = 0, captions: Size = 0 }
+pub data MatchCount { matches: Size = 0, captions: Size = 0 }
 
-pub fn Tally.message(self) -> Text {
+pub fn MatchCount.message(self) -> Text {
   if @matches == 0 { return "No match." }
   matches = @matches.with_noun("match", "matches")
   "Replaced {matches} in {@captions.with_noun("caption", "captions")}."
 }
 
 // Returns the track with every match replaced.
-pub fn Replacement.apply(self, was: Track, width: Width) -> (Track, Tally) {
+pub fn Replacement.apply(self, was: Track, width: Width) -> (Track, MatchCount) {
   spec expected = was.captions.flat_map(each => @words_for(each.wording))
   claim if succeeds { result.0.words() == expected and result.0.size() > 0 }
   claim if fails :nothing_left { expected.size == 0 }
@@ -171,17 +171,17 @@ pub fn Replacement.apply(self, was: Track, width: Width) -> (Track, Tally) {
     }
   }
 
-  var changed = Track.new(), tally = Tally {}
+  var changed = Track.new(), count = MatchCount {}
   for at, each in was.captions {
     invariant changed.words() == was.captions[..at].flat_map(done => @words_for(done.wording))
-    invariant tally.captions == was.captions[..at].count(done => @has_match(done.wording.plain))
+    invariant count.captions == was.captions[..at].count(done => @has_match(done.wording.plain))
     invariant every done in was.captions[..at] {
       @has_match(done.wording.plain) or changed.captions.has(done)
     }
 
     (matches, reading) = @search(each.wording.plain)
-    tally.matches += matches.size
-    if not matches.is_empty() { tally.captions += 1 }
+    count.matches += matches.size
+    if not matches.is_empty() { count.captions += 1 }
 
     // Putting the same words back could still move the tags among them.
     if matches.is_empty() or @by == @find {
@@ -197,5 +197,5 @@ pub fn Replacement.apply(self, was: Track, width: Width) -> (Track, Tally) {
   }
 
   if changed.size() == 0 { fail Refusal.nothing_left }
-  (changed, tally)
+  (changed, count)
 }

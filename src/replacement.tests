@@ -76,7 +76,7 @@ test "tags may be put in, and a caption that's left with only tags is removed" {
 test "replacing words with themselves counts them, and moves no tag" {
   was = track_of([(0, 1000, "you <i>know</i>")])
   expect replacing("you know", "you know").apply(was, 42)
-    == (was, Tally { matches: 1, captions: 1 })
+    == (was, MatchCount { matches: 1, captions: 1 })
 }
 
 test "it's refused if words would turn into a tag" {
@@ -131,11 +131,11 @@ Draft is Sketched {
 
 // README.md's rule for a match, written out for just the words in `Spoken`. It gives the position
 // of each match among the characters.
-fn slow_matches(said: [Char], find: [Char]) -> List<Int> {
+fn slow_matches(chars: [Char], find: [Char]) -> List<Int> {
   var found = List<Int>()
-  for at in 0..=said.size - find.size {
-    beside = said[..at].last_items(1) + said[at + find.size..].first_items(1)
-    if said[at..at + find.size] == find
+  for at in 0..=chars.size - find.size {
+    beside = chars[..at].last_items(1) + chars[at + find.size..].first_items(1)
+    if chars[at..at + find.size] == find
         and not beside.any(char => char is 'a'..='z' | 'A'..='Z' | '0'..='9' | 'é')
         and found.all(earlier => earlier + find.size <= at) {
       found.push(at)
@@ -146,8 +146,8 @@ fn slow_matches(said: [Char], find: [Char]) -> List<Int> {
 }
 
 // Retypes each caption that has a match in a real editor, without its tags.
-fn slow_replace(was: Track, find: Str, by: Str, width: Width) -> (List<Caption>, Tally) {
-  var captions = List<Caption>(), tally = Tally {}
+fn slow_replace(was: Track, find: Str, by: Str, width: Width) -> (List<Caption>, MatchCount) {
+  var captions = List<Caption>(), count = MatchCount {}
   for each in was.captions {
     // The second caption is there so that the first can be erased.
     var pair = Track.new()
@@ -155,36 +155,36 @@ fn slow_replace(was: Track, find: Str, by: Str, width: Width) -> (List<Caption>,
     pair.extend(track_of([(each.end, each.end + 1, "End")]).captions)
     var editor = Editor(pair, Limits { width })
 
-    var said = untagged(each.wording.text).char_list()
-    found = slow_matches(said, find.char_list())
+    var chars = untagged(each.wording.text).char_list()
+    found = slow_matches(chars, find.char_list())
     for at in found.reversed() {
-      said.replace_range(at, at + find.char_count(), by.char_list())
+      chars.replace_range(at, at + find.char_count(), by.char_list())
     }
 
     if not found.is_empty() {
-      tally = Tally { matches: tally.matches + found.size, captions: tally.captions + 1 }
+      count = MatchCount { matches: count.matches + found.size, captions: count.captions + 1 }
     }
 
     if not found.is_empty() and by != find {
       editor.enter(:key(:char('u'), :ctrl))
-      editor.enter(:paste(said.map(char => "{char}").join("")))
+      editor.enter(:paste(chars.map(char => "{char}").join("")))
     }
 
     captions.append(editor.track.captions[..editor.track.size() - 1].map(part => part.value))
   }
 
-  (captions, tally)
+  (captions, count)
 }
 
 fn expect_as_if_retyped(was: Track, find: Str, by: Str, width: Width) {
-  (expected, counted) = slow_replace(was, find, by, width)
+  (expected, expected_count) = slow_replace(was, find, by, width)
   if expected.is_empty() {
     expect replacing(find, by).apply(was, width) fails :nothing_left
     return
   }
 
-  (changed, tally) = replacing(find, by).apply(was, width)
-  expect tally == counted
+  (changed, count) = replacing(find, by).apply(was, width)
+  expect count == expected_count
   expect changed.captions.map(each => Caption {
     ..each.value,
     wording: words(untagged(each.wording.text)),
@@ -213,15 +213,15 @@ test "outside the matches, every character keeps its style and every caption its
   (was, find) = (drafted(drafts), finds[pick % finds.size])
   (changed, _) = replacing(find, if erases { "" } else { "# #" })
       .apply(was, width) catch :nothing_left {
-    (Track.new(), Tally {})
+    (Track.new(), MatchCount {})
   }
 
   var outside = List<Text>()
   for at, row in rows_of(was) {
-    said = untagged(row.2).char_list()
-    found = slow_matches(said, find.char_list())
+    chars = untagged(row.2).char_list()
+    found = slow_matches(chars, find.char_list())
     if found.is_empty() { expect changed.captions.has(was.captions[at]) }
-    positions = List.filled_by(said.size, each => each).filter(each => said[each] != ' ')
+    positions = List.filled_by(chars.size, each => each).filter(each => chars[each] != ' ')
     for index, styled in styles_of([row]) {
       if not found.any(from => from <= positions[index] < from + find.char_count()) {
         outside.push(styled)

@@ -10,7 +10,7 @@ pub fn heading(count: Size, limit: Speed) -> Text {
 }
 
 // How many captions there are, and how many of them are too fast.
-pub fn tally(counted: Track, limit: Speed) -> Text {
+pub fn caption_counts(counted: Track, limit: Speed) -> Text {
   too_fast = counted.too_fast(limit).size
   count = if too_fast == 0 { "none" } else { too_fast.with_commas() }
   "{counted.size().with_noun("caption", "captions")}, {count} too fast"
@@ -18,10 +18,10 @@ pub fn tally(counted: Track, limit: Speed) -> Text {
 
 // The text came from someone else's file, so it mustn't be able to control the terminal.
 pub fn entry(listed: Track, at: Size) -> Text {
-  shown = listed.captions[at]
+  caption = listed.captions[at]
   number = "{at + 1}".pad_start(5)
-  text = printf.replace_control_chars(shown.wording.plain)
-  "{number}  {timecode.format(shown.start)} {shown.speed_text().pad_start(5)} cps  {text}"
+  text = printf.replace_control_chars(caption.wording.plain)
+  "{number}  {timecode.format(caption.start)} {caption.speed_text().pad_start(5)} cps  {text}"
 }
 
 pub fn lines(listed: Track, limit: Speed) -> List<Text> {

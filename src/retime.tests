@@ -8,7 +8,7 @@ with Fs, Disk, FileInfo, FileControl = FakeDisk.new()
 // This has 34 characters, and needs 2.000 s.
 const question = "Why are there two tides every day?"
 
-fn times(shown: Track) -> List<(Int, Int)> { rows_of(shown).map(row => (row.0, row.1)) }
+fn times(track: Track) -> List<(Int, Int)> { rows_of(track).map(row => (row.0, row.1)) }
 
 fn with_last_locked(rows: [Row]) -> Track {
   var built = track_of(rows)
@@ -138,7 +138,7 @@ fn after_a_step(was: Track, limit: Int, edges: [Int], edge: Int, step: Int) -> L
   moved
 }
 
-fn edges_of(shown: Track) -> List<Int> { times(shown).flat_map(((start, end)) => [start, end]) }
+fn edges_of(track: Track) -> List<Int> { times(track).flat_map(((start, end)) => [start, end]) }
 
 fn slow_retime(was: Track, limit: Int) -> List<Int> {
   at_first = edges_of(was)

@@ -259,7 +259,7 @@ test "a line that starts as times do is refused, unless it's where a save puts t
 
   at = before.count("\n")
   if is_where_a_save_puts_text(text.lines(), at) {
-    expect texts_in(text).any(said => said.contains(damaged))
+    expect texts_in(text).any(each => each.contains(damaged))
   } else {
     expect refused_line(text) == at + 1
   }

@@ -65,7 +65,7 @@ test "text that starts with a time is saved and opened as it was" {
   expect open("a.srt", 42).1 == saved
 }
 
-fn locked(shown: Track) -> List<Bool> { shown.captions.map(each => each.is_locked) }
+fn locked(track: Track) -> List<Bool> { track.captions.map(each => each.is_locked) }
 
 fn locked_at(at: Size, rows: [Row]) -> Track {
   var built = track_of(rows)

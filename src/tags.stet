@@ -76,18 +76,18 @@ pub fn only(text: Str) -> Text { spans(text).map(tag => text[tag.from..tag.to]).
 // Where each byte of the plain words is in a flowing text, with one more entry as if a space
 // followed the last.
 pub fn plain_offsets(text: Str) -> List<Size> {
-  var shown = List<Size>(), at = 0
+  var outside_tags = List<Size>(), at = 0
   for tag in spans(text) {
-    for offset in at..tag.from { shown.push(offset) }
+    for offset in at..tag.from { outside_tags.push(offset) }
     at = tag.to
   }
 
-  for offset in at..=text.size { shown.push(offset) }
+  for offset in at..=text.size { outside_tags.push(offset) }
 
   // Tags can leave spare spaces, or blanks that aren't words.
   var offsets = List<Size>(), start = 0
   for chunk in removed(text).split(' ') {
-    if not chunk.is_blank() { offsets.extend(shown[start..=start + chunk.size]) }
+    if not chunk.is_blank() { offsets.extend(outside_tags[start..=start + chunk.size]) }
     start += chunk.size + 1
   }
 

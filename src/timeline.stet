@@ -14,32 +14,32 @@ const alarm = Style { color: :red, bold: true }
 
 // Keeps the current caption near the middle, so that both of its neighbors can be seen.
 pub fn draw(edit frame: Frame, editor: Editor) {
-  shown = editor.track.value
+  track = editor.track.value
   var at = editor.place().at, rows_above = 0
-  while at > 0 and rows_above + height(shown, at - 1) < frame.rows / 2 {
+  while at > 0 and rows_above + height(track, at - 1) < frame.rows / 2 {
     at -= 1
-    rows_above += height(shown, at)
+    rows_above += height(track, at)
   }
 
   var row = 0
-  while at < shown.size() and row < frame.rows {
+  while at < track.size() and row < frame.rows {
     draw_caption(edit frame, row, editor, at)
-    if has_silence_row(shown, at) {
-      silence = "{timecode.in_seconds(shown.silence_after(at))} of silence"
+    if has_silence_row(track, at) {
+      silence = "{timecode.in_seconds(track.silence_after(at))} of silence"
       frame.put(time_column + 3, row + 2, silence, muted)
     }
 
-    row += height(shown, at)
+    row += height(track, at)
     at += 1
   }
 }
 
-fn has_silence_row(shown: Track, at: Size) -> Bool {
-  at + 1 < shown.size() and shown.silence_after(at) > 0
+fn has_silence_row(track: Track, at: Size) -> Bool {
+  at + 1 < track.size() and track.silence_after(at) > 0
 }
 
-fn height(shown: Track, at: Size) -> Int {
-  if has_silence_row(shown, at) { 3 } else { 2 }
+fn height(track: Track, at: Size) -> Int {
+  if has_silence_row(track, at) { 3 } else { 2 }
 }
 
 // Warnings are words as well as colors, for a terminal that has none.

@@ -234,10 +234,10 @@ spec fn Track.may_move(self, at: Int) -> Bool {
 
 // Returns the time that `borrow` would take, or none if it would do nothing.
 //
-// Moving a neighbor takes it away from its speech. So that's a separate offer, which is only made
+// Moving a neighbor takes it away from its speech. So that's a separate loan, which is only made
 // once the caption's own silences are used up. Time after comes first, since a caption that lingers
 // is less distracting than one that comes early.
-pub fn Track.offer(self, at: Size, limit: Speed) -> Loan? {
+pub fn Track.loan_for(self, at: Size, limit: Speed) -> Loan? {
   require at < @captions.size
   claim if result is some(loan) { loan.before + loan.after > 0 }
 
@@ -257,14 +257,14 @@ pub fn Track.offer(self, at: Size, limit: Speed) -> Loan? {
   if before + after == 0 { none } else { Loan { before, after, moves_neighbors } }
 }
 
-// Lengthens a caption that's too fast, as `offer` says.
+// Lengthens a caption that's too fast, as `loan_for` says.
 pub fn Track.borrow(edit self, at: Size, limit: Speed) {
   require at < @captions.size
   spec was = old @captions
   claim @captions.size == was.size
 
-  // It does just what the offer showed.
-  claim if (old self).offer(at, limit) is some(loan) {
+  // It does just what the loan showed.
+  claim if (old self).loan_for(at, limit) is some(loan) {
     @captions[at].start == was[at].start - loan.before
       and @captions[at].end == was[at].end + loan.after
       and loan.moves_neighbors == (old @silence_before(at) + old @silence_after(at) == 0)
@@ -312,7 +312,7 @@ pub fn Track.borrow(edit self, at: Size, limit: Speed) {
       and (old @silence_before(at) > 0 or not @may_move(at + 1) or @silence_after(at + 1) == 0)
   }
 
-  loan = @offer(at, limit) else return
+  loan = @loan_for(at, limit) else return
   if loan.moves_neighbors and loan.before > 0 {
     @captions[at - 1] = moved(@captions[at - 1], -loan.before, -loan.before)
   }

@@ -34,19 +34,19 @@ fn after_borrowing(take edited: Track) -> Track {
   edited
 }
 
-fn times(shown: Track) -> List<(Int, Int)> { rows_of(shown)[..3].map(row => (row.0, row.1)) }
+fn times(track: Track) -> List<(Int, Int)> { rows_of(track)[..3].map(row => (row.0, row.1)) }
 
 test "it borrows just enough, from after and then from before" {
   expect times(after_borrowing(crowded([0, 900, 900, 0]))) == [(0, 500), (1400, 2400), (2700, 3200)]
   expect times(after_borrowing(crowded([0, 900, 200, 0]))) == [(0, 500), (1000, 2000), (2000, 2500)]
 }
 
-test "neighbors move only at a second offer" {
+test "neighbors move only for a second loan" {
   once = after_borrowing(crowded([1000, 100, 100, 150]))
   expect times(once) == [(1000, 1500), (1500, 2100), (2100, 2600)]
-  expect once.offer(1, 10) == Loan { before: 250, after: 150, moves_neighbors: true }
+  expect once.loan_for(1, 10) == Loan { before: 250, after: 150, moves_neighbors: true }
   twice = after_borrowing(once)
-  expect times(twice) == [(750, 1250), (1250, 2250), (2250, 2750)] and twice.offer(1, 10) is none
+  expect times(twice) == [(750, 1250), (1250, 2250), (2250, 2750)] and twice.loan_for(1, 10) is none
 }
 
 test "a locked neighbor stays, and the other one gives way" {
@@ -54,13 +54,13 @@ test "a locked neighbor stays, and the other one gives way" {
   edited.set_locked(2, true)
   expect times(after_borrowing(edited)) == [(400, 900), (900, 1900), (1900, 2400)]
   edited.set_locked(0, true)
-  expect edited.offer(1, 10) is none
+  expect edited.loan_for(1, 10) is none
 }
 
 test "a locked caption doesn't borrow" {
   var edited = crowded([0, 900, 900, 0])
   edited.set_locked(1, true)
-  expect edited.offer(1, 10) is none and after_borrowing(edited) == edited
+  expect edited.loan_for(1, 10) is none and after_borrowing(edited) == edited
 }
 
 test "borrowing stops at the first and last times there are" {
@@ -72,5 +72,5 @@ test "borrowing stops at the first and last times there are" {
   edited.borrow(0, 10)
   edited.borrow(2, 10)
   expect times(edited) == [(0, 10), (10, last_time - 15), (last_time - 15, last_time)]
-  expect edited.offer(each(0, 2), 10) is none
+  expect edited.loan_for(each(0, 2), 10) is none
 }

@@ -87,6 +87,6 @@ fn title_bar(app: App) {
   state = if app.has_unsaved_changes() { "unsaved · " } else { "" }
   ui.row(gap: 1, padding: (1, 0), style: Style { reverse: true }, () => {
     ui.label(app.file.name(), width: :fill)
-    ui.label("{state}{report.tally(app.editor.track, speed)} (over {speed} cps)")
+    ui.label("{state}{report.caption_counts(app.editor.track, speed)} (over {speed} cps)")
   })
 }

@@ -44,8 +44,8 @@ test "the screen shows times, lines, speeds and silences" {
 test "the speed and the split follow each key" {
   var app = lecture()
   expect screen_after(edit app, " It is good to see you.").contains("23.0 too fast")
-  shown = screen_after(edit app, " Please find a seat, and put your phones away.")
-  expect shown.contains("Captions 1 to 2, split to fit") and shown.contains("4 captions")
+  on_screen = screen_after(edit app, " Please find a seat, and put your phones away.")
+  expect on_screen.contains("Captions 1 to 2, split to fit") and on_screen.contains("4 captions")
 }
 
 test "Tab goes to the caption that's too fast" {
@@ -97,30 +97,31 @@ test "a save with nothing too fast just says so" {
   expect app.dialog is none
 }
 
-test "each offer says what it will do, and Ctrl-T does that" {
+test "the advice says what each loan will do, and Ctrl-T does that" {
   var app = lecture()
   expect screen_after(edit app, "").contains("23 characters in 2.000 s: 11.5 cps.")
   expect screen_after(edit app, tab).contains("^T borrows silence, 0.500 s before: 35.4 cps.")
   expect screen_after(edit app, ctrl_t).contains("^T moves #3 later by 1.618 s: 17.0 cps.")
-  shown = screen_after(edit app, ctrl_t)
-  expect shown.contains("none too fast") and shown.contains("3 00:00:06,118")
+  on_screen = screen_after(edit app, ctrl_t)
+  expect on_screen.contains("none too fast") and on_screen.contains("3 00:00:06,118")
   expect screen_after(edit app, ctrl_t).contains("There's no time to borrow here.")
 }
 
-test "Ctrl-L locks a caption, and the offer changes" {
+test "Ctrl-L locks a caption, and the loan changes" {
   var app = lecture()
-  shown = screen_after(edit app, "{tab}{ctrl_t}{down}{ctrl_l}{tab}")
-  expect shown.contains("00:00:09,000 locked too wide")
-  expect shown.contains("^T moves #1 earlier by 1.000 s: 21.2 cps.")
+  on_screen = screen_after(edit app, "{tab}{ctrl_t}{down}{ctrl_l}{tab}")
+  expect on_screen.contains("00:00:09,000 locked too wide")
+  expect on_screen.contains("^T moves #1 earlier by 1.000 s: 21.2 cps.")
   expect screen_after(edit app, ctrl_t).contains("no time to borrow. Cut 11 characters.")
   expect screen_after(edit app, ctrl_l).contains("Too fast, and locked.")
 }
 
 test "tags are in the text that's edited, and not in the lines that a viewer would read" {
   var app = lecture()
-  shown = screen_after(edit app, "{ctrl_a}<i>{ctrl_e}</i>")
-  expect shown.contains("11.5 cps       Good morning, everyone.")
-  expect shown.contains("<i>Good morning, everyone.</i>") and shown.contains("23 characters")
+  on_screen = screen_after(edit app, "{ctrl_a}<i>{ctrl_e}</i>")
+  expect on_screen.contains("11.5 cps       Good morning, everyone.")
+  expect on_screen.contains("<i>Good morning, everyone.</i>")
+    and on_screen.contains("23 characters")
 }
 
 test "Ctrl-N and Ctrl-P move, Ctrl-H and Ctrl-K erase, and Ctrl-_ undoes" {

@@ -1,10 +1,10 @@
 part of editor
 
-proof fn words_around(passage: Passage, shown: Track) {
-  require passage.is_shown_by(shown) and passage.typed().size > 0
+proof fn words_around(passage: Passage, track: Track) {
+  require passage.is_applied_in(track) and passage.typed().size > 0
 
   spec all = passage.original.track.wordings()
-  claim shown.words()
+  claim track.words()
     == words_of(all[..passage.from]) + passage.typed() + words_of(all[passage.to..])
 
   wording.words_add_up(all[..passage.from], passage.parts)

@@ -26,8 +26,8 @@ pub proof fn text_has_its_words(said: Wording) {
   claim words_in(tags.removed(said.text)) == said.words()
 
   joined_words_read_back(said.words())
-  spec shown = words_in(tags.removed(said.text))
-  if shown.size > 0 { joined_words_read_back(shown) }
+  spec found = words_in(tags.removed(said.text))
+  if found.size > 0 { joined_words_read_back(found) }
 }
 
 pub proof fn words_add_up(left: [Wording], right: [Wording]) {
