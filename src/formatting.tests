@@ -358,6 +358,11 @@ test "colons and arrows inside tags don't make a line pass for times" {
   expect saved(app) == [(0, 9000, text)]
 }
 
+test "an arrow that has a tag inside it doesn't make a line pass for times" {
+  rows: List<Row> = [(0, 9000, `From 1:30 -<i>-> 2:45{\-->}`)]
+  expect saved(opened(rows)) == rows
+}
+
 const time_scraps = ["-->", "1:2", " ", "--", ">", "<i>", `{\a:b}`, `{\-->}`, "<font a:b -->"]
 
 test "a save changes no tag, and changes arrows only where the words would pass for times" (

@@ -31,7 +31,7 @@ pub fn parse(text: Str) -> List<Cue> {
 
     // Damaged times mustn't pass for text, or their caption would vanish into the one before it.
     is_times =
-      looks_like_times(line) or (starts_with_time(line) and at >= tidy_end(lines, times_at))
+      looks_like_times(line) or (starts_with_time(line) and not is_tidy_text(lines, times_at, at))
     if cues.is_empty() or number_at is not none or is_times {
       cues.push(parse_times(line, line_number: at + 1))
       (times_at, last_had_number) = (at, number_at is not none)
@@ -63,10 +63,8 @@ fn bare(line: Str) -> Str {
 
 // Whether it has an arrow and two colons outside its tags.
 fn looks_like_times(line: Str) -> Bool {
-  line.contains("-->") and spaces.shown(line).count(":") >= 2 and with_arrows_changed(line) != line
+  tags.contains_outside(line, "-->") and spaces.shown(line).count(":") >= 2
 }
-
-fn with_arrows_changed(line: Str) -> Text { tags.replace_outside(line, "-->", "→") }
 
 // Whether it starts with digits, a colon, digits and another colon.
 fn starts_with_time(line: Str) -> Bool {
@@ -79,12 +77,12 @@ fn is_digits(text: Str) -> Bool {
   not text.is_empty() and text.bytes.all(byte => byte.is_digit())
 }
 
-// A save writes one or two lines of text and then a blank line, so lines like that are text even if
-// they start with a time. This returns where they end, or `times_at` if the cue isn't like that.
-fn tidy_end(lines: [Str], times_at: Size) -> Size {
+// Whether the line at `at` is one of the one or two lines between a cue's times and a blank line.
+// That's where a save writes text, so such a line is text even if it starts with a time.
+fn is_tidy_text(lines: [Str], times_at: Size, at: Size) -> Bool {
   below = lines[times_at + 1..].first_items(3)
-  count = below.find_where(line => line.is_blank()) else return times_at
-  if below[..count].any(line => looks_like_times(line)) { times_at } else { times_at + 1 + count }
+  count = below.find_where(line => line.is_blank()) else return false
+  at <= times_at + count and not below[..count].any(line => looks_like_times(line))
 }
 
 // Reads a line of times, as a cue with no text. A position on the screen after them is dropped.
@@ -129,3 +127,5 @@ pub fn format(cues: [Cue]) -> Text {
 
   text
 }
+
+fn with_arrows_changed(line: Str) -> Text { tags.replace_outside(line, "-->", "→") }

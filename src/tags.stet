@@ -96,6 +96,20 @@ pub fn plain_offsets(text: Str) -> List<Size> {
 
 pub fn has_code(text: Str) -> Bool { spans(text).any(tag => text[tag.from] == '{') }
 
+// Like `contains`, but doesn't look inside a tag or across one.
+pub fn contains_outside(text: Str, part: Str) -> Bool {
+  // Most texts are ruled out without finding their tags.
+  if not text.contains(part) { return false }
+
+  var at = 0
+  for tag in spans(text) {
+    if text[at..tag.from].contains(part) { return true }
+    at = tag.to
+  }
+
+  text[at..].contains(part)
+}
+
 // Like `replace`, but leaves the tags as they are.
 pub fn replace_outside(text: Str, part: Str, by: Str) -> Text {
   var changed = "", at = 0
