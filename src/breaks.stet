@@ -22,31 +22,41 @@ const conjunctions: List<Text> = [
   "and", "because", "but", "if", "or", "so", "that", "when", "where", "which", "while", "who",
 ]
 
-// These words belong with the one that follows them.
+// These words belong with the one that follows them, so a line is better not broken after them.
 const leading_words: List<Text> = [
-  "-", "a", "an", "and", "at", "by", "dr.", "e.g.", "for", "from", "i.e.", "in", "mr.", "mrs.",
-  "ms.", "of", "on", "or", "prof.", "the", "to", "with",
+  "-", "a", "an", "and", "at", "by", "for", "from", "in", "of", "on", "or", "the", "to", "with",
 ]
 
-fn seam_between(word: Str, next: Str) -> Seam {
-  if leading_words.has(word.lower_ascii()) { return :inside_phrase }
-  if next is "—" | "–" | "--" | "?" | "!" | ":" | ";" { return :inside_phrase }
+// These belong with the next word too, and their full stop doesn't end a sentence.
+const abbreviations: List<Text> = ["dr.", "e.g.", "i.e.", "mr.", "mrs.", "ms.", "prof."]
 
+// The last character before any closing quotes.
+fn last_unquoted(word: Str) -> Char? {
   (unquoted, _) = unicode.split_suffix_where(word, c => c is '"' | '\'' | '”' | '’' | '»')
-  match unquoted.char_list().last() else ' ' {
-    '.' | '?' | '!' | '…' | '。' | '？' | '！' => :after_sentence
-    ',' | ';' | ':' | ')' | ']' | '—' | '–' | '，' | '、' => :after_clause
-    _ if word == "--" => :after_clause
-    _ if conjunctions.has(next.lower_ascii()) => :before_conjunction
-    else => :plain
-  }
+  var chars = unquoted.chars
+  chars.next_back()
 }
 
-// Whether `word` has a hyphen, and follows the end of a sentence. Any hyphen will do, though a line
-// wouldn't otherwise be broken before "--".
-fn marks_speaker(before: Str, word: Str) -> Bool {
-  word.starts_with("-") and seam_between(before, "-") is :after_sentence
+fn ends_sentence(word: Str) -> Bool {
+  last_unquoted(word) is some('.' | '?' | '!' | '…' | '。' | '？' | '！')
+    and not abbreviations.has(word.lower_ascii())
 }
+
+fn ends_clause(word: Str) -> Bool {
+  word == "--" or last_unquoted(word) is some(',' | ';' | ':' | ')' | ']' | '—' | '–' | '，' | '、')
+}
+
+fn seam_between(word: Str, next: Str) -> Seam {
+  lower = word.lower_ascii()
+  if leading_words.has(lower) or abbreviations.has(lower) { return :inside_phrase }
+  if next is "—" | "–" | "--" | "?" | "!" | ":" | ";" { return :inside_phrase }
+  if ends_sentence(word) { return :after_sentence }
+  if ends_clause(word) { return :after_clause }
+  if conjunctions.has(next.lower_ascii()) { :before_conjunction } else { :plain }
+}
+
+// Any hyphen will do, though a line wouldn't otherwise be broken before "--".
+fn marks_speaker(before: Str, word: Str) -> Bool { word.starts_with("-") and ends_sentence(before) }
 
 pub spec fn is_new_speaker(words: [[u8]], at: Int) -> Bool {
   0 < at < words.size

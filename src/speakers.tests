@@ -19,6 +19,12 @@ test "a hyphen in the middle of a sentence isn't a speaker's" {
   expect saved(opened(rows)) == rows
 }
 
+test "only the listed abbreviations keep the next hyphen from marking a speaker" {
+  listed = each("Dr.", "MR.", "Mrs.", "ms.", "Prof.", "e.g.", "i.e.")
+  expect saved(opened([(0, 3000, "{listed} - No etc. - Yes")]))
+    == [(0, 3000, "{listed} - No etc.\n- Yes")]
+}
+
 test "a speaker who's joined on or typed starts a line, and a third one splits the caption" {
   var app = opened([(0, 2000, "- Ready?"), (2000, 3000, "- Yes.")])
   app.editor.delete_right()
