@@ -1,24 +1,63 @@
 # Caption Timing Editor
 
-A full-screen terminal editor for making a rough SubRip (.srt) file readable. You reword captions as
-flowing text. It breaks their lines near punctuation, splits any that outgrow two lines, shows which
-pass too quickly, and offers to borrow time for those from the silences nearby. It can also recut
-and retime the whole file at once, and replace a word all through it.
+This is a full-screen terminal editor for making a rough SubRip (.srt) caption file readable. You
+reword captions as flowing text. The editor breaks their lines near punctuation, splits any that
+outgrow two lines, shows which pass too quickly, and offers to borrow time for those from the silences
+nearby. It can also recut and retime the whole file at once, and replace a word all through it.
+
+## Try it
+Build the editor, and open a copy of the example, since a save replaces the file. Use a terminal with
+80 columns or more.
 
     stet build
     cp examples/tides.srt tmp/tides.srt
     tmp/main tmp/tides.srt
-    tmp/main tmp/tides.srt --speed 20 --width 37
 
-`--speed` is the most characters a second (17), and `--width` the most on a line (42). The screen is
-laid out for 80 columns or more.
+The title bar says `9 captions, 3 too fast (over 17 cps)`, where cps means characters a second.
 
+1. Press Ctrl-X, type `um, you know,` and press Enter. That erases those words from caption 3, which
+   is then slow enough to read.
+2. Press Tab to go to caption 2, which is too fast. Below its text, the editor says
+   `^T borrows silence, 0.471 s before and 0.500 s after: 17.0 cps.` Press Ctrl-T to take that time.
+3. Press Ctrl-S to save. A box lists the one caption that's still too fast.
+4. Press Ctrl-Q to quit. The editor prints the same list:
+
+       1 caption is still too fast (over 17 cps):
+           7  00:00:19,000  25.0 cps  So why is there a bulge on the far side?
+
+In tmp/tides.srt, captions 2 and 3 are now these:
+
+    2
+    00:00:03,429 --> 00:00:06,900
+    Today we look at the tides,
+    and at why there are two a day.
+
+    3
+    00:00:06,900 --> 00:00:08,200
+    So, most people will
+
+A caption is too fast if it has over 17 characters a second, and a line holds 42 characters. To choose
+other limits, run `tmp/main tmp/tides.srt --speed 20 --width 37`, or use `-s` and `-w` for short.
+
+## How far you can trust it
+The compiler proves the main rules for any captions. No two captions overlap. A split keeps the outer
+start and end, and shares the time in proportion to the text. Borrowing, Recut and Retime never change
+a locked caption. Splits, joins and line breaks keep every word, in order. The captions that are found
+to be too fast are exactly those over the limit. In a few places, such as opening a file or joining
+captions, the proof rests on a check that's made as the program runs.
+
+The rest is only tested. That includes reading and writing the file, what each key does, what the
+screen shows, how tags are carried across a split, and which line break is best. The last two sections
+of this page say exactly where the proofs stop. To check it all yourself, run `stet prove --thorough`
+and then `stet test --thorough --scripts`.
+
+## Keys
 | Key | What it does |
 |-|-|
 | Letters, Left, Right, Home, End, Ctrl-W, Ctrl-U, Ctrl-K | Edit the text. Erasing all of it removes the caption |
 | Up, Down, Page Up, Page Down, Ctrl-Home, Ctrl-End | Go to another caption |
 | Tab | Go to the next caption that's too fast |
-| Enter | Split at the cursor, between two words |
+| Enter | Split at the cursor, between two words. Inside a word, it's refused |
 | Backspace at the start, Delete at the end | Join to the caption on that side |
 | Ctrl-T | Borrow the time that's offered below the text |
 | Ctrl-G | Recut or retime the whole file. Up and Down choose, Enter applies and Escape closes |
@@ -29,11 +68,13 @@ laid out for 80 columns or more.
 | Ctrl-S | Save over the file, and list those that are still too fast |
 | Ctrl-Q | Quit. If you've saved, the list is printed too |
 
+The sections below give the detailed rules. NOTES.md has the smaller ones, and the known limits.
+
+## Locks and unsaved work
 Locks are saved beside the captions, in FILE.locks. If the terminal closes, unsaved work goes to
-a file such as FILE.unsaved-1.srt, which is named when you next open FILE. Where such a name is too
+a file such as FILE.unsaved-1.srt, and opening FILE names every such file. Where such a name is too
 long for the disk, START-HASH-locks or START-HASH-unsaved-1.srt is used instead. START is up to 24
 bytes from the start of FILE's name, and HASH is the first 32 hex digits of the whole name's SHA-256.
-NOTES.md has the smaller rules.
 
 ## Rough files
 Only screen positions may follow a caption's times, and a save leaves them out. A position is `X1`,
@@ -97,7 +138,7 @@ replacement, and in Find and Replace.
 
 ## Speakers
 A word that starts with a hyphen marks a new speaker if the word before it ends a sentence. A new
-speaker starts a line, and a caption that then needs more than two lines is split. The limits:
+speaker starts a line, and a caption that then needs more than two lines is split. This has some limits:
 
 - A sentence ends in `.`, `?`, `!`, `…`, `。`, `？` or `！`, perhaps with closing quotes after it.
   `Dr.`, `Mr.`, `Mrs.`, `Ms.`, `Prof.`, `e.g.` and `i.e.` don't end one, but other abbreviations do.
@@ -136,19 +177,19 @@ and characters here are those outside tags.
   and each by exactly what the caption gains on that side.
 - **Recut.** It keeps every word, in order, and every locked caption. A run that's cut again keeps its
   outer start and end, and its new captions fit as the parts of any split do.
-  - Only tested: which captions make a run, that the others are left alone, the times of the cuts,
+  - Only tests check which captions make a run, that the others are left alone, the times of the cuts,
     and that a second Recut changes nothing.
 - **Retime.** It keeps every word, in order, and every locked caption. If every caption fits on two
   lines, it changes only times, moves no start or end by more than 0.5 s, and leaves each caption
   readable or with at least the time that it had. No part of one that it splits is faster than the
   whole was.
-  - Only tested: those limits on time in a file where any caption is too wide, how much each caption
+  - Only tests check those limits on time in a file where any caption is too wide, how much each caption
     gains, and that a pushed one keeps its 1 s.
 - **Replace.** A caption with no match keeps its text, tags, times and lock. If anything changed, one
   undo brings back every caption exactly. If nothing did, the cursor and the steps to undo are untouched.
-  - Checked on every replacement: each match is replaced, and no other word changes. If that check
-    fails, the whole replacement is refused.
-  - Only tested: that a changed caption gets the times, lines and lock that retyping would give it,
+  - Every replacement is checked as it runs, to see that each match is replaced and no other word
+    changes. If that check fails, the whole replacement is refused.
+  - Only tests check that a changed caption gets the times, lines and lock that retyping would give it,
     where its tags end up, that spare spaces in the fields are ignored, the count of matches, and that
     a good replacement is never refused.
 - **Too fast.** The captions that are found are exactly those whose characters a second are over the
@@ -157,29 +198,29 @@ and characters here are those outside tags.
 - **Saving.** Laying a caption out to be saved keeps its times and its text, tags and all, on at most
   two lines. Files are only replaced or removed whole, and work counts as saved only if the save
   succeeded.
-  - Only tested: that every caption then reaches the file, and that a save asks before it replaces
+  - Only tests check that every caption then reaches the file, and that a save asks before it replaces
     someone else's changes.
 
 ## Where the proofs stop, and tests take over
-- **Keys and the screen:** that each key asks for the right change, what the text field does with
-  it, which part the cursor is in, other undoing, and what the screen, the offers and the list show. Random
-  keys are pressed on generated files, with rules 1 to 5, 9, 10 and 12 of NOTES.md checked as they
-  go. Rules 6 and 7 are then checked against the saved file.
-- **Recut, Retime and Replace:** each is compared with a slow model on generated files, and run on
+- **Keys and the screen.** Only tests check that each key asks for the right change, what the text
+  field does with it, where the cursor lands, other undoing, and what the screen, the offers and the
+  list show. Random keys are pressed on generated files, with rules 1 to 5, 9, 10 and 12 of NOTES.md
+  checked as they go. Rules 6 and 7 are then checked against the saved file.
+- **Recut, Retime and Replace.** Each is compared with a slow model on generated files, and run on
   100,000 captions.
-- **Characters:** the proofs take the `unicode` library's count for each word as given. What counts as
+- **Characters.** The proofs take the `unicode` library's count for each word as given. What counts as
   a letter or digit, for Recut's runs and Replace's matches, is only tested.
-- **Tags:** what counts as one, that each is kept as written, and closing and opening them at a split
-  or a join. Generated files are opened, split, joined and saved with their tags and without, and the
-  two have to agree, with every word still in its style.
-- **No-break spaces:** generated texts are opened, edited and saved with them, and with ordinary spaces
+- **Tags.** Only tests check what counts as one, that each is kept as written, and how they're closed
+  and opened at a split or a join. Generated files are opened, split, joined and saved with their tags
+  and without, and the two have to agree, with every word still in its style.
+- **No-break spaces.** Generated texts are opened, edited and saved with them, and with ordinary spaces
   where a slow model puts those, and the two have to agree.
-- **Which break is best,** among those that fit.
-- **Files:** reading and writing SubRip, repairing a rough file, and saving and restoring locks.
-  These are tested on generated files with rough layouts and damaged times, with kills, power cuts
-  and a failing disk during a save, with two editors at once, and on 100 hours of captions. What's
-  saved is what's opened, apart from the `-->` that NOTES.md mentions. Locks and rescued work are
-  tested with a name of every length up to 255 bytes.
+- **Line breaks.** Only tests check which break is best, among those that fit.
+- **Files.** Reading and writing SubRip, repairing a rough file, and saving and restoring locks are
+  only tested. The tests use generated files with rough layouts and damaged times, kills, power cuts
+  and a failing disk during a save, two editors at once, and 100 hours of captions. What's saved is
+  what's opened, apart from the `-->` that NOTES.md mentions. Locks and rescued work are tested with
+  a name of every length up to 255 bytes.
 
 These are checked as the program runs, and not proved:
 

@@ -4,8 +4,8 @@ import server/scenarios { HostProcess, becomes_true, run_command, start_command 
 import ./files { file_of }
 import ./helpers { pair }
 import ./keyboard {
-  ctrl_c, ctrl_d, ctrl_g, ctrl_l, ctrl_o, ctrl_q, ctrl_r, ctrl_s, ctrl_u, ctrl_x, ctrl_z, down,
-  enter, escape, tab,
+  ctrl_c, ctrl_d, ctrl_g, ctrl_l, ctrl_o, ctrl_q, ctrl_r, ctrl_s, ctrl_t, ctrl_u, ctrl_x, ctrl_z,
+  down, enter, escape, tab,
 }
 
 const talk = """
@@ -47,6 +47,36 @@ test "it shows the captions until Ctrl-Q" with scenarios {
     expect screen(program).contains("Today we look at the tides.")
     program.type_text(ctrl_q)
     expect program.wait_for_exit(1s) == 0
+  })
+}
+
+const tides: [u8] = embed "../examples/tides.srt"
+
+test "the example in README.md runs as shown" with scenarios {
+  with_talk(() => {
+    scenarios.write_file("tides.srt", tides)
+    program = open("tides.srt", "9 captions, 3 too fast (over 17 cps)")
+    press(program, "{ctrl_x}um, you know,{enter}", "2 too fast")
+    press(program, tab, "^T borrows silence, 0.471 s before and 0.500 s after: 17.0 cps.")
+    press(program, "{ctrl_t}{ctrl_s}", "1 caption is still too fast (over 17 cps):")
+    program.type_text(ctrl_q)
+    expect program.wait_for_exit(1s) == 0
+    expect screen(program).contains("1 caption is still too fast (over 17 cps):")
+    expect screen(program)
+      .contains("    7  00:00:19,000  25.0 cps  So why is there a bulge on the far side?")
+
+    changed = """
+      2
+      00:00:03,429 --> 00:00:06,900
+      Today we look at the tides,
+      and at why there are two a day.
+
+      3
+      00:00:06,900 --> 00:00:08,200
+      So, most people will
+
+      """
+    expect scenarios.read_file("tides.srt")?.contains(changed) == true
   })
 }
 
@@ -160,7 +190,7 @@ test "quitting from a box asks to save, and then to overwrite a file that has ch
   })
 }
 
-test "unsaved work outlasts a closed terminal or a signal, and replaces nothing" with scenarios {
+test "unsaved work outlasts a closed terminal or SIGTERM, and replaces nothing" with scenarios {
   with_talk(() => {
     for number in 1..=2 {
       program = open("talk.srt")
